@@ -1,0 +1,28 @@
+// The window lies on a grid of cells, each one unit wide, which are numbered row by row.
+import ./point { Point }
+
+pub const window_radius = 100.0
+
+// The grid is a little wider than the window, so that every cell of glass has eight neighbours.
+pub const side = 204
+pub const cell_count: Int = side * side
+
+const half_side = F64(side / 2)
+
+pub type Cell = Int where 0 <= it < cell_count
+
+// The column of an x, or the row of a y.
+pub fn line_of(coordinate: F64) -> Int {
+  (coordinate + half_side).floor().to_int_clamped(0, side - 1)
+}
+
+pub fn cell_at(point: Point) -> Cell { line_of(point.y) * side + line_of(point.x) }
+
+pub fn centre_of(cell: Int) -> Point {
+  Point(F64(cell % side) - half_side + 0.5, F64(cell / side) - half_side + 0.5)
+}
+
+// The frame reaches a unit into the window, so that a line which ends on the rim is sealed to it.
+pub fn is_frame(cell: Int) -> Bool { centre_of(cell).length() >= window_radius - 1.0 }
+
+expect centre_of(cell_at(Point(-3.2, 7.9))) == Point(-3.5, 7.5)

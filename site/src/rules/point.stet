@@ -1,0 +1,15 @@
+// A place in the window, measured from its centre, with y pointing down.
+pub data Point { x: F64 = 0.0, y: F64 = 0.0 }
+pub Point is vector
+
+pub fn Point.new(x: F64, y: F64) -> Point { Point { x, y } }
+
+// Angles are in radians, and run clockwise from three o'clock.
+pub fn polar(angle: F64, length: F64) -> Point { Point(angle.cos(), angle.sin()) * length }
+
+pub fn Point.length(self) -> F64 { (@x * @x + @y * @y).sqrt() }
+pub fn Point.angle(self) -> F64 { @y.atan2(@x) }
+pub fn Point.distance_to(self, other: Point) -> F64 { (other - self).length() }
+
+// The point that is this fraction of the way to `other`.
+pub fn Point.toward(self, other: Point, fraction: F64) -> Point { self + (other - self) * fraction }
