@@ -1,0 +1,73 @@
+import ./helpers { pour_line, three_bands }
+
+test "an untouched window is one pane, and a line that stops short leaves it so" {
+  var glass = Glass()
+  expect glass.panes.count == 1
+  pour_line(edit glass, [Point(-100, 0), Point(95, 0)])
+  expect glass.panes.count == 1
+}
+
+test "panes are numbered from the top down" {
+  panes = three_bands().panes
+  expect panes.count == 3
+  expect [Point(0, -60), Point(80, 0), Point(-10, 90)].map(point => panes.at(point)) == [0, 1, 2]
+}
+
+test "someone on the lead, on the frame or outside it is counted in the nearest pane" {
+  panes = three_bands().panes
+  expect panes.in_cell(cell_at(Point(5, 30.2))) is none
+  expect panes.at(Point(5, 30.2)) == 1 and panes.at(Point(5, 30.8)) == 2
+  expect panes.at(Point(100, 0)) == 1 and panes.at(Point(0, 250)) == 2
+}
+
+test "a wide loop is a pane, and a tight one fills with solder" {
+  (width, count) = each((19.0, 1), (20.0, 2))
+  var glass = Glass()
+  pour_line(edit glass, [
+    Point(0, 0),
+    Point(width, 0),
+    Point(width, width),
+    Point(0, width),
+    Point(0, 0),
+  ])
+  expect glass.panes.count == count
+  expect glass.panes.at(Point(9, 9)) == count - 1
+  expect (glass.panes.in_cell(cell_at(Point(9, 9))) is none) == (count == 1)
+}
+
+// A slow model of the pieces. Each cell of glass ends up with the lowest cell that it can reach.
+fn lowest_reachable(lead: [Bool]) -> List<Int> {
+  var lowest: List<Int> = List.filled_by(cell_count, cell => cell), is_settled = false
+  while not is_settled {
+    is_settled = true
+    for pass in 0..2 * cell_count {
+      cell = if pass < cell_count { pass } else { 2 * cell_count - 1 - pass }
+      if lead[cell] { continue }
+      for next in [cell - 1, cell + 1, cell - side, cell + side] {
+        if not lead[next] and lowest[next] < lowest[cell] {
+          lowest[cell] = lowest[next]
+          is_settled = false
+        }
+      }
+    }
+  }
+
+  lowest
+}
+
+test "after any scribble, each pane is exactly one piece of glass" (corners: [(i8, i8); 6]) {
+  set_time_limit(120s)
+  var glass = Glass()
+  pour_line(edit glass, corners.map(corner => Point(F64(corner.0), F64(corner.1))))
+
+  lowest = lowest_reachable(glass.lead)
+  var piece_of_pane = Map<Int, Int>()
+  for cell in 0..cell_count {
+    if glass.lead[cell] { continue }
+    expect glass.panes.in_cell(cell) == glass.panes.in_cell(lowest[cell])
+    pane = glass.panes.in_cell(cell) else continue
+    expect piece_of_pane.get_or_insert(pane, lowest[cell]) == lowest[cell]
+  }
+
+  expect piece_of_pane.size == glass.panes.count
+}

@@ -1,0 +1,18 @@
+import ./glass { Glass }
+import ./point { Point }
+
+// Pours straight lines from each corner to the next.
+pub fn pour_line(edit glass: Glass, corners: [Point]) {
+  for i in 1..corners.size {
+    for step in 0..=400 {
+      _ = glass.pour(corners[i - 1].toward(corners[i], F64(step) / 400.0))
+    }
+  }
+}
+
+// Three panes: 0 is above y = -30, 1 is in the middle, and 2 is below y = 30.
+pub fn three_bands() -> Glass {
+  var glass = Glass()
+  pour_line(edit glass, [Point(-100, -30), Point(100, -30), Point(100, 30), Point(-100, 30)])
+  glass
+}

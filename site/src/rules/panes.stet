@@ -1,0 +1,77 @@
+// The panes of a window, which are the town's voting districts.
+import ./grid { cell_at, cell_count, centre_of, line_of, side }
+import ./pieces { find_pieces, is_joined }
+import ./point { Point }
+
+// A piece of glass smaller than this, which is about a hundredth of the window, fills with solder.
+// So a wobble or a tight loop doesn't make a district.
+const smallest_pane = 350
+
+const no_pane = -1
+
+// Panes are numbered from 0, from the top of the window down.
+pub type Panes { numbers: List<Int>, pub readonly count: Size }
+  claim @numbers.size == cell_count and @count >= 1
+  claim every number in @numbers { no_pane <= number < @count }
+
+pub fn Panes.new(lead: [Bool]) -> Panes {
+  require lead.size == cell_count
+  claim result.are_parted_only_by(lead)
+
+  pieces = find_pieces(lead)
+  var pane_of_piece = List<Int>(), count: Size = 0
+  for area in pieces.areas {
+    invariant every number in pane_of_piece { no_pane <= number < count }
+
+    if area < smallest_pane {
+      pane_of_piece.push(no_pane)
+    } else {
+      pane_of_piece.push(count)
+      count += 1
+    }
+  }
+
+  // A window that was all solder would still be one district.
+  numbers = pieces.numbers.map(piece => pane_of_piece.get(piece) else no_pane)
+  Panes { numbers, count: max(count, 1) }
+}
+
+// Two cells that lie side by side are in the same pane, unless one of them is lead.
+pub spec fn Panes.are_parted_only_by(self, lead: [Bool]) -> Bool {
+  every cell in 0..cell_count { lead[cell] or is_joined(lead, @numbers, cell) }
+}
+
+// The pane whose glass is in this cell. Lead and solder have none.
+pub fn Panes.in_cell(self, cell: Int) -> Int? {
+  if @numbers[cell] == no_pane { none } else { @numbers[cell] }
+}
+
+// The pane in which someone who stands here is counted. On lead or solder, that's the nearest.
+pub fn Panes.at(self, point: Point) -> Int {
+  claim 0 <= result < @count
+
+  if @in_cell(cell_at(point)) is some(pane) { return pane }
+
+  // Glass is nearly always close by, so the quick searches come first.
+  @nearest(point, 3) else @nearest(point, 20) else @nearest(point, 2 * side) else 0
+}
+
+// The pane with the nearest glass, if there is any within `reach`.
+fn Panes.nearest(self, point: Point, reach: Int) -> Int? {
+  claim if result is some(pane) { 0 <= pane < @count }
+
+  var best: Int? = none, best_distance = F64(reach)
+  (column, row) = (line_of(point.x), line_of(point.y))
+  for y in max(row - reach, 0)..min(row + reach + 1, side) {
+    for x in max(column - reach, 0)..min(column + reach + 1, side) {
+      pane = @in_cell(y * side + x) else continue
+      distance = point.distance_to(centre_of(y * side + x))
+      if distance < best_distance {
+        best = pane
+        best_distance = distance
+      }
+    }
+  }
+
+  best
+}
