@@ -1,3 +1,4 @@
+import ./bead { Steering }
 import ./glass { Glass }
 import ./point { Point }
 
@@ -15,4 +16,17 @@ pub fn three_bands() -> Glass {
   var glass = Glass()
   pour_line(edit glass, [Point(-100, -30), Point(100, -30), Point(100, 30), Point(-100, 30)])
   glass
+}
+
+// Something that a player might do for some ticks. The pointer can be well outside the window.
+pub type Gesture = wait | left | right | inward | point(x: i8, y: i8)
+
+pub fn Gesture.steering(self) -> Steering {
+  match self {
+    :wait => :ahead
+    :left => :left
+    :right => :right
+    :inward => :inward
+    :point(x, y) => :toward(Point(F64(x), F64(y)))
+  }
 }

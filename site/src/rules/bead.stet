@@ -1,0 +1,90 @@
+// The bead of molten lead. It can be steered, but has no brake.
+import math { pi, tau }
+import ./grid { window_radius }
+import ./point { Point, polar }
+
+pub const ticks_per_second = 60
+
+// These are in units a tick. The speed on glass is under one cell, so the line has no gaps.
+pub const glass_speed = 0.6
+pub const frame_speed = 1.3
+
+// These are in radians a tick. A key turns gently, so that a tap is a small correction.
+const pointer_turn = 0.15
+const key_turn = 0.045
+
+// This is more than the radius of the tightest turn, so the bead can't circle an aim for ever.
+const reach = 4.5
+
+// On the frame, the bead paces this many radians past an aim before it turns back.
+const overshoot = 0.04
+
+// On the frame, :right runs clockwise and :left the other way, and :inward sets off for the centre.
+pub type Steering = ahead | left | right | inward | toward(Point)
+
+// `spin` is 1 for clockwise, and -1 for the other way.
+pub type Course = on_frame(spin: F64) | on_glass(heading: F64)
+
+pub type Bead { pub readonly at: Point, pub readonly course: Course }
+
+pub fn Bead.new() -> Bead {
+  Bead { at: Point(0, -window_radius), course: :on_frame(1.0) }
+}
+
+// A point on or near the frame means "go round to here", and any other means "cut across to here".
+pub fn is_frame_aim(aim: Point) -> Bool { aim.length() > window_radius - 5.0 }
+
+pub fn Bead.is_on_frame(self) -> Bool { @course is :on_frame(_) }
+
+pub fn Bead.has_reached(self, aim: Point) -> Bool {
+  if not is_frame_aim(aim) { return @at.distance_to(aim) < reach }
+  @is_on_frame() and turn_between(@at.angle(), aim.angle()).abs() < overshoot / 2.0
+}
+
+// Moves on by one tick.
+pub fn Bead.roll(edit self, steering: Steering) {
+  match (@course, steering) {
+    (:on_glass(heading), _) => @cross_glass(heading + @turn(heading, steering))
+    (_, :inward) => @cross_glass(@at.angle() + pi)
+    (_, :toward(aim)) if not is_frame_aim(aim) => @cross_glass((aim - @at).angle())
+    (:on_frame(spin), _) => @run_round(@next_spin(spin, steering))
+  }
+}
+
+fn Bead.turn(self, heading: F64, steering: Steering) -> F64 {
+  match steering {
+    :left => -key_turn
+    :right => key_turn
+    :toward(aim) => turn_between(heading, (aim - @at).angle()).clamp(-pointer_turn, pointer_turn)
+    :ahead | :inward => 0.0
+  }
+}
+
+fn Bead.next_spin(self, spin: F64, steering: Steering) -> F64 {
+  match steering {
+    :left => -1.0
+    :right => 1.0
+    :toward(aim) => {
+      gap = turn_between(@at.angle(), aim.angle())
+      if gap.abs() > overshoot { gap.sign() } else { spin }
+    }
+    :ahead | :inward => spin
+  }
+}
+
+fn Bead.cross_glass(edit self, heading: F64) {
+  @at += polar(heading, glass_speed)
+  @course = :on_glass(heading)
+  if @at.length() >= window_radius {
+    // It joins the frame in whichever direction is the smaller turn.
+    @course = :on_frame(if turn_between(@at.angle(), heading) < 0.0 { -1.0 } else { 1.0 })
+  }
+}
+
+fn Bead.run_round(edit self, spin: F64) {
+  @at = polar(@at.angle() + spin * frame_speed / window_radius, window_radius)
+  @course = :on_frame(spin)
+}
+
+// The shorter turn from one angle to another, where clockwise is positive.
+fn turn_between(from: F64, to: F64) -> F64 { (to - from + pi).floor_mod(tau) - pi }

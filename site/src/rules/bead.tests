@@ -1,0 +1,59 @@
+import ./helpers { Gesture }
+
+fn rolled(take bead: Bead, steering: Steering, ticks: Int) -> Bead {
+  for _ in 0..ticks { bead.roll(steering) }
+  bead
+}
+
+test "however it's steered, the bead never stops, jumps or leaves the window" (
+  gestures: List<(Gesture, u8)>,
+) {
+  var bead = Bead()
+  for (gesture, ticks) in gestures {
+    for _ in 0..ticks {
+      before = copy bead
+      bead.roll(gesture.steering())
+      step = before.at.distance_to(bead.at)
+      if before.is_on_frame() and bead.is_on_frame() {
+        expect 1.29 < step < 1.45
+      } else {
+        expect step.is_near(0.6, 0.000001)
+      }
+
+      expect bead.at.length() < 100.6
+    }
+  }
+}
+
+test "the bead gets to any aim within eight seconds" (gestures: List<(Gesture, u8)>, x: i8, y: i8) {
+  var bead = Bead(), ticks = 0
+  for (gesture, length) in gestures { bead = rolled(bead, gesture.steering(), length) }
+  aim = Point(F64(x), F64(y))
+  while not bead.has_reached(aim) {
+    bead.roll(:toward(aim))
+    ticks += 1
+    expect ticks < 8 * ticks_per_second
+  }
+}
+
+test "left alone, the bead runs clockwise round the frame" {
+  bead = rolled(Bead(), :ahead, 121)
+  expect bead.is_on_frame() and bead.at.distance_to(Point(100, 0)) < 1.0
+}
+
+test "an aim on the frame is reached the short way round, without crossing the glass" {
+  bead = rolled(Bead(), :toward(Point(-120, 0)), 121)
+  expect bead.has_reached(Point(-120, 0))
+}
+
+test "going inward cuts through the centre, and on to the far side" {
+  halfway = rolled(rolled(Bead(), :inward, 1), :ahead, 166)
+  expect not halfway.is_on_frame() and halfway.at.length() < 1.0
+  expect rolled(halfway, :ahead, 167).is_on_frame()
+}
+
+test "on the glass, left and right are the bead's own" {
+  heading_down = rolled(Bead(), :inward, 100)
+  expect rolled(heading_down, :left, 30).at.x > 5.0
+  expect rolled(heading_down, :right, 30).at.x < -5.0
+}
