@@ -1,0 +1,90 @@
+// One try at a round, from the first tick to the bell.
+import ./bead { Bead, Steering }
+import ./commission { Commission, Flaw, Goal, Verdict }
+import ./glass { Glass }
+import ./point { Point }
+import ./tally { Chip, Tally, count_votes, is_tally_of }
+import ./town { Town }
+
+pub type Play {
+  pub readonly town: Town,
+  pub readonly commission: Commission,
+  pub readonly glass: Glass,
+  pub readonly bead: Bead,
+  // There's a line for each time that the bead left the frame.
+  pub readonly lines: List<List<Point>> = [],
+  pub readonly shapes_closed: Int = 0,
+  pub readonly tick: Int = 0,
+}
+
+pub fn Play.new(town: Town, goal: Goal) -> Play {
+  Play { town, commission: town.commission(goal), glass: Glass(), bead: Bead() }
+}
+
+pub fn Play.has_rung(self) -> Bool { @tick >= @town.bell_tick() }
+
+// How much of the day has gone, from 0 to 1.
+pub fn Play.time(self) -> F64 {
+  if @has_rung() { 1.0 } else { F64(@tick) / F64(@town.bell_tick()) }
+}
+
+pub fn Play.crowd(self) -> List<Chip> { @town.crowd_at(@time()) }
+
+pub fn Play.tallies(self) -> List<Tally> { count_votes(@glass.panes, @crowd()) }
+
+// The tallies that the bell would find, if no more shapes were closed.
+pub fn Play.forecast(self) -> List<Tally> { count_votes(@glass.panes, @town.crowd_at(1.0)) }
+
+// For each pane, why it's going to crack, if it is. A warning looks ahead to the bell, so a crowd
+// that's only passing through doesn't raise one, and a crowd that has yet to arrive does.
+pub fn Play.warnings(self) -> List<Flaw?> { @forecast().map(tally => @commission.flaw(tally)) }
+
+pub fn Play.verdict(self) -> Verdict? {
+  if @has_rung() { @commission.judge(@tallies()) } else { none }
+}
+
+pub fn Play.advance(edit self, steering: Steering) {
+  claim if old @has_rung() { identical(self, old self) } else { @tick == old @tick + 1 }
+  claim identical(@town, old @town) and identical(@commission, old @commission)
+
+  // Only the player's own lead can raise a warning or lift one.
+  claim if @shapes_closed == old @shapes_closed { @warnings() == old @warnings() }
+
+  if @has_rung() { return }
+  before = copy @bead
+  @bead.roll(steering)
+  @tick += 1
+  if before.is_on_frame() and @bead.is_on_frame() { return }
+
+  if before.is_on_frame() { @lines.push([before.at]) }
+  @lines[@lines.size - 1].push(@bead.at)
+  if @glass.pour(@bead.at) { @shapes_closed += 1 }
+}
+
+// The bell counts each resident once, in the pane where they stand, with the vote on the roll.
+pub proof fn everyone_counts_once(play: Play) {
+  require play.has_rung()
+  claim if play.tallies() returns tallies {
+    every pane, tally in tallies {
+      is_tally_of(tally, play.glass.panes, pane, play.town.crowd_at(1.0))
+    }
+  }
+
+  claim if play.tallies() returns tallies and play.town.roll() returns roll {
+    tallies.sum(tally => tally.ruby) == roll.count(vote => vote == :ruby)
+      and tallies.sum(tally => tally.amber) == roll.count(vote => vote == :amber)
+  }
+}
+
+// The panes that crack at the bell are exactly those that have a warning.
+pub proof fn warnings_come_true(play: Play) {
+  require play.has_rung()
+  claim if play.warnings() returns warnings and play.tallies() returns tallies {
+    warnings == tallies.map(tally => play.commission.flaw(tally))
+  }
+
+  claim if play.warnings() returns warnings and play.verdict() returns verdict {
+    (if verdict == some(Verdict.cracked) { warnings.any(it => it is not none) })
+      and (if verdict == some(Verdict.won) { warnings.all(it => it is none) })
+  }
+}
