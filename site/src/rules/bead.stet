@@ -55,7 +55,12 @@ fn Bead.turn(self, heading: F64, steering: Steering) -> F64 {
   match steering {
     :left => -key_turn
     :right => key_turn
-    :toward(aim) => turn_between(heading, (aim - @at).angle()).clamp(-pointer_turn, pointer_turn)
+    :toward(aim) => {
+      // An aim just inside the rim stands for the frame, or the bead would circle it and never
+      // land.
+      goal = if is_frame_aim(aim) { aim * max(window_radius / aim.length(), 1.0) } else { aim }
+      turn_between(heading, (goal - @at).angle()).clamp(-pointer_turn, pointer_turn)
+    }
     :ahead | :inward => 0.0
   }
 }

@@ -57,3 +57,8 @@ test "on the glass, left and right are the bead's own" {
   expect rolled(heading_down, :left, 30).at.x > 5.0
   expect rolled(heading_down, :right, 30).at.x < -5.0
 }
+
+test "an aim just inside the rim brings the bead to the frame, and isn't circled" {
+  aim = polar(F64(each(0..63)) / 10.0, each(95.1, 96.0, 98.0))
+  expect rolled(rolled(Bead(), :inward, 100), :toward(aim), 300).is_on_frame()
+}
