@@ -75,7 +75,7 @@ pub const coldharbour = Town {
     party("AARAAR", :coats(Point(-28, 62), Point(62, -34))),
     party("RARRARR", :gossip(Point(-60, -36))),
     party("RRARRA", :gossip(Point(12, 72))),
-    party("AAAARRRRRRRR", :conga(Road([
+    party("AAAAAARRRRRR", :conga(Road([
       Point(30, -80), Point(40, -40), Point(84, 0), Point(40, 10), Point(0, -24), Point(-30, 4),
       Point(-8, 38),
     ]))),

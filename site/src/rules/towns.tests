@@ -4,7 +4,7 @@ const all = [little_pewter, conga_cross, bunbury, coldharbour, whirligig, great_
 
 test "amber is the minority in every town" {
   counts = all.map(town => town.commission(:upset).voters).map(it => (it.ruby, it.amber))
-  expect counts == [(16, 11), (21, 15), (26, 18), (34, 21), (40, 25), (49, 35)]
+  expect counts == [(16, 11), (21, 15), (26, 18), (32, 23), (40, 25), (49, 35)]
 }
 
 test "everyone stays well inside the window, and walks without jumping" {
