@@ -48,9 +48,9 @@ fn driven_clumsily(round: Round, seed: Int) -> Play {
   play
 }
 
-test "a clumsy player who follows a route has time to spare, and wins at least half the time" {
+test "a clumsy player who follows a route has time to spare, and wins twenty times in twenty" {
   set_time_limit(120s)
   round = all[each(0..all.size)]
   verdicts = List.filled_by(20, seed => driven_clumsily(round, seed).verdict())
-  expect verdicts.count(verdict => verdict == some(Verdict.won)) >= 10
+  expect verdicts.count(verdict => verdict == some(Verdict.won)) == 20
 }
