@@ -1,5 +1,3 @@
-import ./tally { Tally }
-
 const all = [little_pewter, conga_cross, bunbury, coldharbour, whirligig, great_tracery]
 
 test "amber is the minority in every town" {

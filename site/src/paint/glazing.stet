@@ -1,0 +1,67 @@
+// The panes as shapes to fill, each glowing with the colour that leads in it.
+import browser
+import ../rules/grid { cell_count, centre_of, window_radius }
+import ../rules/panes { Panes }
+import ../rules/tally { Tally }
+import ./drawing { Pen }
+
+data Colour { red: F64, green: F64, blue: F64 }
+Colour is vector
+
+const ruby_glass = Colour { red: 186, green: 18, blue: 66 }
+const amber_glass = Colour { red: 224, green: 142, blue: 14 }
+const tied_glass = Colour { red: 70, green: 122, blue: 160 }
+
+// `lean` is -1 for ruby, 0 for a tie and 1 for amber, and is in between while the colour changes.
+pub data PaneShape { outline: Path2D, lean: F64 }
+
+pub fn cut_shapes(panes: Panes, tallies: [Tally]) -> List<PaneShape> {
+  outlines = List.filled_by(panes.count, _ => Path2D())
+
+  // Each run of cells becomes a rectangle, whose ragged ends are hidden under the lead.
+  var start = 0
+  for cell in 1..cell_count {
+    if panes.in_cell(cell) == panes.in_cell(start) { continue }
+    if panes.in_cell(start) is some(pane) {
+      first = centre_of(start)
+      outlines[pane].rect(first.x - 0.7, first.y - 0.7, F64(cell - start) + 0.4, 1.4)
+    }
+
+    start = cell
+  }
+
+  List.filled_by(panes.count, pane => PaneShape {
+    outline: outlines[pane],
+    lean: lean_of(tallies[pane]),
+  })
+}
+
+fn lean_of(tally: Tally) -> F64 {
+  match tally.leader() {
+    some(:ruby) => -1.0
+    some(:amber) => 1.0
+    none => 0.0
+  }
+}
+
+// A pane takes a third of a second to go from one colour to the other.
+pub fn PaneShape.follow(edit self, tally: Tally, seconds: F64) {
+  @lean += (lean_of(tally) - @lean).clamp(-6.0 * seconds, 6.0 * seconds)
+}
+
+// The pane's red, green and blue, as in "186 18 66".
+pub fn PaneShape.rgb(self, brightness: F64) -> Text {
+  full = if @lean < 0.0 { ruby_glass } else { amber_glass }
+  mixed = (tied_glass + (full - tied_glass) * @lean.abs()) * brightness
+  "{mixed.red.to_fixed(0)} {mixed.green.to_fixed(0)} {mixed.blue.to_fixed(0)}"
+}
+
+pub fn draw_panes(pen: Pen, shapes: [PaneShape], brightness: F64) {
+  for shape in shapes {
+    light = pen.create_radial_gradient(-12, -18, 0, 0, 0, window_radius)
+    light.add_color_stop(0, "rgb({shape.rgb(1.08 * brightness)})")
+    light.add_color_stop(1, "rgb({shape.rgb(0.74 * brightness)})")
+    pen.fill_style = light
+    pen.fill(shape.outline)
+  }
+}
