@@ -1,5 +1,98 @@
 // The state of the game, and the ways that it changes.
+import ./rules/bead { ticks_per_second }
+import ./rules/helm { Helm, Key }
 import ./rules/play { Play }
+import ./rules/point { Point }
 import ./rules/rounds
 
-pub var play = Play(rounds.all[0].town, rounds.all[0].goal)
+const hurry_factor = 8.0
+
+pub type Phase = planning | driving | paused | rung
+
+pub var round_number = 0
+pub var try_number = 0
+pub var current = Play(rounds.all[0].town, rounds.all[0].goal)
+pub var phase = Phase.planning
+pub var is_hurrying = false
+
+var controls = Helm()
+
+// The part of a tick that has passed but not been played. It starts at a half, so that at 60 frames
+// a second a little jitter doesn't give some frames two ticks and others none.
+var spare_ticks = 0.5
+
+pub live aim = @controls.aim
+pub live seconds_left = (@current.town.bell_tick() - @current.tick).ceil_div(ticks_per_second)
+
+pub fn open_round(number: Int) {
+  @round_number = number
+  @try_number += 1
+  @current = Play(rounds.all[number].town, rounds.all[number].goal)
+  @phase = :planning
+  let_go()
+}
+
+pub fn restart() { open_round(@round_number) }
+
+pub fn drive() {
+  if @phase is :planning | :paused { @phase = :driving }
+}
+
+pub fn pause() {
+  if @phase == :driving { @phase = :paused }
+  let_go()
+}
+
+pub fn toggle_hurry() {
+  if @phase == :driving { @is_hurrying = not @is_hurrying }
+}
+
+fn let_go() {
+  @controls = Helm()
+  @is_hurrying = false
+}
+
+pub fn press(pointer: Int, at: Point) {
+  if @phase != :driving { return }
+  @is_hurrying = false
+  @controls.press(pointer, at)
+}
+
+pub fn key_down(key: Key) {
+  if @phase != :driving { return }
+  @is_hurrying = false
+  @controls.key_down(key)
+}
+
+pub fn drag(pointer: Int, to: Point) { @controls.drag(pointer, to) }
+pub fn release(pointer: Int) { @controls.release(pointer) }
+pub fn key_up(key: Key) { @controls.key_up(key) }
+
+pub fn pass_time(seconds: F64) {
+  if @phase == :driving {
+    run_ticks(if @is_hurrying { seconds * hurry_factor } else { seconds })
+  }
+}
+
+fn run_ticks(seconds: F64) {
+  @spare_ticks += seconds * F64(ticks_per_second)
+  while @spare_ticks >= 1.0 {
+    @spare_ticks -= 1.0
+    @current.advance(@controls.steer(@current.bead))
+  }
+
+  if @current.has_rung() { ring() }
+}
+
+fn ring() {
+  @phase = :rung
+  let_go()
+}
+
+// Nobody should lose a round while they're looking at another window.
+task pause_when_away {
+  loop {
+    await Window.wait_for(["blur", "visibilitychange"])
+    pause()
+  }
+}

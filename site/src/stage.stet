@@ -1,27 +1,51 @@
-// The canvas, and the loop that draws each frame on it.
+// The canvas, which hears the pointer and runs the loop of frames.
 import browser
 import ./game
-import ./paint/chips { draw_chip }
-import ./paint/frame { draw_frame, draw_rim }
-import ./paint/glazing { cut_shapes, draw_panes }
-import ./paint/tracery { paint_tracery }
+import ./paint/picture { Picture, Scene, close_span }
+import ./rules/point { Point }
+
+// A longer gap between frames counts as this long, so that a stall doesn't run the bead away.
+const longest_frame_ms = 250.0
 
 pub view Stage() {
   <canvas
     role="img"
-    aria-label="The rose window"
-    width="750"
-    height="750"
-    on.mount={draw(element)}
+    aria-label="The rose window of {game.current.town.name}"
+    class.driving={game.phase == :driving}
+    on.mount={await animate(element)}
+    on.pointerdown={if event.button == 0 { game.press(event.id, point_of(event)) }}
+    on.pointermove={game.drag(event.id, point_of(event))}
+    on.pointerup={game.release(event.id)}
+    on.pointercancel={game.release(event.id)}
   ></canvas>
 }
 
-fn draw(canvas: HTMLCanvasElement) {
+fn point_of(event: PointerEvent) -> Point {
+  from_centre = Point(event.x - event.width / 2.0, event.y - event.height / 2.0)
+  from_centre * (close_span / min(event.width, event.height))
+}
+
+fn animate(canvas: HTMLCanvasElement) {
   pen = canvas.get_context("2d") else return
-  pen.set_transform(3, 0, 0, 3, 375, 375)
-  draw_frame(pen, 0.3)
-  draw_panes(pen, cut_shapes(game.play.glass.panes, game.play.tallies()), 1.0)
-  pen.draw_image(paint_tracery(), -100, -100, 200, 200)
-  draw_rim(pen)
-  for chip in game.play.crowd() { draw_chip(pen, chip) }
+  var painting = Picture()
+  var last_frame: F64? = none, seconds = 0.0
+  loop {
+    scene = Scene { time: game.current.time(), aim: game.aim }
+    fit_to_screen(canvas)
+    painting.update(game.current, game.try_number, scene, seconds)
+    painting.draw(pen, game.current, scene)
+
+    now = await Window.next_frame()
+    seconds = min(now - (last_frame else now), longest_frame_ms) / 1000.0
+    last_frame = now
+    game.pass_time(seconds)
+  }
+}
+
+fn fit_to_screen(canvas: HTMLCanvasElement) {
+  ratio = min(window.device_pixel_ratio, 2.0)
+  width = (F64(canvas.client_width) * ratio).to_int_clamped(1)
+  height = (F64(canvas.client_height) * ratio).to_int_clamped(1)
+  if canvas.width != width { canvas.width = width }
+  if canvas.height != height { canvas.height = height }
 }

@@ -1,0 +1,45 @@
+// The keyboard. Keys that steer are held down, so they don't go through the list of shortcuts.
+import widgets/shortcuts { Command }
+import ./game
+import ./rules/helm { Key }
+
+pub type Shortcut = pause | hurry | restart
+
+pub const commands: List<Command<Shortcut>> = [
+  Command { id: Shortcut.pause, label: "Pause, or carry on", keys: "p" },
+  Command { id: Shortcut.hurry, label: "Hurry to the bell", keys: "b" },
+  Command { id: Shortcut.restart, label: "Start the round again", keys: "r" },
+]
+
+var listener = shortcuts.Listener()
+
+pub fn key_down(event: KeyEvent) {
+  if steering_key(event) is some(key) and game.phase == :driving {
+    if event.ctrl or event.meta or event.alt { return }
+    event.prevent_default()
+    if not event.repeat { game.key_down(key) }
+  } else if @listener.press(event, commands) is some(shortcut) and not event.repeat {
+    run(shortcut)
+  }
+}
+
+pub fn key_up(event: KeyEvent) {
+  if steering_key(event) is some(key) { game.key_up(key) }
+}
+
+fn steering_key(event: KeyEvent) -> Key? {
+  match event.key {
+    "ArrowLeft" => Key.left
+    "ArrowRight" => Key.right
+    "ArrowUp" => Key.inward
+    else => none
+  }
+}
+
+fn run(shortcut: Shortcut) {
+  match shortcut {
+    :pause => if game.phase == :paused { game.drive() } else { game.pause() }
+    :hurry => game.toggle_hurry()
+    :restart => game.restart()
+  }
+}

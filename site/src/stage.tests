@@ -1,0 +1,93 @@
+import test_tabs { css, wait }
+import ./player { click_at, open_game, pixel_of, point_to, seconds_shown, seen_at, started_game }
+
+with test_tabs
+
+test "the uncut window glows with the town's majority, and the clock waits for the player" {
+  tab = open_game()
+  wait(2s)
+  expect seen_at(tab, Point(25, 62)) == :ruby and seconds_shown(tab) == 35
+}
+
+test "a click sends the bead across, and each half takes the colour of its own majority" {
+  tab = started_game()
+  click_at(tab, Point(0, -50))
+  wait(7s)
+  expect seen_at(tab, Point(0, 20)) == :grey
+  expect seen_at(tab, Point(-60, 55)) == :ruby and seen_at(tab, Point(20, 78)) == :amber
+
+  // The band brings eight ruby voters over the line.
+  tab.press("b")
+  wait(2500ms)
+  expect seen_at(tab, Point(20, 78)) == :ruby
+}
+
+test "a drag from the frame leads the bead round to it, and then across" {
+  tab = started_game()
+  point_to(tab, Point(-108, 0))
+  tab.pointer_down()
+  wait(3s)
+  point_to(tab, Point(0, 40))
+  tab.pointer_up()
+  wait(6s)
+  expect seen_at(tab, Point(0, 40)) == :grey and seen_at(tab, Point(0, -80)) == :ruby
+}
+
+test "a finger steers, and the bead goes straight on if the touch is interrupted" {
+  tab = started_game()
+  pixel = pixel_of(tab, Point(0, -60))
+  tab.finger_down(css("canvas"), pixel.x, pixel.y)
+  wait(400ms)
+  tab.cancel_touch()
+  wait(7s)
+  expect seen_at(tab, Point(0, 20)) == :grey
+}
+
+test "Up leaves the frame, and Left turns the bead only while it's held" {
+  tab = started_game()
+  tab.press("up")
+  wait(3s)
+  tab.key_down("left")
+  wait(600ms)
+  tab.key_up("left")
+  wait(4s)
+  expect seen_at(tab, Point(15, -80)) == :amber and seen_at(tab, Point(20, 78)) == :ruby
+}
+
+test "pausing or leaving the tab stops the clock, and clicks meanwhile don't steer" {
+  tab = started_game()
+  wait(2500ms)
+  if each(true, false) {
+    tab.press("p")
+  } else {
+    tab.hide()
+    tab.show()
+  }
+
+  click_at(tab, Point(10, 30))
+  wait(5s)
+  expect seconds_shown(tab) == 33
+  tab.press("p")
+  wait(6s)
+  expect seconds_shown(tab) == 27 and seen_at(tab, Point(10, 30)) == :ruby
+}
+
+test "steering ends a hurry" {
+  tab = started_game()
+  tab.press("b")
+  wait(1s)
+  tab.press("left")
+  before = seconds_shown(tab)
+  wait(2s)
+  expect before < 30 and seconds_shown(tab) == before - 2
+}
+
+test "starting again clears the glass" {
+  tab = started_game()
+  tab.press("up")
+  wait(7s)
+  tab.press("r")
+  wait(400ms)
+  expect seen_at(tab, Point(0, 80)) == :ruby and seen_at(tab, Point(20, 78)) == :ruby
+  expect seconds_shown(tab) == 35
+}
