@@ -78,9 +78,10 @@ fn Bead.next_spin(self, spin: F64, steering: Steering) -> F64 {
 }
 
 fn Bead.cross_glass(edit self, heading: F64) {
+  was_out = @at.length()
   @at += polar(heading, glass_speed)
   @course = :on_glass(heading)
-  if @at.length() >= window_radius {
+  if @at.length() >= max(window_radius, was_out) {
     // It joins the frame in whichever direction is the smaller turn.
     @course = :on_frame(if turn_between(@at.angle(), heading) < 0.0 { -1.0 } else { 1.0 })
   }

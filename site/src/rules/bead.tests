@@ -62,3 +62,8 @@ test "an aim just inside the rim brings the bead to the frame, and isn't circled
   aim = polar(F64(each(0..63)) / 10.0, each(95.1, 96.0, 98.0))
   expect rolled(rolled(Bead(), :inward, 100), :toward(aim), 300).is_on_frame()
 }
+
+test "a bead that has only just landed can leave again at a shallow angle" {
+  landed = Bead { at: Point(0, -100.55), course: :on_frame(1.0) }
+  expect not rolled(landed, :toward(Point(30, -89)), 1).is_on_frame()
+}
