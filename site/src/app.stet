@@ -1,5 +1,6 @@
 import ./game
 import ./keys
+import ./planning { Planning }
 import ./stage { Stage }
 
 view Page() {
@@ -10,7 +11,7 @@ view Page() {
       <p role="timer">{game.seconds_left}</p>
       <p class="pane-count">{game.current.glass.panes.count}</p>
       if game.phase == :planning {
-        <button class="primary" autofocus on.click={game.drive()}>"Pour the lead"</button>
+        <Planning/>
       }
     </div>
   </main>

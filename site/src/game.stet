@@ -1,4 +1,5 @@
 // The state of the game, and the ways that it changes.
+import ./rehearsal
 import ./rules/bead { ticks_per_second }
 import ./rules/helm { Helm, Key }
 import ./rules/play { Play }
@@ -21,6 +22,13 @@ var controls = Helm()
 // a second a little jitter doesn't give some frames two ticks and others none.
 var spare_ticks = 0.5
 
+// The time of day that's on show, from 0 to 1.
+pub live time = if @phase == :planning { rehearsal.time } else { @current.time() }
+
+// The first town marks where everyone will be at the bell. After that, it's for the player to
+// learn.
+pub live shows_ghosts = @round_number < 2
+
 pub live aim = @controls.aim
 pub live seconds_left = (@current.town.bell_tick() - @current.tick).ceil_div(ticks_per_second)
 
@@ -29,6 +37,7 @@ pub fn open_round(number: Int) {
   @try_number += 1
   @current = Play(rounds.all[number].town, rounds.all[number].goal)
   @phase = :planning
+  rehearsal.rewind()
   let_go()
 }
 
@@ -69,6 +78,7 @@ pub fn release(pointer: Int) { @controls.release(pointer) }
 pub fn key_up(key: Key) { @controls.key_up(key) }
 
 pub fn pass_time(seconds: F64) {
+  if @phase == :planning { rehearsal.pass_time(seconds) }
   if @phase == :driving {
     run_ticks(if @is_hurrying { seconds * hurry_factor } else { seconds })
   }

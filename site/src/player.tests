@@ -4,6 +4,9 @@ import ./rules/point { Point }
 
 pub fn open_game() -> BrowserTab {
   tab = open_tab("/")
+
+  // A small window and few frames keep the tests quick.
+  tab.resize(920, 520)
   tab.set_frame_rate(5)
   tab
 }

@@ -30,7 +30,7 @@ fn animate(canvas: HTMLCanvasElement) {
   var painting = Picture()
   var last_frame: F64? = none, seconds = 0.0
   loop {
-    scene = Scene { time: game.current.time(), aim: game.aim }
+    scene = Scene { time: game.time, aim: game.aim, shows_ghosts: game.shows_ghosts }
     fit_to_screen(canvas)
     painting.update(game.current, game.try_number, scene, seconds)
     painting.draw(pen, game.current, scene)

@@ -25,3 +25,10 @@ pub fn draw_chip(pen: Pen, chip: Chip) {
   fill(pen, colour_of(chip.vote))
   disc(pen, chip.at + Point(-0.5, -0.8), 0.75, "rgb(255 255 255 / 0.85)")
 }
+
+// A faint outline of a resident, for the place where they'll be at the bell.
+pub fn draw_ghost(pen: Pen, chip: Chip) {
+  trace_chip(pen, chip)
+  fill(pen, "rgb(20 16 28 / 0.3)")
+  stroke(pen, if chip.vote == :ruby { "#ffc2d0" } else { "#fff0a8" }, 0.5)
+}

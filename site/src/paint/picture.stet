@@ -4,7 +4,8 @@ import ../rules/grid { window_radius }
 import ../rules/play { Play }
 import ../rules/point { Point }
 import ../rules/tally { count_votes }
-import ./chips { draw_chip }
+import ./carnival { draw_festivity }
+import ./chips { draw_chip, draw_ghost }
 import ./drawing { Pen }
 import ./frame { draw_frame, draw_rim }
 import ./glazing { PaneShape, cut_shapes, draw_panes }
@@ -15,7 +16,7 @@ import ./tracery { paint_tracery }
 pub const close_span = 250.0
 
 // What to show besides the play itself. `time` is the time of day, from 0 to 1.
-pub data Scene { time: F64, aim: Point? }
+pub data Scene { time: F64, aim: Point?, shows_ghosts: Bool }
 
 pub type Picture {
   pattern: HTMLCanvasElement,
@@ -56,6 +57,11 @@ fn Picture.draw_window(self, pen: Pen, play: Play, scene: Scene) {
   draw_frame(pen, scene.time)
   draw_panes(pen, @shapes, 1.0)
   pen.draw_image(@pattern, -window_radius, -window_radius, 2.0 * window_radius, 2.0 * window_radius)
+  for party in play.town.parties { draw_festivity(pen, party, scene.time, @seconds) }
+  if scene.shows_ghosts {
+    for chip in play.town.crowd_at(1.0) { draw_ghost(pen, chip) }
+  }
+
   draw_lead(pen, play.lines)
   draw_rim(pen)
   for chip in play.town.crowd_at(scene.time) { draw_chip(pen, chip) }

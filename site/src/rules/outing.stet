@@ -13,7 +13,7 @@ const golden_angle = 2.39996
 const band_lead = 11.0
 
 pub type Outing =
-  | gossip(well: Point)
+  | gossip(fountain: Point)
   | band(Road)
   | conga(Road)
   | cakes(stall: Point, queue_toward: Point, lawn: Point)
@@ -23,7 +23,7 @@ pub type Outing =
 // Where one member of a party of `size` stands. `time` runs from 0 at the start to 1 at the bell.
 pub fn Outing.place(self, member: Int, size: Int, time: F64) -> Point {
   match self {
-    :gossip(well) => well + huddle(member) + fidget(member, time)
+    :gossip(fountain) => fountain + huddle(member) + fidget(member, time)
     :band(road) => {
       along = band_distance(road, size, time) - band_lead - F64(member / 2) * elbow_room
       road.beside(along, (F64(member % 2) - 0.5) * elbow_room)

@@ -30,7 +30,7 @@ pub fn Town.crowd_at(self, time: F64) -> List<Chip> {
   crowd
 }
 
-fn Party.members_at(self, time: F64) -> List<Chip> {
+pub fn Party.members_at(self, time: F64) -> List<Chip> {
   claim result.map(chip => chip.vote) == @votes
 
   List.filled_by(@votes.size, member => {
