@@ -1,5 +1,9 @@
 import test_tabs { css, wait }
-import ./player { click_at, open_game, pixel_of, point_to, seconds_shown, seen_at, started_game }
+import ./paint/roomiest { roomiest_points }
+import ./rules/play { halved }
+import ./player {
+  click_at, colour_at, open_game, pixel_of, point_to, seconds_shown, seen_at, started_game,
+}
 
 with test_tabs
 
@@ -90,4 +94,16 @@ test "starting again clears the glass" {
   wait(400ms)
   expect seen_at(tab, Point(0, 80)) == :ruby and seen_at(tab, Point(20, 78)) == :ruby
   expect seconds_shown(tab) == 35
+}
+
+test "only the pane that will be too full at the bell has a warning under its label" {
+  set_time_limit(120s)
+  tab = started_game()
+  tab.press("up")
+  wait(7s)
+
+  // The left half has 19 people now, and the right has 8. At the bell they'll have 11 and 16.
+  model = halved()
+  hearts = roomiest_points(model.glass.panes, model.town.crowd_at(1.0).map(chip => chip.at))
+  expect hearts.map(heart => colour_at(tab, heart + Point(0, 11.8)).b > 200) == [false, true]
 }

@@ -2,6 +2,7 @@
 import browser
 import ../rules/grid { cell_count, centre_of, window_radius }
 import ../rules/panes { Panes }
+import ../rules/point { Point }
 import ../rules/tally { Tally }
 import ./drawing { Pen }
 
@@ -9,13 +10,14 @@ data Colour { red: F64, green: F64, blue: F64 }
 Colour is vector
 
 const ruby_glass = Colour { red: 186, green: 18, blue: 66 }
-const amber_glass = Colour { red: 224, green: 142, blue: 14 }
+const amber_glass = Colour { red: 255, green: 146, blue: 10 }
 const tied_glass = Colour { red: 70, green: 122, blue: 160 }
 
+// The label goes at `heart`.
 // `lean` is -1 for ruby, 0 for a tie and 1 for amber, and is in between while the colour changes.
-pub data PaneShape { outline: Path2D, lean: F64 }
+pub data PaneShape { outline: Path2D, heart: Point, lean: F64 }
 
-pub fn cut_shapes(panes: Panes, tallies: [Tally]) -> List<PaneShape> {
+pub fn cut_shapes(panes: Panes, tallies: [Tally], hearts: [Point]) -> List<PaneShape> {
   outlines = List.filled_by(panes.count, _ => Path2D())
 
   // Each run of cells becomes a rectangle, whose ragged ends are hidden under the lead.
@@ -32,6 +34,7 @@ pub fn cut_shapes(panes: Panes, tallies: [Tally]) -> List<PaneShape> {
 
   List.filled_by(panes.count, pane => PaneShape {
     outline: outlines[pane],
+    heart: hearts[pane],
     lean: lean_of(tallies[pane]),
   })
 }
@@ -59,8 +62,8 @@ pub fn PaneShape.rgb(self, brightness: F64) -> Text {
 pub fn draw_panes(pen: Pen, shapes: [PaneShape], brightness: F64) {
   for shape in shapes {
     light = pen.create_radial_gradient(-12, -18, 0, 0, 0, window_radius)
-    light.add_color_stop(0, "rgb({shape.rgb(1.08 * brightness)})")
-    light.add_color_stop(1, "rgb({shape.rgb(0.74 * brightness)})")
+    light.add_color_stop(0, "rgb({shape.rgb(1.12 * brightness)})")
+    light.add_color_stop(1, "rgb({shape.rgb(0.78 * brightness)})")
     pen.fill_style = light
     pen.fill(shape.outline)
   }

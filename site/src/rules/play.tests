@@ -2,7 +2,7 @@ import ./helpers { Gesture }
 import ./towns { conga_cross, little_pewter }
 
 // Cuts from the top of the window to the bottom, which takes about six seconds.
-fn halved() -> Play {
+pub fn halved() -> Play {
   var play = Play(little_pewter, :upset)
   play.advance(:inward)
   while not play.bead.is_on_frame() { play.advance(:ahead) }

@@ -1,0 +1,83 @@
+// Each pane's running count, and the warning on one that's going to crack.
+import browser
+import math { tau }
+import random { Rng }
+import ../rules/point { Point, polar }
+import ../rules/tally { Chip, Tally }
+import ./chips { draw_chip }
+import ./drawing { Pen, chalk, fill, ink, placed, stroke }
+import ./glazing { PaneShape }
+
+// Labels are laid out as if in pixels, and `size` is how many of the window's units one takes.
+pub fn draw_count(pen: Pen, at: Point, size: F64, letter: Str, votes: Tally) {
+  placed(pen, at, size, () => {
+    draw_pill(pen, 0, 112, "rgb(20 16 28 / 0.82)")
+    write(pen, letter, Point(-42, 0), 13, "#b9b0d0")
+    placed(pen, Point(-23, 0), 1.9, () => draw_chip(pen, Chip { vote: :ruby, at: Point {} }))
+    write(pen, "{votes.ruby}", Point(-4, 0), 15, chalk)
+    placed(pen, Point(19, 0), 1.9, () => draw_chip(pen, Chip { vote: :amber, at: Point {} }))
+    write(pen, "{votes.amber}", Point(38, 0), 15, chalk)
+  })
+}
+
+pub fn draw_warning(pen: Pen, at: Point, size: F64, warning: Str) {
+  placed(pen, at, size, () => {
+    pen.font = font_of(13)
+    draw_pill(pen, 25, pen.measure_text(warning).width + 18.0, chalk)
+    write(pen, warning, Point(0, 25), 13, ink)
+  })
+}
+
+fn draw_pill(pen: Pen, y: F64, width: F64, colour: Str) {
+  pen.begin_path()
+  pen.round_rect(-width / 2.0, y - 12.0, width, 24, 12)
+  fill(pen, colour)
+}
+
+fn font_of(height: Int) -> Text { "600 {height}px system-ui, sans-serif" }
+
+fn write(pen: Pen, text: Str, at: Point, height: Int, colour: Str) {
+  pen.font = font_of(height)
+  pen.text_align = :center
+  pen.text_baseline = :middle
+  pen.fill_style = colour
+  pen.fill_text(text, at.x, at.y + 1.0)
+}
+
+// Hairline fractures spread through the day, and open up when `time` gets to 1.
+pub fn draw_fractures(pen: Pen, shape: PaneShape, time: F64) {
+  var rng = random.new(shape.heart.x.to_int_clamped())
+  pen.save()
+  pen.clip(shape.outline)
+  pen.begin_path()
+  for arm in 0..9 {
+    trace_fracture(pen, edit rng, shape.heart, tau * F64(arm) / 9.0, 4.0 + 12.0 * time * time)
+  }
+
+  if time >= 1.0 {
+    pen.fill_style = "rgb(190 190 210 / 0.3)"
+    pen.fill(shape.outline)
+    stroke(pen, ink, 1.3)
+  }
+
+  stroke(pen, "rgb(255 255 255 / {0.5 + 0.5 * time})", 0.3 + 0.25 * time)
+  pen.restore()
+}
+
+// Every joint is worked out, drawn or not, so that a fracture keeps its shape as it grows.
+fn trace_fracture(pen: Pen, edit rng: Rng, start: Point, angle: F64, joints_shown: F64) {
+  var from = start
+  for joint in 0..16 {
+    to = from + polar(angle + rng.float() - 0.5, 4.0 + 6.0 * rng.float())
+    twig = from + polar(angle + 2.4 * rng.float() - 1.2, 7.0 * rng.float())
+    grown = min(joints_shown - F64(joint), 1.0)
+    if grown > 0.0 {
+      for end in [from.toward(to, grown), from.toward(twig, grown)] {
+        pen.move_to(from.x, from.y)
+        pen.line_to(end.x, end.y)
+      }
+    }
+
+    from = to
+  }
+}
