@@ -1,20 +1,105 @@
 @import "stet/look";
 
-@palette { color: #f2b632 }
+@palette { color: #f2b632; gray: cool }
 
 :root {
   --font-heading: "Iowan Old Style", "Palatino Linotype", Palatino, Georgia, serif;
+  --font-size: 15px;
   --night: #14101c;
+  --stone: #342c46;
+  --chalk: #fff8e7;
+  --dusk: #b9b0d0;
+  --gold: #ffcf3f;
 }
 
-body { background: var(--night); }
+/* The page */
 
 main {
   display: grid;
-  grid-template-columns: minmax(0, 1fr) 25rem;
+  grid-template: "stage header" auto "stage panel" minmax(0, 1fr) / minmax(0, 1fr) 26.5rem;
   height: 100dvh;
+  background: var(--night);
+  color: var(--chalk);
 }
 
-.stage { position: relative; }
+main > header {
+  grid-area: header;
+  display: flex;
+  align-items: center;
+  padding: 1.1rem 1rem 1rem 1.5rem;
+  border-bottom: 1px solid var(--stone);
+}
+
+h1 { margin-right: auto; font-size: 1.8rem; line-height: 1; letter-spacing: 0; color: var(--gold); }
+h1 small { display: block; margin-top: 0.2rem; font: italic 400 1.05rem var(--font-heading); color: var(--dusk); }
+
+/* The window */
+
+.stage { grid-area: stage; position: relative; user-select: none; }
 .stage canvas { position: absolute; inset: 0; width: 100%; height: 100%; }
 .stage canvas.driving { cursor: crosshair; touch-action: none; }
+
+.notice {
+  position: absolute;
+  inset: 0;
+  display: grid;
+  place-items: center;
+  font: italic 3rem var(--font-heading);
+  text-shadow: 0 2px 12px var(--night);
+  background: rgb(20 16 28 / 0.4);
+  pointer-events: none;
+}
+
+/* The panel */
+
+.panel, .brief, .actions { display: flex; flex-direction: column; gap: 0.9rem; }
+.panel { grid-area: panel; gap: 1.3rem; padding: 1.4rem 1.5rem; overflow-y: auto; }
+.panel > * { flex-shrink: 0; }
+.panel h2 { font-size: 2rem; line-height: 1.15; letter-spacing: 0; }
+
+.round-name { font-size: 0.78rem; letter-spacing: 0.1em; text-transform: uppercase; color: var(--dusk); }
+.story { font: italic 1.1rem/1.35 var(--font-heading); color: var(--dusk); }
+.advice { color: var(--dusk); }
+
+.voters { display: flex; gap: 3px; font-size: 0.85rem; font-weight: 600; white-space: nowrap; }
+.voters span { flex-basis: 0; padding: 0.3rem 0; text-align: center; }
+.voters .ruby { background: #ba1242; border-radius: 1rem 0 0 1rem; }
+.voters .amber { background: #ffab2e; color: var(--night); border-radius: 0 1rem 1rem 0; }
+
+.checklist { margin: 0; padding: 0; list-style: none; }
+.checklist li { display: flex; align-items: center; gap: 0.55rem; margin: 0; padding: 0.5rem 0; border-bottom: 1px solid var(--stone); }
+.checklist svg { flex: none; color: var(--dusk); }
+.checklist small { margin-left: auto; white-space: nowrap; color: var(--dusk); }
+.checklist .met :is(svg, small) { color: #5fe3b0; }
+
+.buttons { display: flex; flex-wrap: wrap; gap: 0.5rem; }
+.buttons button { flex: auto; min-height: 2.6rem; }
+.panel button.primary { min-height: 2.9rem; font-size: 1.05rem; font-weight: 600; }
+
+.rehearsal { display: grid; grid-template-columns: auto 1fr auto; align-items: center; gap: 0.2rem 0.5rem; }
+.rehearsal p { grid-column: 1 / -1; color: var(--dusk); }
+.rehearsal strong { color: var(--chalk); }
+.rehearsal input { width: 100%; }
+
+.countdown { color: var(--dusk); }
+.countdown strong { font: 700 3.2rem/1 var(--font-heading); font-variant-numeric: lining-nums tabular-nums; color: var(--chalk); }
+.countdown.urgent strong { color: var(--gold); }
+
+.returns :is(td, th) { height: auto; padding-block: 0.35rem; }
+
+/* An upright screen has the window above the panel, which scrolls by itself. */
+@media (max-aspect-ratio: 1/1) {
+  main { grid-template: "header" auto "stage" min(100vw, 58dvh) "panel" minmax(0, 1fr) / minmax(0, 1fr); }
+}
+
+@media (max-aspect-ratio: 1/1), (max-height: 640px) {
+  main > header { padding: 0.3rem 0.5rem 0.3rem 1rem; }
+  h1 { font-size: 1.25rem; }
+  h1 small { display: inline; font-size: 0.95rem; }
+  .panel, .brief, .actions { gap: 0.5rem; }
+  .panel { padding: 0.6rem 1rem; font-size: 0.88rem; }
+  .panel h2 { font-size: 1.4rem; }
+  .story { display: none; }
+  .checklist li { padding: 0.2rem 0; }
+  .countdown strong { font-size: 1.6rem; }
+}

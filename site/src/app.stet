@@ -1,17 +1,26 @@
+// A game about drawing voting districts on stained glass. README.md has a map of its files.
+import ./brief { Brief }
+import ./driving { Driving }
 import ./game
 import ./keys
 import ./planning { Planning }
+import ./result { Result }
 import ./stage { Stage }
 
 view Page() {
   <main class="dark" on.keydown={keys.key_down(event)} on.keyup={keys.key_up(event)}>
-    <div class="stage"><Stage/></div>
-    <div class="panel">
+    <header>
       <h1>"Lead Lines " <small>"Before the Bell"</small></h1>
-      <p role="timer">{game.seconds_left}</p>
-      <p class="pane-count">{game.current.glass.panes.count}</p>
-      if game.phase == :planning {
-        <Planning/>
+    </header>
+    <div class="stage">
+      <Stage/>
+      if game.phase == :paused { <p class="notice">"Paused"</p> }
+    </div>
+    <div class="panel">
+      match game.phase {
+        :planning => { <Brief/><Planning/> }
+        :driving | :paused => { <Brief/><Driving/> }
+        :rung => <Result/>
       }
     </div>
   </main>

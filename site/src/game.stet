@@ -29,6 +29,8 @@ pub live time = if @phase == :planning { rehearsal.time } else { @current.time()
 // learn.
 pub live shows_ghosts = @round_number < 2
 
+pub live has_won = @current.verdict() is some(:won)
+pub live has_next_round = @round_number + 1 < rounds.all.size
 pub live aim = @controls.aim
 pub live seconds_left = (@current.town.bell_tick() - @current.tick).ceil_div(ticks_per_second)
 
@@ -50,6 +52,10 @@ pub fn drive() {
 pub fn pause() {
   if @phase == :driving { @phase = :paused }
   let_go()
+}
+
+pub fn toggle_pause() {
+  if @phase == :paused { drive() } else { pause() }
 }
 
 pub fn toggle_hurry() {

@@ -38,7 +38,7 @@ fn steering_key(event: KeyEvent) -> Key? {
 
 fn run(shortcut: Shortcut) {
   match shortcut {
-    :pause => if game.phase == :paused { game.drive() } else { game.pause() }
+    :pause => game.toggle_pause()
     :hurry => game.toggle_hurry()
     :restart => game.restart()
   }

@@ -4,10 +4,12 @@ import ./game
 import ./rehearsal
 
 pub view Planning() {
-  <Rehearsal/>
-  <button class="primary" autofocus on.click={game.drive()}>
-    <Icon name={icons.flame}/>"Pour the lead"
-  </button>
+  <div class="actions">
+    <Rehearsal/>
+    <button class="primary" autofocus on.click={game.drive()}>
+      <Icon name={icons.flame}/>"Pour the lead"
+    </button>
+  </div>
 }
 
 view Rehearsal() {

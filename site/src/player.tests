@@ -1,5 +1,5 @@
 // What the page tests use to act as a player, and to look at the canvas.
-import test_tabs { BrowserTab, TestColor, css, open_tab, role }
+import test_tabs { BrowserTab, TestColor, becomes_true, css, open_tab, role, wait }
 import ./rules/point { Point }
 
 pub fn open_game() -> BrowserTab {
@@ -54,4 +54,28 @@ pub fn seen_at(tab: BrowserTab, point: Point) -> Seen { name_of(colour_at(tab, p
 
 pub fn seconds_shown(tab: BrowserTab) -> Int {
   tab.texts(role(:timer))[0].to_int() else panic("the timer isn't a number")
+}
+
+pub fn hurry_to_bell(tab: BrowserTab) {
+  tab.click("Hurry")
+  expect becomes_true(12s, () => tab.count(css(".returns")) == 1)
+}
+
+// Holds the bead at the first corner, and then clicks each of the others in turn.
+fn cut(tab: BrowserTab, corners: [Point]) {
+  point_to(tab, corners[0])
+  tab.pointer_down()
+  wait(3500ms)
+  tab.pointer_up()
+  for i in 1..corners.size {
+    click_at(tab, corners[i])
+    wait(28ms * corners[i - 1].distance_to(corners[i]).to_int_clamped())
+  }
+}
+
+// Gives each of the two big fountains a pane, which leaves the band in the third.
+pub fn win_first_round(tab: BrowserTab) {
+  cut(tab, [Point(8, -105), Point(17, -19), Point(105, 2)])
+  cut(tab, [Point(-66, 82), Point(-16, 1), Point(-67, -81)])
+  hurry_to_bell(tab)
 }

@@ -9,6 +9,7 @@ const at_start = Point(-39.3, -58.3)
 const at_bell = Point(64.8, 38.8)
 
 test "the slider shows the crowd at the bell, and the real day still begins at the start" {
+  set_time_limit(120s)
   tab = open_game()
   tab.type("Time of day", "100")
   wait(5s)
@@ -19,6 +20,7 @@ test "the slider shows the crowd at the bell, and the real day still begins at t
 }
 
 test "the rehearsal runs by itself, rests at the bell, and can be stopped" {
+  set_time_limit(120s)
   tab = open_game()
   wait(11s)
   expect tab.value("Time of day") == "100"

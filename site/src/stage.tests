@@ -8,12 +8,16 @@ import ./player {
 with test_tabs
 
 test "the uncut window glows with the town's majority, and the clock waits for the player" {
+  set_time_limit(120s)
   tab = open_game()
   wait(2s)
-  expect seen_at(tab, Point(25, 62)) == :ruby and seconds_shown(tab) == 35
+  expect seen_at(tab, Point(25, 62)) == :ruby
+  tab.click("Pour the lead")
+  expect seconds_shown(tab) == 35
 }
 
 test "a click sends the bead across, and each half takes the colour of its own majority" {
+  set_time_limit(120s)
   tab = started_game()
   click_at(tab, Point(0, -50))
   wait(7s)
@@ -27,6 +31,7 @@ test "a click sends the bead across, and each half takes the colour of its own m
 }
 
 test "a drag from the frame leads the bead round to it, and then across" {
+  set_time_limit(120s)
   tab = started_game()
   point_to(tab, Point(-108, 0))
   tab.pointer_down()
@@ -38,6 +43,7 @@ test "a drag from the frame leads the bead round to it, and then across" {
 }
 
 test "a finger steers, and the bead goes straight on if the touch is interrupted" {
+  set_time_limit(120s)
   tab = started_game()
   pixel = pixel_of(tab, Point(0, -60))
   tab.finger_down(css("canvas"), pixel.x, pixel.y)
@@ -48,6 +54,7 @@ test "a finger steers, and the bead goes straight on if the touch is interrupted
 }
 
 test "Up leaves the frame, and Left turns the bead only while it's held" {
+  set_time_limit(120s)
   tab = started_game()
   tab.press("up")
   wait(3s)
@@ -59,6 +66,7 @@ test "Up leaves the frame, and Left turns the bead only while it's held" {
 }
 
 test "pausing or leaving the tab stops the clock, and clicks meanwhile don't steer" {
+  set_time_limit(120s)
   tab = started_game()
   wait(2500ms)
   if each(true, false) {
@@ -77,6 +85,7 @@ test "pausing or leaving the tab stops the clock, and clicks meanwhile don't ste
 }
 
 test "steering ends a hurry" {
+  set_time_limit(120s)
   tab = started_game()
   tab.press("b")
   wait(1s)
@@ -87,12 +96,14 @@ test "steering ends a hurry" {
 }
 
 test "starting again clears the glass" {
+  set_time_limit(120s)
   tab = started_game()
   tab.press("up")
   wait(7s)
   tab.press("r")
   wait(400ms)
   expect seen_at(tab, Point(0, 80)) == :ruby and seen_at(tab, Point(20, 78)) == :ruby
+  tab.click("Pour the lead")
   expect seconds_shown(tab) == 35
 }
 

@@ -1,6 +1,7 @@
 // The game's sentences.
-import ./rules/commission { Flaw }
-import ./rules/tally { Tally }
+import ./rules/commission { Commission, Flaw, Goal }
+import ./rules/play { Play }
+import ./rules/tally { Tally, count_seats }
 
 // Panes are called A to Z, and then by number.
 pub fn pane_name(pane: Int) -> Text {
@@ -9,5 +10,58 @@ pub fn pane_name(pane: Int) -> Text {
 
 pub fn warning(flaw: Flaw, at_bell: Tally) -> Text { "{at_bell.total()} at the bell: {flaw.words}" }
 
-expect [0, 25, 26].map(pane_name) == ["A", "Z", "27"]
-expect warning(:too_many, Tally { ruby: 10, amber: 6 }) == "16 at the bell: too many"
+pub table goal_title(goal: Goal) -> Str {
+  :upset => "Make the minority win"
+  :fair  => "Make it fair"
+}
+
+pub fn score(seats: Tally) -> Text { "ruby {seats.ruby}, amber {seats.amber}" }
+
+pub fn wanted_result(order: Commission) -> Text {
+  match order.goal {
+    :upset => "Give amber the most panes"
+    :fair => "Give ruby {order.fair_seats().ruby} panes and amber {order.fair_seats().amber}"
+  }
+}
+
+// What to do next, while the bead is running.
+pub fn advice(current: Play) -> Text {
+  (made, wanted) = (current.glass.panes.count, current.commission.panes)
+  if made > wanted {
+    return "That's too many panes, and lead can't be lifted. Start again?"
+  }
+
+  if made == wanted {
+    return "That's every pane. Leave the bead on the frame, and wait for the bell."
+  }
+
+  if current.bead.is_on_frame() {
+    "Press on the frame to call the bead round. Press on the glass to lead it across."
+  } else {
+    "Lead the bead on to the frame to close a pane."
+  }
+}
+
+// A headline for the result at the bell, and the reason for it.
+pub fn outcome(current: Play) -> (Text, Text) {
+  (order, tallies) = (current.commission, current.tallies())
+  panes_went = "The panes went {score(count_seats(tallies))}."
+  match (order.judge(tallies), order.goal) {
+    (:won, :upset) => (
+      "Amber steals it!",
+      "{panes_went} Only {order.voters.amber} of {order.voters.total()} voted amber.",
+    )
+    (:won, :fair) => ("Fair and square!", "{panes_went} That's each colour's share of the town.")
+    (:wrong_result, :upset) => ("No upset this year", "{panes_went} Amber needed more than ruby.")
+    (:wrong_result, :fair) =>
+      ("That wasn't fair", "{panes_went} Fair would be {score(order.fair_seats())}.")
+    (:wrong_pane_count, _) => (
+      if tallies.size < order.panes { "Too few panes" } else { "Too many panes" },
+      "The town asked for {order.panes} panes, and got {tallies.size}.",
+    )
+    (:cracked, _) => (
+      "The glass cracked",
+      "Each pane had to hold {order.fewest()} to {order.most()} people, and {current.crack_count()} didn't.",
+    )
+  }
+}

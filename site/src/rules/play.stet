@@ -39,6 +39,8 @@ pub fn Play.forecast(self) -> List<Tally> { count_votes(@glass.panes, @town.crow
 // that's only passing through doesn't raise one, and a crowd that has yet to arrive does.
 pub fn Play.warnings(self) -> List<Flaw?> { @forecast().map(tally => @commission.flaw(tally)) }
 
+pub fn Play.crack_count(self) -> Int { @warnings().count(warning => warning is not none) }
+
 pub fn Play.verdict(self) -> Verdict? {
   if @has_rung() { @commission.judge(@tallies()) } else { none }
 }

@@ -1,0 +1,58 @@
+import test_tabs { BrowserTab, css, role, wait }
+import ./player { hurry_to_bell, open_game, started_game, win_first_round }
+
+with test_tabs
+
+fn rows(tab: BrowserTab) -> List<Text> { tab.texts(css(".returns tbody tr")) }
+
+test "the first screen says who votes, and what the round asks for" {
+  tab = open_game()
+  expect tab.texts(css(".voters span")) == ["◆ 16 vote ruby", "● 11 vote amber"]
+  expect tab.texts(css(".checklist li"))
+    == ["Cut the glass into 3 panes", "Put 5 to 13 people in each", "Give amber the most panes"]
+  expect tab.is_focused("Pour the lead")
+}
+
+test "a few clicks win the first round, and the next asks for a fair result from the same crowd" {
+  set_time_limit(120s)
+  tab = started_game()
+  win_first_round(tab)
+  expect tab.texts(css("h2")) == ["Amber steals it!"]
+  expect rows(tab) == ["A 11 0 Ruby", "B 2 6 Amber", "C 3 5 Amber"]
+
+  tab.press("enter")
+  expect tab.texts(css("h2")) == ["Make it fair"]
+  expect tab.texts(css(".voters span")) == ["◆ 16 vote ruby", "● 11 vote amber"]
+  expect tab.is_visible("Give ruby 2 panes and amber 1")
+}
+
+test "one cut is too few, and the pane that had a warning cracks" {
+  set_time_limit(120s)
+  tab = started_game()
+  tab.press("up")
+  wait(1s)
+  expect tab.texts(css(".advice")) == ["Lead the bead on to the frame to close a pane."]
+  wait(6s)
+  expect tab.texts(css(".checklist small")) == ["2 so far", "1 will crack", "ruby 1, amber 1"]
+  expect tab.count(css(".checklist .met")) == 0
+
+  hurry_to_bell(tab)
+  expect tab.texts(css("h2")) == ["Too few panes"] and not tab.is_visible("Next round")
+  expect rows(tab) == ["A 6 5 Ruby", "B 10 6 Ruby, too many"]
+  tab.click("Try again")
+  expect tab.texts(css("h2")) == ["Make the minority win"]
+}
+
+test "the buttons pause, carry on and start again" {
+  set_time_limit(120s)
+  tab = started_game()
+  tab.click("Hurry")
+  tab.click("Pause")
+  wait(1s)
+  expect tab.is_visible("Paused") and tab.is_disabled("Hurry")
+  tab.click("Carry on")
+  wait(1500ms)
+  expect not tab.is_visible("Paused") and tab.texts(role(:timer)) == ["34"]
+  tab.click("Start again")
+  expect tab.is_visible("Pour the lead")
+}

@@ -1,0 +1,56 @@
+// What the round asks for, and how the window measures up so far.
+import icons { Icon }
+import ./game
+import ./rules/rounds
+import ./rules/tally { count_seats }
+import ./wording
+
+pub view RoundName() {
+  <p class="round-name">
+    "Round {game.round_number + 1} of {rounds.all.size} · {game.current.town.name}"
+  </p>
+}
+
+pub view Brief() {
+  live voters = game.current.commission.voters
+
+  <div class="brief">
+    <hgroup>
+      <RoundName/>
+      <h2>{wording.goal_title(game.current.commission.goal)}</h2>
+    </hgroup>
+    <p class="story">{game.current.town.story}</p>
+    <p class="voters">
+      <span class="ruby" style.flex-grow={@voters.ruby}>"◆ {@voters.ruby} vote ruby"</span>
+      <span class="amber" style.flex-grow={@voters.amber}>"● {@voters.amber} vote amber"</span>
+    </p>
+    <Checklist/>
+  </div>
+}
+
+view Checklist() {
+  live order = game.current.commission
+  live panes = game.current.glass.panes.count
+  live cracks = game.current.crack_count()
+  live seats = count_seats(game.current.tallies())
+
+  <ul class="checklist">
+    <Condition is_met={@panes == @order.panes} standing="{@panes} so far">
+      "Cut the glass into {@order.panes} panes"
+    </Condition>
+    <Condition is_met={@cracks == 0} standing="{@cracks} will crack">
+      "Put {@order.fewest()} to {@order.most()} people in each"
+    </Condition>
+    <Condition is_met={@order.is_met_by(@seats)} standing={wording.score(@seats)}>
+      {wording.wanted_result(@order)}
+    </Condition>
+  </ul>
+}
+
+view Condition(is_met: Bool, standing: Str, children: view()) {
+  <li class.met={is_met}>
+    <Icon name={if is_met { icons.circle_check } else { icons.circle_dashed }}/>
+    <span>children()</span>
+    if game.phase != :planning { <small>{standing}</small> }
+  </li>
+}

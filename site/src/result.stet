@@ -1,0 +1,79 @@
+// What the panel shows once the bell has rung.
+import fields
+import icons { Icon }
+import extra/data_table
+import ./brief { RoundName }
+import ./game
+import ./rules/play { Play }
+import ./wording
+
+pub view Result() {
+  live outcome = wording.outcome(game.current)
+
+  <div class="brief">
+    <hgroup>
+      <RoundName/>
+      <h2>{@outcome.0}</h2>
+    </hgroup>
+    <p id="reason">{@outcome.1}</p>
+  </div>
+  <NextSteps/>
+  <Returns/>
+}
+
+view NextSteps() {
+  live can_go_on = game.has_won and game.has_next_round
+
+  <div class="buttons">
+    if @can_go_on {
+      <button
+        class="primary"
+        autofocus
+        aria-describedby="reason"
+        on.click={game.open_round(game.round_number + 1)}
+      >
+        "Next round"<Icon name={icons.arrow_right}/>
+      </button>
+    }
+    <button
+      class.primary={not @can_go_on}
+      autofocus={not @can_go_on}
+      aria-describedby="reason"
+      on.click={game.restart()}
+    >
+      <Icon name={icons.rotate_ccw}/>"Try again"
+    </button>
+  </div>
+}
+
+pub data PaneReturn { pane: Text, ruby: Int, amber: Int, result: Text }
+pub PaneReturn is fields.Fields
+
+fn pane_returns(current: Play) -> List<PaneReturn> {
+  var rows = List<PaneReturn>()
+  for pane, votes in current.tallies() {
+    var went_to: Text = votes.leader()?.title else "Tied"
+    if current.commission.flaw(votes) is some(flaw) { went_to += ", {flaw.words}" }
+    rows.push(PaneReturn {
+      pane: wording.pane_name(pane),
+      ruby: votes.ruby,
+      amber: votes.amber,
+      result: went_to,
+    })
+  }
+
+  rows
+}
+
+view Returns() {
+  live columns = [
+    data_table.column("pane", "Pane", sortable: false),
+    data_table.column("ruby", "Ruby", sortable: false, numeric: true),
+    data_table.column("amber", "Amber", sortable: false, numeric: true),
+    data_table.column("result", "Result", sortable: false),
+  ]
+  live count =
+    data_table.table(pane_returns(game.current), row => row.pane, @columns, is_paged: false)
+
+  <data_table.Table table={@count} label="The count" cards={false} class="returns"/>
+}

@@ -1,0 +1,27 @@
+import ./rules/point { Point }
+import ./rules/rounds { all, driven }
+
+expect [0, 25, 26].map(pane_name) == ["A", "Z", "27"]
+expect warning(:too_many, Tally { ruby: 10, amber: 6 }) == "16 at the bell: too many"
+
+test "each result is explained with its own figures" {
+  (upset, fair) = (all[0], all[1])
+  expect outcome(driven(upset, upset.route))
+    == ("Amber steals it!", "The panes went ruby 1, amber 2. Only 11 of 27 voted amber.")
+  expect outcome(driven(upset, fair.route))
+    == ("No upset this year", "The panes went ruby 2, amber 1. Amber needed more than ruby.")
+  expect outcome(driven(fair, fair.route)).0 == "Fair and square!"
+  expect outcome(driven(fair, upset.route))
+    == ("That wasn't fair", "The panes went ruby 1, amber 2. Fair would be ruby 2, amber 1.")
+}
+
+test "a cross makes a pane too many, and an empty corner cracks" {
+  down: List<Point> = [Point(0, -100), Point(0, 0), Point(0, 100)]
+  crossed = driven(all[0], [down, [Point(-100, 0), Point(0, 0), Point(100, 0)]])
+  expect outcome(crossed) == ("Too many panes", "The town asked for 3 panes, and got 4.")
+  expect advice(crossed).starts_with("That's too many panes")
+
+  cornered = driven(all[0], [down, [Point(-95, -31), Point(-55, -55), Point(-31, -95)]])
+  expect outcome(cornered)
+    == ("The glass cracked", "Each pane had to hold 5 to 13 people, and 2 didn't.")
+}
