@@ -26,6 +26,8 @@ main > header {
   grid-area: header;
   display: flex;
   align-items: center;
+  gap: 0.1rem;
+  margin: 0;
   padding: 1.1rem 1rem 1rem 1.5rem;
   border-bottom: 1px solid var(--stone);
 }
@@ -55,7 +57,8 @@ h1 small { display: block; margin-top: 0.2rem; font: italic 400 1.05rem var(--fo
 .panel, .brief, .actions { display: flex; flex-direction: column; gap: 0.9rem; }
 .panel { grid-area: panel; gap: 1.3rem; padding: 1.4rem 1.5rem; overflow-y: auto; }
 .panel > * { flex-shrink: 0; }
-.panel h2 { font-size: 2rem; line-height: 1.15; letter-spacing: 0; }
+h2, h3 { font-family: var(--font-heading); letter-spacing: 0; }
+.panel h2 { font-size: 2.1rem; line-height: 1.15; }
 
 .round-name { font-size: 0.78rem; letter-spacing: 0.1em; text-transform: uppercase; color: var(--dusk); }
 .story { font: italic 1.1rem/1.35 var(--font-heading); color: var(--dusk); }
@@ -85,7 +88,9 @@ h1 small { display: block; margin-top: 0.2rem; font: italic 400 1.05rem var(--fo
 .countdown strong { font: 700 3.2rem/1 var(--font-heading); font-variant-numeric: lining-nums tabular-nums; color: var(--chalk); }
 .countdown.urgent strong { color: var(--gold); }
 
-.returns :is(td, th) { height: auto; padding-block: 0.35rem; }
+.panel .segmented { display: flex; width: 100%; }
+.panel .segmented button { flex: 1; }
+.returns :is(td, th) { height: auto; padding-block: 0.3rem; background: var(--night); }
 
 /* An upright screen has the window above the panel, which scrolls by itself. */
 @media (max-aspect-ratio: 1/1) {

@@ -1,4 +1,5 @@
 // The state of the game, and the ways that it changes.
+import ./camera
 import ./rehearsal
 import ./rules/bead { ticks_per_second }
 import ./rules/helm { Helm, Key }
@@ -40,6 +41,7 @@ pub fn open_round(number: Int) {
   @current = Play(rounds.all[number].town, rounds.all[number].goal)
   @phase = :planning
   rehearsal.rewind()
+  camera.cut_to_window()
   let_go()
 }
 
@@ -84,9 +86,11 @@ pub fn release(pointer: Int) { @controls.release(pointer) }
 pub fn key_up(key: Key) { @controls.key_up(key) }
 
 pub fn pass_time(seconds: F64) {
-  if @phase == :planning { rehearsal.pass_time(seconds) }
-  if @phase == :driving {
-    run_ticks(if @is_hurrying { seconds * hurry_factor } else { seconds })
+  match @phase {
+    :planning => rehearsal.pass_time(seconds)
+    :driving => run_ticks(if @is_hurrying { seconds * hurry_factor } else { seconds })
+    :paused => return
+    :rung => camera.pass_time(seconds)
   }
 }
 
@@ -102,6 +106,7 @@ fn run_ticks(seconds: F64) {
 
 fn ring() {
   @phase = :rung
+  camera.begin_finale()
   let_go()
 }
 

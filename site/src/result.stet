@@ -3,6 +3,7 @@ import fields
 import icons { Icon }
 import extra/data_table
 import ./brief { RoundName }
+import ./camera { Shot }
 import ./game
 import ./rules/play { Play }
 import ./wording
@@ -18,7 +19,16 @@ pub view Result() {
     <p id="reason">{@outcome.1}</p>
   </div>
   <NextSteps/>
-  <Returns/>
+  <div class="actions">
+    <div class="segmented" role="group" aria-label="Look at">
+      for shot in Shot.all {
+        <button aria-pressed={camera.shot == shot} on.click={camera.choose(shot)}>
+          {shot.title}
+        </button>
+      }
+    </div>
+    <Returns/>
+  </div>
 }
 
 view NextSteps() {
@@ -67,10 +77,10 @@ fn pane_returns(current: Play) -> List<PaneReturn> {
 
 view Returns() {
   live columns = [
-    data_table.column("pane", "Pane", sortable: false),
-    data_table.column("ruby", "Ruby", sortable: false, numeric: true),
-    data_table.column("amber", "Amber", sortable: false, numeric: true),
-    data_table.column("result", "Result", sortable: false),
+    data_table.column("pane", "Pane", sortable: false, width: 56),
+    data_table.column("ruby", "Ruby", sortable: false, width: 72, numeric: true),
+    data_table.column("amber", "Amber", sortable: false, width: 72, numeric: true),
+    data_table.column("result", "Result", sortable: false, width: 140),
   ]
   live count =
     data_table.table(pane_returns(game.current), row => row.pane, @columns, is_paged: false)

@@ -1,5 +1,6 @@
 // The canvas, which hears the pointer and runs the loop of frames.
 import browser
+import ./camera
 import ./game
 import ./paint/picture { Picture, Scene, close_span }
 import ./rules/point { Point }
@@ -30,7 +31,13 @@ fn animate(canvas: HTMLCanvasElement) {
   var painting = Picture()
   var last_frame: F64? = none, seconds = 0.0
   loop {
-    scene = Scene { time: game.time, aim: game.aim, shows_ghosts: game.shows_ghosts }
+    scene = Scene {
+      time: game.time,
+      pull_back: camera.pull_back,
+      aim: game.aim,
+      shows_ghosts: game.shows_ghosts,
+    }
+
     fit_to_screen(canvas)
     painting.update(game.current, game.try_number, scene, seconds)
     painting.draw(pen, game.current, scene)

@@ -1,10 +1,13 @@
 // The lines of lead, and the molten bead that lays them.
 import browser
+import ../rules/grid { window_radius }
 import ../rules/point { Point, polar }
 import ./drawing { Pen, chalk, disc, glow, ink, stroke, trace_circle, trace_line }
 
 // This is wide enough to cover every cell that the line runs through.
-pub const lead_width = 3.0
+const lead_width = 3.0
+
+const shadow = "rgb(44 28 52 / 0.45)"
 
 // Lead takes this many ticks to cool.
 const cooling_ticks = 90
@@ -15,6 +18,18 @@ pub fn draw_lead(pen: Pen, lines: [List<Point>]) {
     for line in lines {
       trace_line(pen, line)
       stroke(pen, colour, width)
+    }
+  }
+}
+
+// The soft shadow that the lead casts in sunlight.
+pub fn draw_lead_shadow(pen: Pen, lines: [List<Point>]) {
+  for width in [6.0, 4.5, lead_width] {
+    trace_circle(pen, Point {}, window_radius)
+    stroke(pen, shadow, width)
+    for line in lines {
+      trace_line(pen, line)
+      stroke(pen, shadow, width)
     }
   }
 }

@@ -1,28 +1,44 @@
 // Puts the whole picture together, and keeps the parts of it that are slow to make.
 import browser
 import ../rules/grid { window_radius }
+import ../rules/outing { ease }
 import ../rules/play { Play }
 import ../rules/point { Point }
-import ../rules/tally { Tally, count_votes }
+import ../rules/tally { Chip, Tally, count_seats, count_votes }
 import ../wording
+import ./banners { draw_banners, draw_onlookers }
 import ./carnival { draw_festivity }
 import ./chips { draw_chip, draw_ghost }
 import ./drawing { Pen }
 import ./frame { draw_frame, draw_rim }
 import ./glazing { PaneShape, cut_shapes, draw_panes }
 import ./labels { draw_count, draw_fractures, draw_warning }
+import ./lead { draw_aim, draw_bead, draw_heat, draw_lead, draw_lead_shadow }
 import ./roomiest { roomiest_points }
-import ./lead { draw_aim, draw_bead, draw_heat, draw_lead }
+import ./square { Square }
+import ./sunlight { draw_shafts, on_the_ground }
 import ./tracery { paint_tracery }
 
-// This many of the window's units fit across the shorter side of the canvas.
+// This many of the window's units fit across the shorter side of the canvas, when the view is
+// close up and when it has pulled back.
 pub const close_span = 250.0
+const wide_span = 700.0
+const wide_centre_y = 128.0
 
-// What to show besides the play itself. `time` is the time of day, from 0 to 1.
-pub data Scene { time: F64, aim: Point?, shows_ghosts: Bool }
+// What to show besides the play itself.
+pub data Scene {
+  // The time of day, from 0 to 1.
+  time: F64,
+  // How far the view has pulled back to the square, from 0 to 1.
+  pull_back: F64,
+  aim: Point?,
+  shows_ghosts: Bool,
+}
 
 pub type Picture {
   pattern: HTMLCanvasElement,
+  scenery: Square,
+  crowd: List<Chip> = [],
   tallies: List<Tally> = [],
   shapes: List<PaneShape> = [],
   // The try and the number of closed shapes that `shapes` was made for.
@@ -31,11 +47,12 @@ pub type Picture {
   seconds: F64 = 0.0,
 }
 
-pub fn Picture.new() -> Picture { Picture { pattern: paint_tracery() } }
+pub fn Picture.new() -> Picture { Picture { pattern: paint_tracery(), scenery: Square() } }
 
 // Catches up with the play, after `seconds` have passed.
 pub fn Picture.update(edit self, play: Play, try_number: Int, scene: Scene, seconds: F64) {
-  @tallies = count_votes(play.glass.panes, play.town.crowd_at(scene.time))
+  @crowd = play.town.crowd_at(scene.time)
+  @tallies = count_votes(play.glass.panes, @crowd)
   if @shapes_key != some((try_number, play.shapes_closed)) {
     @shapes_key = (try_number, play.shapes_closed)
     hearts = roomiest_points(play.glass.panes, play.town.crowd_at(1.0).map(chip => chip.at))
@@ -48,34 +65,57 @@ pub fn Picture.update(edit self, play: Play, try_number: Int, scene: Scene, seco
 }
 
 pub fn Picture.draw(self, pen: Pen, play: Play, scene: Scene) {
-  (width, height) = (F64(pen.canvas.width), F64(pen.canvas.height))
-  scale = min(width, height) / close_span
-  pen.reset_transform()
-  pen.clear_rect(0, 0, width, height)
-  pen.set_transform(scale, 0, 0, scale, width / 2.0, height / 2.0)
+  point_camera(pen, scene.pull_back)
   pen.line_cap = :round
   pen.line_join = :round
+  @scenery.draw_buildings(pen)
   @draw_window(pen, play, scene)
+  if scene.pull_back > 0.0 { @draw_celebration(pen, play, scene.pull_back) }
+}
+
+fn point_camera(pen: Pen, pull_back: F64) {
+  (width, height) = (F64(pen.canvas.width), F64(pen.canvas.height))
+  distance = ease(pull_back / 0.7)
+  scale = min(width, height) / (close_span + (wide_span - close_span) * distance)
+  pen.set_transform(
+    scale,
+    0,
+    0,
+    scale,
+    width / 2.0,
+    height / 2.0 - wide_centre_y * distance * scale,
+  )
 }
 
 fn Picture.draw_window(self, pen: Pen, play: Play, scene: Scene) {
   draw_frame(pen, scene.time)
-  draw_panes(pen, @shapes, 1.0)
-  pen.draw_image(@pattern, -window_radius, -window_radius, 2.0 * window_radius, 2.0 * window_radius)
+  @draw_glass(pen, play, 1.0 + 0.3 * scene.pull_back)
   for party in play.town.parties { draw_festivity(pen, party, scene.time, @seconds) }
-  if scene.shows_ghosts {
-    for chip in play.town.crowd_at(1.0) { draw_ghost(pen, chip) }
-  }
-
+  if scene.shows_ghosts { @draw_ghosts(pen, play) }
   draw_lead(pen, play.lines)
   draw_rim(pen)
-  if play.tick > 0 { @draw_labels(pen, play) }
-  for chip in play.town.crowd_at(scene.time) { draw_chip(pen, chip) }
+  if play.tick > 0 and scene.pull_back < 0.2 { @draw_labels(pen, play) }
+  for chip in @crowd { draw_chip(pen, chip) }
   if play.has_rung() { return }
 
   if play.lines.last() is some(line) { draw_heat(pen, line, max(play.tick - @last_pour_tick, 0)) }
   if scene.aim is some(aim) { draw_aim(pen, aim) }
   draw_bead(pen, play.bead.at, @seconds)
+}
+
+fn Picture.draw_glass(self, pen: Pen, play: Play, brightness: F64) {
+  draw_panes(pen, @shapes, brightness)
+  pen.draw_image(@pattern, -window_radius, -window_radius, 2.0 * window_radius, 2.0 * window_radius)
+  if play.tick == 0 { return }
+  for pane, warning in play.warnings() {
+    if warning is not none { draw_fractures(pen, @shapes[pane], play.time()) }
+  }
+}
+
+fn Picture.draw_ghosts(self, pen: Pen, play: Play) {
+  for i, chip in play.town.crowd_at(1.0) {
+    if chip.at.distance_to(@crowd[i].at) > 2.0 { draw_ghost(pen, chip) }
+  }
 }
 
 fn Picture.draw_labels(self, pen: Pen, play: Play) {
@@ -84,13 +124,25 @@ fn Picture.draw_labels(self, pen: Pen, play: Play) {
   size = max(0.72 * close_span / F64(shorter_side), 0.29)
   (warnings, forecast) = (play.warnings(), play.forecast())
   for pane, shape in @shapes {
-    if warnings[pane] is not none { draw_fractures(pen, shape, play.time()) }
-  }
-
-  for pane, shape in @shapes {
     draw_count(pen, shape.heart, size, wording.pane_name(pane), @tallies[pane])
     if warnings[pane] is some(flaw) {
       draw_warning(pen, shape.heart, size, wording.warning(flaw, forecast[pane]))
     }
   }
+}
+
+fn Picture.draw_celebration(self, pen: Pen, play: Play, pull_back: F64) {
+  sunshine = ease((pull_back - 0.3) / 0.5)
+  on_the_ground(pen, 0.85 * sunshine, () => {
+    @draw_glass(pen, play, 1.3)
+    draw_lead_shadow(pen, play.lines)
+    for chip in @crowd { draw_chip(pen, chip) }
+  })
+
+  @scenery.draw_paving(pen)
+
+  winner = count_seats(@tallies).leader()
+  draw_banners(pen, winner, ease((pull_back - 0.6) / 0.4), @seconds)
+  draw_onlookers(pen, play.town.roll(), winner, @seconds)
+  draw_shafts(pen, play.glass.panes, @shapes, sunshine, @seconds)
 }
