@@ -74,6 +74,7 @@ h2, h3 { font-family: var(--font-heading); letter-spacing: 0; }
 .checklist svg { flex: none; color: var(--dusk); }
 .checklist small { margin-left: auto; white-space: nowrap; color: var(--dusk); }
 .checklist .met :is(svg, small) { color: #5fe3b0; }
+.awards .met :is(svg, small) { color: var(--gold); fill: var(--gold); }
 
 .buttons { display: flex; flex-wrap: wrap; gap: 0.5rem; }
 .buttons button { flex: auto; min-height: 2.6rem; }
@@ -91,6 +92,19 @@ h2, h3 { font-family: var(--font-heading); letter-spacing: 0; }
 .panel .segmented { display: flex; width: 100%; }
 .panel .segmented button { flex: 1; }
 .returns :is(td, th) { height: auto; padding-block: 0.3rem; background: var(--night); }
+
+/* The dialogs */
+
+dialog { width: 36rem; background: #201a2e; color: var(--chalk); }
+
+.tour { display: grid; grid-template-columns: 1fr 1fr; gap: 0.35rem 0.5rem; }
+.tour h3 { grid-column: 1 / -1; margin-top: 0.5rem; font-size: 1.15rem; }
+.tour h3 small { margin-left: 0.4rem; font: 0.8rem var(--font-sans); color: var(--dusk); }
+.tour button { justify-content: space-between; height: auto; white-space: normal; text-align: left; }
+.tour button[aria-current=true] { box-shadow: inset 0 0 0 1px var(--gold); }
+.stars { color: var(--gold); white-space: nowrap; }
+
+:is(.buttons, .tour, footer) button:not(.primary, :hover, [aria-pressed=true]), .segmented { background: var(--stone); }
 
 /* An upright screen has the window above the panel, which scrolls by itself. */
 @media (max-aspect-ratio: 1/1) {

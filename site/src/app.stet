@@ -6,11 +6,13 @@ import ./keys
 import ./planning { Planning }
 import ./result { Result }
 import ./stage { Stage }
+import ./toolbar { Toolbar }
 
 view Page() {
   <main class="dark" on.keydown={keys.key_down(event)} on.keyup={keys.key_up(event)}>
     <header>
       <h1>"Lead Lines " <small>"Before the Bell"</small></h1>
+      <Toolbar/>
     </header>
     <div class="stage">
       <Stage/>

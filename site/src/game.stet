@@ -1,19 +1,21 @@
 // The state of the game, and the ways that it changes.
 import ./camera
+import ./progress
 import ./rehearsal
 import ./rules/bead { ticks_per_second }
 import ./rules/helm { Helm, Key }
 import ./rules/play { Play }
 import ./rules/point { Point }
 import ./rules/rounds
+import ./rules/stars
 
 const hurry_factor = 8.0
 
 pub type Phase = planning | driving | paused | rung
 
-pub var round_number = 0
+pub var round_number = progress.first_unwon_round()
 pub var try_number = 0
-pub var current = Play(rounds.all[0].town, rounds.all[0].goal)
+pub var current = Play(rounds.all[@round_number].town, rounds.all[@round_number].goal)
 pub var phase = Phase.planning
 pub var is_hurrying = false
 
@@ -30,7 +32,8 @@ pub live time = if @phase == :planning { rehearsal.time } else { @current.time()
 // learn.
 pub live shows_ghosts = @round_number < 2
 
-pub live has_won = @current.verdict() is some(:won)
+pub live round = rounds.all[@round_number]
+pub live earned = stars.award(@current, @round.route)
 pub live has_next_round = @round_number + 1 < rounds.all.size
 pub live aim = @controls.aim
 pub live seconds_left = (@current.town.bell_tick() - @current.tick).ceil_div(ticks_per_second)
@@ -38,7 +41,7 @@ pub live seconds_left = (@current.town.bell_tick() - @current.tick).ceil_div(tic
 pub fn open_round(number: Int) {
   @round_number = number
   @try_number += 1
-  @current = Play(rounds.all[number].town, rounds.all[number].goal)
+  @current = Play(@round.town, @round.goal)
   @phase = :planning
   rehearsal.rewind()
   camera.cut_to_window()
@@ -106,6 +109,7 @@ fn run_ticks(seconds: F64) {
 
 fn ring() {
   @phase = :rung
+  progress.record(@round, @earned.count())
   camera.begin_finale()
   let_go()
 }

@@ -6,6 +6,7 @@ import ./brief { RoundName }
 import ./camera { Shot }
 import ./game
 import ./rules/play { Play }
+import ./rules/stars
 import ./wording
 
 pub view Result() {
@@ -17,6 +18,7 @@ pub view Result() {
       <h2>{@outcome.0}</h2>
     </hgroup>
     <p id="reason">{@outcome.1}</p>
+    if game.earned.is_won { <Awards/> }
   </div>
   <NextSteps/>
   <div class="actions">
@@ -31,8 +33,31 @@ pub view Result() {
   </div>
 }
 
+view Awards() {
+  live even = stars.even_range(game.current.commission)
+
+  <ul class="checklist awards">
+    <Award is_earned={game.earned.is_won} standing="earned">"Win the round"</Award>
+    <Award
+      is_earned={game.earned.is_even}
+      standing={if game.earned.is_even { "earned" } else { "missed" }}
+    >
+      "With {@even.0} to {@even.1} people in each pane"
+    </Award>
+    <Award is_earned={game.earned.is_thrifty} standing="{stars.feet_used(game.current)} used">
+      "With at most {stars.feet_allowed(game.round.route)} feet of lead"
+    </Award>
+  </ul>
+}
+
+view Award(is_earned: Bool, standing: Str, children: view()) {
+  <li class.met={is_earned}>
+    <Icon name={icons.star}/><span>children()</span>" "<small>{standing}</small>
+  </li>
+}
+
 view NextSteps() {
-  live can_go_on = game.has_won and game.has_next_round
+  live can_go_on = game.earned.is_won and game.has_next_round
 
   <div class="buttons">
     if @can_go_on {

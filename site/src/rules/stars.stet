@@ -1,0 +1,48 @@
+// A window earns a star for winning, and a winner can earn two more for craft.
+import ./bead { glass_speed }
+import ./commission { Commission }
+import ./play { Play }
+import ./routes { Route }
+
+// The window is twenty feet across.
+const units_per_foot = 10.0
+
+// An even pane is within this many people of an equal share.
+const even_margin = 3
+
+pub data Stars { is_won: Bool, is_even: Bool, is_thrifty: Bool }
+
+pub fn Stars.count(self) -> Int {
+  [@is_won, @is_even, @is_thrifty].count(is_earned => is_earned)
+}
+
+pub fn award(finished: Play, route: Route) -> Stars {
+  is_won = finished.verdict() is some(:won)
+  (fewest, most) = even_range(finished.commission)
+  Stars {
+    is_won,
+    is_even: is_won and finished.tallies().all(tally => fewest <= tally.total() <= most),
+    is_thrifty: is_won and feet_used(finished) <= feet_allowed(route),
+  }
+}
+
+pub fn even_range(order: Commission) -> (Int, Int) {
+  share = order.voters.total() / order.panes
+  (share - even_margin, share + even_margin)
+}
+
+pub fn feet_used(current: Play) -> Int {
+  in_feet(F64(current.lines.sum(line => line.size - 1)) * glass_speed)
+}
+
+// This is a twentieth more than the length of the glazier's own route.
+pub fn feet_allowed(route: Route) -> Int {
+  var length = 0.0
+  for cut in route {
+    for i in 1..cut.size { length += cut[i - 1].distance_to(cut[i]) }
+  }
+
+  in_feet(length * 1.05)
+}
+
+fn in_feet(length: F64) -> Int { (length / units_per_foot).ceil().to_int_clamped() }
