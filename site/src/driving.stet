@@ -26,6 +26,12 @@ pub view Driving() {
       </button>
       <button on.click={game.restart()}><Icon name={icons.rotate_ccw}/>"Start again"</button>
     </div>
-    <p class="advice" role="status">{wording.advice(game.current)}</p>
+    <p class="advice" role="status">
+      if game.is_watching {
+        "The master glazier has the bead."
+      } else {
+        {wording.advice(game.current)}
+      }
+    </p>
   </div>
 }

@@ -2,7 +2,8 @@
 import ./camera
 import ./progress
 import ./rehearsal
-import ./rules/bead { ticks_per_second }
+import ./rules/bead { Steering, ticks_per_second }
+import ./rules/glazier { Glazier }
 import ./rules/helm { Helm, Key }
 import ./rules/play { Play }
 import ./rules/point { Point }
@@ -18,8 +19,12 @@ pub var try_number = 0
 pub var current = Play(rounds.all[@round_number].town, rounds.all[@round_number].goal)
 pub var phase = Phase.planning
 pub var is_hurrying = false
+pub var shows_chalk = false
 
 var controls = Helm()
+
+// While the player watches, this steers in place of the controls.
+var demonstrator: Glazier? = none
 
 // The part of a tick that has passed but not been played. It starts at a half, so that at 60 frames
 // a second a little jitter doesn't give some frames two ticks and others none.
@@ -30,15 +35,19 @@ pub live time = if @phase == :planning { rehearsal.time } else { @current.time()
 
 // The first town marks where everyone will be at the bell. After that, it's for the player to
 // learn.
-pub live shows_ghosts = @round_number < 2
+pub live shows_ghosts = @round_number < 2 or @shows_chalk or @is_watching
 
 pub live round = rounds.all[@round_number]
 pub live earned = stars.award(@current, @round.route)
 pub live has_next_round = @round_number + 1 < rounds.all.size
+pub live is_watching = @demonstrator is not none
+live can_steer = @phase == :driving and not @is_watching
 pub live aim = @controls.aim
 pub live seconds_left = (@current.town.bell_tick() - @current.tick).ceil_div(ticks_per_second)
 
 pub fn open_round(number: Int) {
+  if number != @round_number { @shows_chalk = false }
+  @demonstrator = none
   @round_number = number
   @try_number += 1
   @current = Play(@round.town, @round.goal)
@@ -53,6 +62,14 @@ pub fn restart() { open_round(@round_number) }
 pub fn drive() {
   if @phase is :planning | :paused { @phase = :driving }
 }
+
+pub fn watch_glazier() {
+  restart()
+  @demonstrator = Glazier(@round.route)
+  drive()
+}
+
+pub fn toggle_chalk() { @shows_chalk = not @shows_chalk }
 
 pub fn pause() {
   if @phase == :driving { @phase = :paused }
@@ -73,13 +90,13 @@ fn let_go() {
 }
 
 pub fn press(pointer: Int, at: Point) {
-  if @phase != :driving { return }
+  if not @can_steer { return }
   @is_hurrying = false
   @controls.press(pointer, at)
 }
 
 pub fn key_down(key: Key) {
-  if @phase != :driving { return }
+  if not @can_steer { return }
   @is_hurrying = false
   @controls.key_down(key)
 }
@@ -101,15 +118,21 @@ fn run_ticks(seconds: F64) {
   @spare_ticks += seconds * F64(ticks_per_second)
   while @spare_ticks >= 1.0 {
     @spare_ticks -= 1.0
-    @current.advance(@controls.steer(@current.bead))
+    steering = next_steering()
+    @current.advance(steering)
   }
 
   if @current.has_rung() { ring() }
 }
 
+fn next_steering() -> Steering {
+  if edit @demonstrator is some(master) { return master.steer(@current.bead) }
+  @controls.steer(@current.bead)
+}
+
 fn ring() {
   @phase = :rung
-  progress.record(@round, @earned.count())
+  if not @is_watching { progress.record(@round, @earned.count()) }
   camera.begin_finale()
   let_go()
 }

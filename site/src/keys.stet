@@ -3,12 +3,13 @@ import widgets/shortcuts { Command }
 import ./game
 import ./rules/helm { Key }
 
-pub type Shortcut = pause | hurry | restart
+pub type Shortcut = pause | hurry | restart | chalk
 
 pub const commands: List<Command<Shortcut>> = [
   Command { id: Shortcut.pause, label: "Pause, or carry on", keys: "p" },
   Command { id: Shortcut.hurry, label: "Hurry to the bell", keys: "b" },
   Command { id: Shortcut.restart, label: "Start the round again", keys: "r" },
+  Command { id: Shortcut.chalk, label: "Chalk a route", keys: "c" },
 ]
 
 var listener = shortcuts.Listener()
@@ -40,6 +41,7 @@ fn run(shortcut: Shortcut) {
   match shortcut {
     :pause => game.toggle_pause()
     :hurry => game.toggle_hurry()
+    :chalk => game.toggle_chalk()
     :restart => game.restart()
   }
 }

@@ -1,6 +1,7 @@
 // What the panel offers before the lead is poured.
 import icons { Icon }
 import ./game
+import ./hints { Hints }
 import ./rehearsal
 
 pub view Planning() {
@@ -9,6 +10,7 @@ pub view Planning() {
     <button class="primary" autofocus on.click={game.drive()}>
       <Icon name={icons.flame}/>"Pour the lead"
     </button>
+    <Hints/>
   </div>
 }
 

@@ -18,7 +18,7 @@ pub view Result() {
       <h2>{@outcome.0}</h2>
     </hgroup>
     <p id="reason">{@outcome.1}</p>
-    if game.earned.is_won { <Awards/> }
+    if game.earned.is_won and not game.is_watching { <Awards/> }
   </div>
   <NextSteps/>
   <div class="actions">
@@ -57,7 +57,7 @@ view Award(is_earned: Bool, standing: Str, children: view()) {
 }
 
 view NextSteps() {
-  live can_go_on = game.earned.is_won and game.has_next_round
+  live can_go_on = game.earned.is_won and game.has_next_round and not game.is_watching
 
   <div class="buttons">
     if @can_go_on {
@@ -76,7 +76,8 @@ view NextSteps() {
       aria-describedby="reason"
       on.click={game.restart()}
     >
-      <Icon name={icons.rotate_ccw}/>"Try again"
+      <Icon name={icons.rotate_ccw}/>
+      if game.is_watching { "Your turn" } else { "Try again" }
     </button>
   </div>
 }

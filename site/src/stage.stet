@@ -31,13 +31,7 @@ fn animate(canvas: HTMLCanvasElement) {
   var painting = Picture()
   var last_frame: F64? = none, seconds = 0.0
   loop {
-    scene = Scene {
-      time: game.time,
-      pull_back: camera.pull_back,
-      aim: game.aim,
-      shows_ghosts: game.shows_ghosts,
-    }
-
+    scene = current_scene()
     fit_to_screen(canvas)
     painting.update(game.current, game.try_number, scene, seconds)
     painting.draw(pen, game.current, scene)
@@ -46,6 +40,16 @@ fn animate(canvas: HTMLCanvasElement) {
     seconds = min(now - (last_frame else now), longest_frame_ms) / 1000.0
     last_frame = now
     game.pass_time(seconds)
+  }
+}
+
+fn current_scene() -> Scene {
+  Scene {
+    time: game.time,
+    pull_back: camera.pull_back,
+    aim: game.aim,
+    shows_ghosts: game.shows_ghosts,
+    chalked: if game.shows_chalk and game.phase != :rung { game.round.route } else { [] },
   }
 }
 

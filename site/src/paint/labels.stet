@@ -36,7 +36,7 @@ fn draw_pill(pen: Pen, y: F64, width: F64, colour: Str) {
 
 fn font_of(height: Int) -> Text { "600 {height}px system-ui, sans-serif" }
 
-fn write(pen: Pen, text: Str, at: Point, height: Int, colour: Str) {
+pub fn write(pen: Pen, text: Str, at: Point, height: Int, colour: Str) {
   pen.font = font_of(height)
   pen.text_align = :center
   pen.text_baseline = :middle

@@ -4,10 +4,12 @@ import ../rules/grid { window_radius }
 import ../rules/outing { ease }
 import ../rules/play { Play }
 import ../rules/point { Point }
+import ../rules/routes { Route }
 import ../rules/tally { Chip, Tally, count_seats, count_votes }
 import ../wording
 import ./banners { draw_banners, draw_onlookers }
 import ./carnival { draw_festivity }
+import ./chalk_route { draw_chalk_route }
 import ./chips { draw_chip, draw_ghost }
 import ./drawing { Pen }
 import ./frame { draw_frame, draw_rim }
@@ -33,6 +35,8 @@ pub data Scene {
   pull_back: F64,
   aim: Point?,
   shows_ghosts: Bool,
+  // This is empty unless the player has asked for it.
+  chalked: Route,
 }
 
 pub type Picture {
@@ -92,6 +96,7 @@ fn Picture.draw_window(self, pen: Pen, play: Play, scene: Scene) {
   @draw_glass(pen, play, 1.0 + 0.3 * scene.pull_back)
   for party in play.town.parties { draw_festivity(pen, party, scene.time, @seconds) }
   if scene.shows_ghosts { @draw_ghosts(pen, play) }
+  draw_chalk_route(pen, scene.chalked)
   draw_lead(pen, play.lines)
   draw_rim(pen)
   if play.tick > 0 and scene.pull_back < 0.2 { @draw_labels(pen, play) }

@@ -1,0 +1,40 @@
+import test_tabs { css, wait }
+import ./player { click_at, colour_at, hurry_to_bell, open_game }
+import ./rules/point { Point }
+import ./rules/rounds
+
+with test_tabs
+
+test "the glazier wins on the real page, can't be jogged, and earns the player nothing" {
+  set_time_limit(120s)
+  tab = open_game()
+  tab.click("Watch the glazier")
+  wait(1s)
+  click_at(tab, Point(0, 0))
+  tab.press("up")
+  hurry_to_bell(tab)
+  expect tab.texts(css("h2")) == ["Amber steals it!"]
+  expect tab.stored(:local, "progress") is none and not tab.is_visible("Next round")
+
+  // The glazier lets go of the bead for the player's own turn.
+  tab.click("Your turn")
+  tab.click("Pour the lead")
+  hurry_to_bell(tab)
+  expect tab.texts(css("h2")) == ["Too few panes"]
+}
+
+test "chalk stays for another try at the same round, and is wiped for a different one" {
+  set_time_limit(120s)
+  tab = open_game()
+  first_number = rounds.all[0].route[0][0] * 1.08 + Point(3.2, 0)
+  expect colour_at(tab, first_number).r < 200
+  tab.click("Chalk a route")
+  tab.click("Pour the lead")
+  tab.click("Start again")
+  wait(400ms)
+  expect colour_at(tab, first_number).r == 255
+
+  tab.click("Towns")
+  tab.click("Bunbury: Make it fair, 0 stars")
+  expect tab.attribute("Chalk a route", "aria-pressed") == "false"
+}
