@@ -97,6 +97,9 @@ h2, h3 { font-family: var(--font-heading); letter-spacing: 0; }
 
 dialog { width: 36rem; background: #201a2e; color: var(--chalk); }
 
+.help h2 { outline: none; }
+.help h3 { color: var(--gold); font-size: 1.15rem; }
+
 .tour { display: grid; grid-template-columns: 1fr 1fr; gap: 0.35rem 0.5rem; }
 .tour h3 { grid-column: 1 / -1; margin-top: 0.5rem; font-size: 1.15rem; }
 .tour h3 small { margin-left: 0.4rem; font: 0.8rem var(--font-sans); color: var(--dusk); }

@@ -2,14 +2,16 @@
 import widgets/shortcuts { Command }
 import ./game
 import ./rules/helm { Key }
+import ./toolbar
 
-pub type Shortcut = pause | hurry | restart | chalk
+pub type Shortcut = pause | hurry | restart | chalk | help
 
 pub const commands: List<Command<Shortcut>> = [
   Command { id: Shortcut.pause, label: "Pause, or carry on", keys: "p" },
   Command { id: Shortcut.hurry, label: "Hurry to the bell", keys: "b" },
   Command { id: Shortcut.restart, label: "Start the round again", keys: "r" },
   Command { id: Shortcut.chalk, label: "Chalk a route", keys: "c" },
+  Command { id: Shortcut.help, label: "How to play", keys: "?" },
 ]
 
 var listener = shortcuts.Listener()
@@ -42,6 +44,7 @@ fn run(shortcut: Shortcut) {
     :pause => game.toggle_pause()
     :hurry => game.toggle_hurry()
     :chalk => game.toggle_chalk()
+    :help => toolbar.show(:help)
     :restart => game.restart()
   }
 }

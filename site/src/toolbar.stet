@@ -2,9 +2,10 @@
 import icons { Icon }
 import widgets/tooltips
 import ./game
+import ./help { Help }
 import ./tour { Tour }
 
-pub type Sheet = towns
+pub type Sheet = towns | help
 
 var open_sheet: Sheet? = none
 
@@ -17,9 +18,19 @@ pub view Toolbar() {
   <button class="ghost icon" aria-label="Towns" data-tip="Choose a town" on.click={show(:towns)}>
     <Icon name={icons.map}/>
   </button>
+  <button
+    class="ghost icon"
+    aria-label="How to play"
+    data-tip="How to play"
+    data-tip-keys="?"
+    on.click={show(:help)}
+  >
+    <Icon name={icons.circle_question_mark}/>
+  </button>
   <tooltips.Tooltips/>
   match @open_sheet {
     some(:towns) => <Tour on.close={@open_sheet = none}/>
+    some(:help) => <Help on.close={@open_sheet = none}/>
     none => {}
   }
 }

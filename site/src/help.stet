@@ -1,0 +1,38 @@
+// How to play.
+import widgets/dialog
+import widgets/shortcuts
+import ./keys
+
+pub view Help(on.close) {
+  <dialog.Dialog aria-label="How to play" class="help" on.close={on.close()}>
+    <h2 tabindex="-1" autofocus>"How to play"</h2>
+    <p>
+      "The town is voting on next year's banners. Your trail of lead divides it into panes. "
+      "Each pane goes to the colour that has more people in it "
+      <strong>"when the bell rings"</strong>
+      ", and a tied pane goes to nobody."
+    </p>
+    <h3>"Steering"</h3>
+    <p>
+      "The bead never stops, but it leaves no line while it runs round the frame. "
+      "Hold the pointer on the frame to call it there, and then drag or click on the glass to lead it across."
+    </p>
+    <p>
+      "With keys, "
+      <kbd>"↑"</kbd>
+      " leaves the frame, and "
+      <kbd>"←"</kbd>
+      " and "
+      <kbd>"→"</kbd>
+      " turn."
+    </p>
+    <h3>"Cracks"</h3>
+    <p>
+      "A pane with too many or too few people cracks at the bell, and that loses the round. "
+      "It shows a warning from the moment that you close it. Tiny scraps just fill with solder."
+    </p>
+    <h3>"Shortcuts"</h3>
+    <shortcuts.Sheet commands={keys.commands}/>
+    <footer><button on.click={on.close()}>"Close"</button></footer>
+  </dialog.Dialog>
+}

@@ -1,0 +1,26 @@
+import test_tabs { css, role, wait }
+import ./player { open_game, seconds_shown, started_game }
+
+with test_tabs
+
+test "the help pauses the round, and keys pressed in it don't reach the game" {
+  set_time_limit(120s)
+  tab = started_game()
+  tab.press("?")
+  expect tab.is_visible(role(:dialog, "How to play"))
+  tab.press("p")
+  tab.press("r")
+  wait(2s)
+  tab.click("Close")
+  expect tab.is_visible("Paused") and seconds_shown(tab) == 35
+}
+
+test "on a phone, the whole window and the button that starts it are on the first screen" {
+  set_time_limit(120s)
+  tab = open_game()
+  tab.resize(390, 760)
+  expect not tab.overflows_horizontally(css("html"))
+    and not tab.overflows_horizontally(css(".panel"))
+  (glass, button) = (tab.bounding_box(css("canvas")), tab.bounding_box("Pour the lead"))
+  expect glass.width == 390.0 and glass.height == 390.0 and button.y + button.height <= 760.0
+}
