@@ -32,7 +32,7 @@ main > header {
   border-bottom: 1px solid var(--stone);
 }
 
-h1 { margin-right: auto; font-size: 1.8rem; line-height: 1; letter-spacing: 0; color: var(--gold); }
+h1 { margin: 0 auto 0 0; font-size: 1.8rem; line-height: 1; letter-spacing: 0; color: var(--gold); }
 h1 small { display: block; margin-top: 0.2rem; font: italic 400 1.05rem var(--font-heading); color: var(--dusk); }
 
 /* The window */
@@ -91,17 +91,20 @@ h2, h3 { font-family: var(--font-heading); letter-spacing: 0; }
 
 .panel .segmented { display: flex; width: 100%; }
 .panel .segmented button { flex: 1; }
-.returns :is(td, th) { height: auto; padding-block: 0.3rem; background: var(--night); }
+.returns { --background: var(--night); --card: var(--night); }
+.returns :is(td, th) { height: auto; padding-block: 0.3rem; }
 
 /* The dialogs */
 
 dialog { width: 36rem; background: #201a2e; color: var(--chalk); }
+dialog h2 { font-size: 1.6rem; }
 
+.help p { color: inherit; }
 .help h2 { outline: none; }
 .help h3 { color: var(--gold); font-size: 1.15rem; }
 
 .tour { display: grid; grid-template-columns: 1fr 1fr; gap: 0.35rem 0.5rem; }
-.tour h3 { grid-column: 1 / -1; margin-top: 0.5rem; font-size: 1.15rem; }
+.tour h3 { grid-column: 1 / -1; margin: 0.8rem 0 0; font-size: 1.15rem; }
 .tour h3 small { margin-left: 0.4rem; font: 0.8rem var(--font-sans); color: var(--dusk); }
 .tour button { justify-content: space-between; height: auto; white-space: normal; text-align: left; }
 .tour button[aria-current=true] { box-shadow: inset 0 0 0 1px var(--gold); }

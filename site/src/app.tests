@@ -33,7 +33,7 @@ test "one cut is too few, and the pane that had a warning cracks" {
   wait(1s)
   expect tab.texts(css(".advice")) == ["Lead the bead on to the frame to close a pane."]
   wait(6s)
-  expect tab.texts(css(".checklist small")) == ["2 so far", "1 will crack", "ruby 1, amber 1"]
+  expect tab.texts(css(".checklist small")) == ["2 so far", "1 will crack", "now ruby 1, amber 1"]
   expect tab.count(css(".checklist .met")) == 0
 
   hurry_to_bell(tab)

@@ -41,7 +41,7 @@ view Checklist() {
     <Condition is_met={@cracks == 0} standing="{@cracks} will crack">
       "Put {@order.fewest()} to {@order.most()} people in each"
     </Condition>
-    <Condition is_met={@order.is_met_by(@seats)} standing={wording.score(@seats)}>
+    <Condition is_met={@order.is_met_by(@seats)} standing="now {wording.score(@seats)}">
       {wording.wanted_result(@order)}
     </Condition>
   </ul>

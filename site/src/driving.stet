@@ -28,7 +28,7 @@ pub view Driving() {
     </div>
     <p class="advice" role="status">
       if game.is_watching {
-        "The master glazier has the bead."
+        "The master glazier has the bead. Hurry skips ahead to the result."
       } else {
         {wording.advice(game.current)}
       }

@@ -116,5 +116,5 @@ test "only the pane that will be too full at the bell has a warning under its la
   // The left half has 19 people now, and the right has 8. At the bell they'll have 11 and 16.
   model = halved()
   hearts = roomiest_points(model.glass.panes, model.town.crowd_at(1.0).map(chip => chip.at))
-  expect hearts.map(heart => colour_at(tab, heart + Point(0, 11.8)).b > 200) == [false, true]
+  expect hearts.map(heart => colour_at(tab, heart + Point(0, 10.4)).b > 200) == [false, true]
 }

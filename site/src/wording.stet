@@ -32,7 +32,7 @@ pub fn advice(current: Play) -> Text {
   }
 
   if made == wanted {
-    return "That's every pane. Leave the bead on the frame, and wait for the bell."
+    return "That's every pane. Leave the bead on the frame, and wait or hurry to the bell."
   }
 
   if current.bead.is_on_frame() {

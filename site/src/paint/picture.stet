@@ -99,8 +99,8 @@ fn Picture.draw_window(self, pen: Pen, play: Play, scene: Scene) {
   draw_chalk_route(pen, scene.chalked)
   draw_lead(pen, play.lines)
   draw_rim(pen)
-  if play.tick > 0 and scene.pull_back < 0.2 { @draw_labels(pen, play) }
   for chip in @crowd { draw_chip(pen, chip) }
+  if play.tick > 0 and scene.pull_back < 0.2 { @draw_labels(pen, play) }
   if play.has_rung() { return }
 
   if play.lines.last() is some(line) { draw_heat(pen, line, max(play.tick - @last_pour_tick, 0)) }
@@ -126,7 +126,7 @@ fn Picture.draw_ghosts(self, pen: Pen, play: Play) {
 fn Picture.draw_labels(self, pen: Pen, play: Play) {
   // Labels shrink with the window, but only as far as they can still be read.
   shorter_side = max(min(pen.canvas.client_width, pen.canvas.client_height), 1)
-  size = max(0.72 * close_span / F64(shorter_side), 0.29)
+  size = max(0.64 * close_span / F64(shorter_side), 0.29)
   (warnings, forecast) = (play.warnings(), play.forecast())
   for pane, shape in @shapes {
     draw_count(pen, shape.heart, size, wording.pane_name(pane), @tallies[pane])
