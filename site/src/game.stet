@@ -3,12 +3,14 @@ import ./camera
 import ./progress
 import ./rehearsal
 import ./rules/bead { Steering, ticks_per_second }
+import ./rules/cues { cues_since }
 import ./rules/glazier { Glazier }
 import ./rules/helm { Helm, Key }
 import ./rules/play { Play }
 import ./rules/point { Point }
 import ./rules/rounds
 import ./rules/stars
+import ./sound
 
 const hurry_factor = 8.0
 
@@ -60,6 +62,7 @@ pub fn open_round(number: Int) {
 pub fn restart() { open_round(@round_number) }
 
 pub fn drive() {
+  sound.warm_up()
   if @phase is :planning | :paused { @phase = :driving }
 }
 
@@ -115,6 +118,7 @@ pub fn pass_time(seconds: F64) {
 }
 
 fn run_ticks(seconds: F64) {
+  (last_tick, last_panes) = (@current.tick, @current.glass.panes.count)
   @spare_ticks += seconds * F64(ticks_per_second)
   while @spare_ticks >= 1.0 {
     @spare_ticks -= 1.0
@@ -122,6 +126,7 @@ fn run_ticks(seconds: F64) {
     @current.advance(steering)
   }
 
+  for cue in cues_since(@current, last_tick, last_panes) { sound.make(cue) }
   if @current.has_rung() { ring() }
 }
 

@@ -2,15 +2,17 @@
 import widgets/shortcuts { Command }
 import ./game
 import ./rules/helm { Key }
+import ./sound
 import ./toolbar
 
-pub type Shortcut = pause | hurry | restart | chalk | help
+pub type Shortcut = pause | hurry | restart | chalk | mute | help
 
 pub const commands: List<Command<Shortcut>> = [
   Command { id: Shortcut.pause, label: "Pause, or carry on", keys: "p" },
   Command { id: Shortcut.hurry, label: "Hurry to the bell", keys: "b" },
   Command { id: Shortcut.restart, label: "Start the round again", keys: "r" },
   Command { id: Shortcut.chalk, label: "Chalk a route", keys: "c" },
+  Command { id: Shortcut.mute, label: "Mute", keys: "m" },
   Command { id: Shortcut.help, label: "How to play", keys: "?" },
 ]
 
@@ -44,6 +46,7 @@ fn run(shortcut: Shortcut) {
     :pause => game.toggle_pause()
     :hurry => game.toggle_hurry()
     :chalk => game.toggle_chalk()
+    :mute => sound.toggle_mute()
     :help => toolbar.show(:help)
     :restart => game.restart()
   }

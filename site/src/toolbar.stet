@@ -3,6 +3,7 @@ import icons { Icon }
 import widgets/tooltips
 import ./game
 import ./help { Help }
+import ./sound
 import ./tour { Tour }
 
 pub type Sheet = towns | help
@@ -15,8 +16,8 @@ pub fn show(sheet: Sheet) {
 }
 
 pub view Toolbar() {
-  <button class="ghost icon" aria-label="Towns" data-tip="Choose a town" on.click={show(:towns)}>
-    <Icon name={icons.map}/>
+  <button class="ghost" on.click={show(:towns)}>
+    <Icon name={icons.map}/>"Towns"
   </button>
   <button
     class="ghost icon"
@@ -26,6 +27,16 @@ pub view Toolbar() {
     on.click={show(:help)}
   >
     <Icon name={icons.circle_question_mark}/>
+  </button>
+  <button
+    class="ghost icon"
+    aria-label="Mute"
+    aria-pressed={sound.is_muted}
+    data-tip="Mute"
+    data-tip-keys="M"
+    on.click={sound.toggle_mute()}
+  >
+    <Icon name={if sound.is_muted { icons.volume_x } else { icons.volume_2 }}/>
   </button>
   <tooltips.Tooltips/>
   match @open_sheet {
