@@ -91,7 +91,7 @@ h2, h3 { font-family: var(--font-heading); letter-spacing: 0; }
 
 .panel .segmented { display: flex; width: 100%; }
 .panel .segmented button { flex: 1; }
-.returns { --background: var(--night); --card: var(--night); }
+.returns, .returns :is(div, table, thead, tbody, tr, th, td) { background: none; }
 .returns :is(td, th) { height: auto; padding-block: 0.3rem; }
 
 /* The dialogs */
@@ -127,4 +127,8 @@ dialog h2 { font-size: 1.6rem; }
   .story { display: none; }
   .checklist li { padding: 0.2rem 0; }
   .countdown strong { font-size: 1.6rem; }
+}
+
+@media (max-width: 32rem) {
+  .tour button { flex-direction: column; gap: 0; padding-inline: 0; font-size: 0.85rem; }
 }

@@ -18,12 +18,11 @@ view Page() {
       <Stage/>
       if game.phase == :paused { <p class="notice">"Paused"</p> }
     </div>
-    <div class="panel">
-      match game.phase {
-        :planning => { <Brief/><Planning/> }
-        :driving | :paused => { <Brief/><Driving/> }
-        :rung => <Result/>
-      }
-    </div>
+    // Each has a panel of its own, so that it starts scrolled to the top.
+    match game.phase {
+      :planning => <div class="panel" key={game.try_number}><Brief/><Planning/></div>
+      :driving | :paused => <div class="panel"><Brief/><Driving/></div>
+      :rung => <div class="panel"><Result/></div>
+    }
   </main>
 }

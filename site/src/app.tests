@@ -23,7 +23,7 @@ test "a few clicks win the first round, and the next asks for a fair result from
   tab.press("enter")
   expect tab.texts(css("h2")) == ["Make it fair"]
   expect tab.texts(css(".voters span")) == ["◆ 16 vote ruby", "● 11 vote amber"]
-  expect tab.is_visible("Give ruby 2 panes and amber 1")
+  expect tab.is_visible("Give ruby 2 and amber 1")
 }
 
 test "one cut is too few, and the pane that had a warning cracks" {

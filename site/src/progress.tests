@@ -36,7 +36,7 @@ test "the list of towns pauses the round, and any other can be chosen from it" {
   tab.click("Great Tracery: Make it fair, 0 stars")
   expect not tab.is_visible(role(:dialog)) and tab.is_visible("Pour the lead")
   expect tab.texts(css(".checklist li"))
-    == ["Cut the glass into 7 panes", "Put 6 to 18 people in each", "Give ruby 4 panes and amber 3"]
+    == ["Cut the glass into 7 panes", "Put 6 to 18 people in each", "Give ruby 4 and amber 3"]
 }
 
 test "damaged progress doesn't stop the game" {

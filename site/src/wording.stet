@@ -20,7 +20,7 @@ pub fn score(seats: Tally) -> Text { "ruby {seats.ruby}, amber {seats.amber}" }
 pub fn wanted_result(order: Commission) -> Text {
   match order.goal {
     :upset => "Give amber the most panes"
-    :fair => "Give ruby {order.fair_seats().ruby} panes and amber {order.fair_seats().amber}"
+    :fair => "Give ruby {order.fair_seats().ruby} and amber {order.fair_seats().amber}"
   }
 }
 

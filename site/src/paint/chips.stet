@@ -5,7 +5,7 @@ import ../rules/tally { Chip, Vote }
 import ./drawing { Pen, disc, fill, ink, stroke, trace_circle, trace_shape }
 
 pub table colour_of(vote: Vote) -> Str {
-  :ruby  => "#ff4570"
+  :ruby  => "#ff5a80"
   :amber => "#ffcf3f"
 }
 

@@ -9,7 +9,7 @@ import ./drawing { Pen }
 data Colour { red: F64, green: F64, blue: F64 }
 Colour is vector
 
-const ruby_glass = Colour { red: 186, green: 18, blue: 66 }
+const ruby_glass = Colour { red: 172, green: 14, blue: 60 }
 const amber_glass = Colour { red: 255, green: 146, blue: 10 }
 const tied_glass = Colour { red: 70, green: 122, blue: 160 }
 
@@ -52,7 +52,7 @@ pub fn PaneShape.follow(edit self, tally: Tally, seconds: F64) {
   @lean += (lean_of(tally) - @lean).clamp(-6.0 * seconds, 6.0 * seconds)
 }
 
-// The pane's red, green and blue, as in "186 18 66".
+// The pane's red, green and blue, as in "172 14 60".
 pub fn PaneShape.rgb(self, brightness: F64) -> Text {
   full = if @lean < 0.0 { ruby_glass } else { amber_glass }
   mixed = (tied_glass + (full - tied_glass) * @lean.abs()) * brightness
