@@ -1,5 +1,6 @@
 import test_tabs { BrowserTab, css, role, wait }
-import ./player { hurry_to_bell, open_game, started_game, win_first_round }
+import ./rules/rounds
+import ./player { cut, hurry_to_bell, open_game, started_game, win_first_round }
 
 with test_tabs
 
@@ -55,4 +56,24 @@ test "the buttons pause, carry on and start again" {
   expect not tab.is_visible("Paused") and tab.texts(role(:timer)) == ["34"]
   tab.click("Start again")
   expect tab.is_visible("Pour the lead")
+}
+
+test "the last round can be won by clicking along its route, and leads to the list of stars" {
+  set_time_limit(240s)
+  tab = open_game()
+  tab.click("Towns")
+  tab.click("Great Tracery: Make it fair, 0 stars")
+  tab.click("Pour the lead")
+  for corners in rounds.all[11].route { cut(tab, corners) }
+  wait(1s)
+  expect tab.texts(css(".checklist .met small"))[..2] == ["7 so far", "0 will crack"]
+  hurry_to_bell(tab)
+  expect tab.is_visible("The panes went ruby 4, amber 3. That's each colour's share of the town.")
+  tab.click("See all your stars")
+  expect tab.texts(css(".stars"))[11].starts_with("★")
+}
+
+test "pressing things at random breaks nothing" {
+  set_time_limit(240s)
+  open_game().run_random_steps(40)
 }

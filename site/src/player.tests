@@ -62,10 +62,10 @@ pub fn hurry_to_bell(tab: BrowserTab) {
 }
 
 // Holds the bead at the first corner, and then clicks each of the others in turn.
-fn cut(tab: BrowserTab, corners: [Point]) {
+pub fn cut(tab: BrowserTab, corners: [Point]) {
   point_to(tab, corners[0])
   tab.pointer_down()
-  wait(3500ms)
+  wait(4200ms)
   tab.pointer_up()
   for i in 1..corners.size {
     click_at(tab, corners[i])

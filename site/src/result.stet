@@ -7,6 +7,7 @@ import ./camera { Shot }
 import ./game
 import ./rules/play { Play }
 import ./rules/stars
+import ./toolbar
 import ./wording
 
 pub view Result() {
@@ -56,18 +57,18 @@ view Award(is_earned: Bool, standing: Str, children: view()) {
   </li>
 }
 
+fn go_on() {
+  if game.has_next_round { game.open_round(game.round_number + 1) } else { toolbar.show(:towns) }
+}
+
 view NextSteps() {
-  live can_go_on = game.earned.is_won and game.has_next_round and not game.is_watching
+  live can_go_on = game.earned.is_won and not game.is_watching
 
   <div class="buttons">
     if @can_go_on {
-      <button
-        class="primary"
-        autofocus
-        aria-describedby="reason"
-        on.click={game.open_round(game.round_number + 1)}
-      >
-        "Next round"<Icon name={icons.arrow_right}/>
+      <button class="primary" autofocus aria-describedby="reason" on.click={go_on()}>
+        if game.has_next_round { "Next round" } else { "See all your stars" }
+        <Icon name={icons.arrow_right}/>
       </button>
     }
     <button

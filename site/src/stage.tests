@@ -2,7 +2,7 @@ import test_tabs { css, wait }
 import ./paint/roomiest { roomiest_points }
 import ./rules/play { halved }
 import ./player {
-  click_at, colour_at, open_game, pixel_of, point_to, seconds_shown, seen_at, started_game,
+  click_at, colour_at, cut, open_game, pixel_of, point_to, seconds_shown, seen_at, started_game,
 }
 
 with test_tabs
@@ -117,4 +117,12 @@ test "only the pane that will be too full at the bell has a warning under its la
   model = halved()
   hearts = roomiest_points(model.glass.panes, model.town.crowd_at(1.0).map(chip => chip.at))
   expect hearts.map(heart => colour_at(tab, heart + Point(0, 10.4)).b > 200) == [false, true]
+}
+
+test "a pane where nobody leads is blue" {
+  set_time_limit(120s)
+  tab = started_game()
+  cut(tab, [Point(105, 0), Point(30, 30), Point(20, 103)])
+  wait(1s)
+  expect seen_at(tab, Point(82, 16)) == :blue
 }
