@@ -52,6 +52,10 @@ pub fn Commission.judge(self, tallies: [Tally]) -> Verdict {
   spec amber_panes = tallies.count(tally => tally.amber > tally.ruby)
   spec is_sound = tallies.size == @panes and (every tally in tallies { @flaw(tally) is none })
   claim if result == :won { is_sound }
+  claim if result == :won and @voters.total() > 0 {
+    every tally in tallies { tally.ruby + tally.amber > 0 }
+  }
+
   claim if is_sound and @goal == :upset { (result == :won) == (amber_panes > ruby_panes) }
   claim if is_sound and @goal == :fair {
     (result == :won) == (ruby_panes == @fair_seats().ruby and amber_panes == @fair_seats().amber)

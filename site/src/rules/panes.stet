@@ -49,6 +49,7 @@ pub fn Panes.in_cell(self, cell: Int) -> Int? {
 // The pane in which someone who stands here is counted. On lead or solder, that's the nearest.
 pub fn Panes.at(self, point: Point) -> Int {
   claim 0 <= result < @count
+  claim if @numbers[cell_at(point)] != no_pane { result == @numbers[cell_at(point)] }
 
   if @in_cell(cell_at(point)) is some(pane) { return pane }
 
