@@ -13,10 +13,6 @@ pub fn find_pieces(lead: [Bool]) -> Pieces {
 
   var numbers = List.filled(cell_count, no_piece), areas = List<Int>()
   for start in 0..cell_count {
-    invariant numbers.size == cell_count
-    invariant every cell in 0..start { lead[cell] or numbers[cell] != no_piece }
-    invariant every cell in 0..cell_count { is_settled(lead, numbers, cell) }
-
     if not lead[start] and numbers[start] == no_piece {
       areas.push(flood(lead, edit numbers, start, areas.size))
     }

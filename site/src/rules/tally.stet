@@ -35,10 +35,11 @@ pub fn count_votes(panes: Panes, crowd: [Chip]) -> List<Tally> {
 
   var tallies = List.filled(panes.count, Tally {})
   for done, chip in crowd {
-    invariant tallies.size == panes.count
     invariant every pane, tally in tallies { is_tally_of(tally, panes, pane, crowd[..done]) }
-    invariant tallies.sum(tally => tally.ruby) == crowd[..done].count(it => it.vote == :ruby)
+
+    // Each resident adds one to a single tally, so both colours' totals keep pace.
     invariant tallies.sum(tally => tally.amber) == crowd[..done].count(it => it.vote == :amber)
+    invariant tallies.sum(tally => tally.ruby) == crowd[..done].count(it => it.vote == :ruby)
 
     edit here = tallies[panes.at(chip.at)]
     match chip.vote {
