@@ -38,3 +38,21 @@ test "chalk stays for another try at the same round, and is wiped for a differen
   tab.click("Bunbury: Make it fair, 0 stars")
   expect tab.attribute("Chalk a route", "aria-pressed") == "false"
 }
+
+test "outlines of the crowd at the bell are free in the first town, and come with chalk later" {
+  set_time_limit(120s)
+  (number, is_free) = each((1, true), (3, false))
+  town = rounds.all[number].town
+  tab = open_game()
+  tab.click("Towns")
+  tab.click("{town.name}: Make it fair, 0 stars")
+  tab.type("Time of day", "0")
+  wait(400ms)
+
+  // The arrows on the road are back where they were after three seconds.
+  spot = town.crowd_at(1.0)[0].at
+  before = colour_at(tab, spot)
+  tab.click("Chalk a route")
+  wait(3s)
+  expect (colour_at(tab, spot).r < before.r - 20) == not is_free
+}

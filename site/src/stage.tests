@@ -1,8 +1,9 @@
-import test_tabs { css, wait }
+import test_tabs { BrowserTab, css, wait }
 import ./paint/roomiest { roomiest_points }
 import ./rules/play { halved }
 import ./player {
-  click_at, colour_at, cut, open_game, pixel_of, point_to, seconds_shown, seen_at, started_game,
+  click_at, colour_at, cut, hurry_to_bell, open_game, pixel_of, point_to, seconds_shown, seen_at,
+  started_game,
 }
 
 with test_tabs
@@ -125,4 +126,38 @@ test "a pane where nobody leads is blue" {
   cut(tab, [Point(105, 0), Point(30, 30), Point(20, 103)])
   wait(1s)
   expect seen_at(tab, Point(82, 16)) == :blue
+}
+
+// Only a ruby count of two digits has ink this far to the right in its label.
+fn has_two_ruby_digits(tab: BrowserTab, heart: Point) -> Bool {
+  [-0.9, -0.3, 0.3, 0.6, 0.9].any(y => colour_at(tab, heart + Point(0.9, y)).b > 150)
+}
+
+test "the labels count who is there now, and only the cracked pane clouds over at the bell" {
+  set_time_limit(120s)
+  tab = started_game()
+  tab.resize(1280, 800)
+  tab.press("up")
+  wait(7s)
+  model = halved()
+  hearts = roomiest_points(model.glass.panes, model.town.crowd_at(1.0).map(chip => chip.at))
+
+  // Ruby has 14 and 2 now, and 6 and 10 at the bell.
+  expect hearts.map(heart => has_two_ruby_digits(tab, heart)) == [true, false]
+  hurry_to_bell(tab)
+  wait(600ms)
+  expect hearts.map(heart => has_two_ruby_digits(tab, heart)) == [false, true]
+  expect colour_at(tab, Point(-60, 55)).g < 55 < colour_at(tab, Point(20, 78)).g
+}
+
+test "a pause forgets a held key, whose release might never be heard" {
+  set_time_limit(120s)
+  tab = started_game()
+  tab.press("up")
+  wait(1s)
+  tab.key_down("left")
+  tab.press("p")
+  tab.press("p")
+  wait(6s)
+  expect seen_at(tab, Point(0, 20)) == :grey
 }
