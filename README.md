@@ -42,7 +42,7 @@ These are claims in site/src/rules/. They hold for any town and any steering, fo
 
 - **Every round can be won by a route you could really drive.** Each of the twelve has a route, which the tests drive through the real steering for all three stars. A clumsy driver, who thinks before each cut, misses each aim and reacts late, also wins each round in all of twenty tries, with over five seconds to spare. The first and last rounds are won by clicks on the real page. No test wins a round by keys alone.
 - The bead never stops, jumps or leaves the window.
-- Anyone who isn't under a line is counted on the side where they're seen.
+- After a straight cut, anyone who isn't under the line is counted on the side where they're seen.
 - No round's route would win if the crowd stayed where it started, or would win the town's other round.
 - All that the page shows and hears: the controls, the figures, the panes' colours, the warnings, the banners and the saved stars. Labels on the canvas are checked by a few pixels, and aren't read digit by digit. The tests check when each sound is due, but nobody has listened to them.
 

@@ -91,7 +91,7 @@ h2, h3 { font-family: var(--font-heading); letter-spacing: 0; }
 
 .panel .segmented { display: flex; width: 100%; }
 .panel .segmented button { flex: 1; }
-.returns, .returns :is(div, table, thead, tbody, tr, th, td) { background: none; }
+.returns, .returns :is(div, table, thead, tbody, th, tr:not(:hover), tr:not(:hover) td) { background: none; }
 .returns :is(td, th) { height: auto; padding-block: 0.3rem; }
 
 /* The dialogs */
