@@ -1,6 +1,7 @@
 import test_tabs { BrowserTab, css, role, wait }
 import ./rules/rounds
 import ./player { cut, hurry_to_bell, open_game, started_game, win_first_round }
+import ./rules/point { Point }
 
 with test_tabs
 
@@ -42,6 +43,18 @@ test "one cut is too few, and the pane that had a warning cracks" {
   expect rows(tab) == ["A 6 5 Ruby", "B 10 6 Ruby, too many"]
   tab.click("Try again")
   expect tab.texts(css("h2")) == ["Make the minority win"]
+}
+
+test "the count says which pane cracked with too few people, and which with too many" {
+  set_time_limit(120s)
+  tab = started_game()
+  tab.press("up")
+  wait(6s)
+  cut(tab, [Point(-100, -33), Point(-55, -55), Point(-33, -100)])
+  hurry_to_bell(tab)
+  expect tab.texts(css("h2")) == ["The glass cracked"]
+  expect tab.is_visible("Each pane had to hold 5 to 13 people, and 2 didn't.")
+  expect rows(tab) == ["A 6 5 Ruby", "B 10 6 Ruby, too many", "C 0 0 Tied, too few"]
 }
 
 test "the buttons pause, carry on and start again" {

@@ -8,7 +8,11 @@ pub fn pane_name(pane: Int) -> Text {
   if pane < 26 { "ABCDEFGHIJKLMNOPQRSTUVWXYZ"[pane..pane + 1] } else { "{pane + 1}" }
 }
 
-pub fn warning(flaw: Flaw, at_bell: Tally) -> Text { "{at_bell.total()} at the bell: {flaw.words}" }
+pub fn warning(flaw: Flaw, at_bell: Tally) -> Text {
+  claim result.ends_with(if flaw == :too_few { "too few" } else { "too many" })
+
+  "{at_bell.total()} at the bell: {flaw.words}"
+}
 
 pub table goal_title(goal: Goal) -> Str {
   :upset => "Make the minority win"
@@ -44,6 +48,13 @@ pub fn advice(current: Play) -> Text {
 
 // A headline for the result at the bell, and the reason for it.
 pub fn outcome(current: Play) -> (Text, Text) {
+  spec verdict = current.commission.judge(current.tallies())
+  claim (result.0 == "Too few panes") == (current.glass.panes.count < current.commission.panes)
+  claim (result.0 == "Too many panes") == (current.glass.panes.count > current.commission.panes)
+  claim (result.0 == "The glass cracked") == (verdict == :cracked)
+  claim (result.0 is "No upset this year" | "That wasn't fair") == (verdict == :wrong_result)
+  claim (result.0 is "Amber steals it!" | "Fair and square!") == (verdict == :won)
+
   (order, tallies) = (current.commission, current.tallies())
   panes_went = "The panes went {score(count_seats(tallies))}."
   match (order.judge(tallies), order.goal) {

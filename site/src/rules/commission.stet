@@ -24,6 +24,12 @@ pub fn Commission.most(self) -> Int { (3 * @voters.total()).floor_div(2 * @panes
 pub fn Commission.flaw(self, tally: Tally) -> Flaw? {
   spec half_shares = 2 * @panes * (tally.ruby + tally.amber)
   claim (result is none) == (@voters.total() <= half_shares <= 3 * @voters.total())
+  claim (result == some(Flaw.too_few)) == (half_shares < @voters.total())
+  claim if result == some(Flaw.too_many) { half_shares > 3 * @voters.total() }
+
+  // Nobody is told to take people out of an empty pane, or has a crack within the limits on show.
+  claim if half_shares == 0 and @voters.total() > 0 { result == some(Flaw.too_few) }
+  claim (result is none) == (@fewest() <= tally.ruby + tally.amber <= @most())
 
   if tally.total() < @fewest() { return Flaw.too_few }
   if tally.total() > @most() { return Flaw.too_many }
@@ -60,6 +66,11 @@ pub fn Commission.judge(self, tallies: [Tally]) -> Verdict {
   claim if is_sound and @goal == :fair {
     (result == :won) == (ruby_panes == @fair_seats().ruby and amber_panes == @fair_seats().amber)
   }
+
+  // The reason for a loss is the first of these that is true.
+  claim (result == :wrong_pane_count) == (tallies.size != @panes)
+  claim (result == :cracked) == (tallies.size == @panes and not is_sound)
+  claim (result == :wrong_result) == (is_sound and result != :won)
 
   if tallies.size != @panes { return :wrong_pane_count }
   if tallies.any(tally => @flaw(tally) is not none) { return :cracked }
