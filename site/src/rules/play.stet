@@ -3,7 +3,7 @@ import ./bead { Bead, Steering }
 import ./commission { Commission, Flaw, Goal, Verdict }
 import ./glass { Glass }
 import ./point { Point }
-import ./tally { Chip, Tally, count_votes, is_tally_of }
+import ./tally { Chip, Tally, Vote, count_votes, is_tally_of }
 import ./town { Town }
 
 pub type Play {
@@ -16,8 +16,11 @@ pub type Play {
   pub readonly shapes_closed: Int = 0,
   pub readonly tick: Int = 0,
 }
+  claim @town.asks_for(@commission)
 
 pub fn Play.new(town: Town, goal: Goal) -> Play {
+  claim identical(result.town, town) and result.commission.goal == goal
+
   Play { town, commission: town.commission(goal), glass: Glass(), bead: Bead() }
 }
 
@@ -76,6 +79,26 @@ pub proof fn everyone_counts_once(play: Play) {
     tallies.sum(tally => tally.ruby) == roll.count(vote => vote == :ruby)
       and tallies.sum(tally => tally.amber) == roll.count(vote => vote == :amber)
   }
+}
+
+// A round's limits and fair shares are those of the town's own roll.
+pub proof fn shares_come_from_the_roll(play: Play, people: Size) {
+  claim if play.town.roll() returns roll
+      and play.commission.fewest() returns fewest
+      and play.commission.most() returns most {
+    (fewest <= people <= most) == (roll.size <= 2 * play.town.panes * people <= 3 * roll.size)
+  }
+
+  claim if play.town.roll() returns roll
+      and roll.size > 0
+      and play.commission.fair_seats() returns seats {
+    is_nearest_share(seats.ruby, play.town.panes, :ruby, roll)
+      and is_nearest_share(seats.amber, play.town.panes, :amber, roll)
+  }
+}
+
+spec fn is_nearest_share(seats: Int, panes: Int, colour: Vote, roll: [Vote]) -> Bool {
+  2 * (seats * roll.size - roll.count(vote => vote == colour) * panes).abs() <= roll.size
 }
 
 // The panes that crack at the bell are exactly those that have a warning.

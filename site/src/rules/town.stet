@@ -39,6 +39,8 @@ pub fn Party.members_at(self, time: F64) -> List<Chip> {
 }
 
 pub fn Town.commission(self, goal: Goal) -> Commission {
+  claim result.goal == goal and @asks_for(result)
+
   roll = @roll()
   voters = Tally {
     ruby: roll.count(vote => vote == :ruby),
@@ -46,4 +48,13 @@ pub fn Town.commission(self, goal: Goal) -> Commission {
   }
 
   Commission { goal, panes: @panes, voters }
+}
+
+// The commission is for this town's number of panes, and its voters are the people on the roll.
+pub spec fn Town.asks_for(self, order: Commission) -> Bool {
+  votes = @parties.flat_map(party => party.votes)
+  order.panes == @panes
+    and order.voters.ruby == votes.count(vote => vote == :ruby)
+    and order.voters.amber == votes.count(vote => vote == :amber)
+    and order.voters.ruby + order.voters.amber == votes.size
 }
