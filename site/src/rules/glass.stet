@@ -1,7 +1,10 @@
 // A window's glass, and the lead that has been poured on it.
-import ./grid { Cell, cell_at, cell_count, is_frame, side }
+import ./grid { Cell, cell_at, cell_count, has_eight_neighbours, is_frame, side }
 import ./panes { Panes }
+import ./pieces { are_connected, changes_only_at }
 import ./point { Point }
+
+part proofs/glass
 
 // The steps to a cell's eight neighbours, in order round it.
 const ring = [-side - 1, -side, -side + 1, 1, side + 1, side, side - 1, -1]
@@ -9,6 +12,10 @@ const ring = [-side - 1, -side, -side + 1, 1, side + 1, side, side - 1, -1]
 pub type Glass { lead: List<Bool>, pub readonly panes: Panes }
   // There is no boundary between districts that the player didn't draw.
   claim @lead.size == cell_count and @panes.are_parted_only_by(@lead)
+  // Every boundary that the player did draw takes effect, from the drop that closes it.
+  claim @panes.are_each_one_piece(@lead)
+  claim @panes.solder_only_scraps(@lead)
+  claim every cell in 0..cell_count { @lead[cell] or has_eight_neighbours(cell) }
 
 pub fn Glass.new() -> Glass {
   lead = List.filled_by(cell_count, is_frame)
@@ -25,12 +32,19 @@ pub fn Glass.pour(edit self, point: Point) -> Bool {
   closes = closes_shape(@lead, cell)
   @lead[cell] = true
   if closes { @panes = Panes(@lead) }
+  prove if not closes { stays_connected(old @lead, @lead) } by {
+    cuts_nothing(old @lead, @lead, cell)
+  }
+
   closes
 }
 
 // Lead in a cell can only divide the glass if two separate stretches of glass touch its sides.
 // Testing for that saves flooding the whole window at every drop.
 fn closes_shape(lead: [Bool], cell: Cell) -> Bool {
+  proved require has_eight_neighbours(cell) and lead.size == cell_count
+  claim result or has_way_round(lead, cell)
+
   var stretches = 0
   for i in 1..8 by 2 {
     goes_on = not lead[cell + ring[(i + 1) % 8]] and not lead[cell + ring[(i + 2) % 8]]
@@ -38,4 +52,19 @@ fn closes_shape(lead: [Bool], cell: Cell) -> Bool {
   }
 
   stretches >= 2
+}
+
+// Going round the cell, the glass at its sides comes to an end at most once.
+spec fn has_way_round(lead: [Bool], cell: Int) -> Bool {
+  has_eight_neighbours(cell)
+    and ends(lead, cell, -side, 1)
+        + ends(lead, cell, 1, side)
+        + ends(lead, cell, side, -1)
+        + ends(lead, cell, -1, -side)
+      <= 1
+}
+
+// This is 1 if there's glass a step `from` the cell, but no way round the corner to a step `to`.
+spec fn ends(lead: [Bool], cell: Int, from: Int, to: Int) -> Int {
+  if not lead[cell + from] and (lead[cell + from + to] or lead[cell + to]) { 1 } else { 0 }
 }

@@ -23,6 +23,14 @@ pub fn centre_of(cell: Int) -> Point {
 }
 
 // The frame reaches a unit into the window, so that a line which ends on the rim is sealed to it.
-pub fn is_frame(cell: Int) -> Bool { centre_of(cell).length() >= window_radius - 1.0 }
+pub fn is_frame(cell: Int) -> Bool {
+  claim if 0 <= cell < cell_count { result or has_eight_neighbours(cell) }
+
+  centre_of(cell).length() >= window_radius - 1.0
+}
+
+pub spec fn has_eight_neighbours(cell: Int) -> Bool {
+  0 < cell % side < side - 1 and 0 < cell / side < side - 1
+}
 
 expect centre_of(cell_at(Point(-3.2, 7.9))) == Point(-3.5, 7.5)

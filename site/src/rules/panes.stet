@@ -1,6 +1,6 @@
 // The panes of a window, which are the town's voting districts.
 import ./grid { cell_at, cell_count, centre_of, line_of, side }
-import ./pieces { find_pieces, is_joined }
+import ./pieces { changes_only_at, find_pieces, has_one_piece_each, is_joined }
 import ./point { Point }
 
 // A piece of glass smaller than this, which is about a hundredth of the window, fills with solder.
@@ -13,15 +13,25 @@ const no_pane = -1
 pub type Panes { numbers: List<Int>, pub readonly count: Size }
   claim @numbers.size == cell_count and @count >= 1
   claim every number in @numbers { no_pane <= number < @count }
+  // No scrap is a district, and there's no district without glass, unless it's the only one.
+  claim (every pane in 0..@count { @numbers.count_of(pane) >= 350 })
+    or (@count == 1 and (every number in @numbers { number == no_pane }))
 
 pub fn Panes.new(lead: [Bool]) -> Panes {
   require lead.size == cell_count
-  claim result.are_parted_only_by(lead)
+  claim result.are_parted_only_by(lead) and result.are_each_one_piece(lead)
+  claim result.solder_only_scraps(lead)
 
   pieces = find_pieces(lead)
   var pane_of_piece = List<Int>(), count: Size = 0
-  for area in pieces.areas {
+  for done, area in pieces.areas {
+    invariant pane_of_piece.size == done
+    invariant every pane in 0..count { pane_of_piece.has(pane) }
     invariant every number in pane_of_piece { no_pane <= number < count }
+    invariant every piece, pane in pane_of_piece {
+      (pane == no_pane) == (pieces.areas[piece] < smallest_pane)
+        and (every earlier in 0..piece { pane == no_pane or pane_of_piece[earlier] < pane })
+    }
 
     if area < smallest_pane {
       pane_of_piece.push(no_pane)
@@ -33,12 +43,34 @@ pub fn Panes.new(lead: [Bool]) -> Panes {
 
   // A window that was all solder would still be one district.
   numbers = pieces.numbers.map(piece => pane_of_piece.get(piece) else no_pane)
+  prove every piece, pane in pane_of_piece {
+    pane == no_pane or numbers.count_of(pane) >= pieces.numbers.count_of(piece)
+  }
+
   Panes { numbers, count: max(count, 1) }
 }
 
 // Two cells that lie side by side are in the same pane, unless one of them is lead.
 pub spec fn Panes.are_parted_only_by(self, lead: [Bool]) -> Bool {
   every cell in 0..cell_count { lead[cell] or is_joined(lead, @numbers, cell) }
+}
+
+// Glass that the lead has cut apart is never in the same pane.
+pub spec fn Panes.are_each_one_piece(self, lead: [Bool]) -> Bool {
+  has_one_piece_each(lead, @numbers)
+}
+
+// All the glass is in a pane, unless the lead fences it in with under 350 cells.
+pub spec fn Panes.solder_only_scraps(self, lead: [Bool]) -> Bool {
+  every cell in 0..cell_count {
+    lead[cell] or @numbers[cell] != no_pane or is_scrap(lead, cell)
+  }
+}
+
+spec fn is_scrap(lead: [Bool], cell: Int) -> Bool {
+  any marks: List<Int> {
+    changes_only_at(lead, marks) and marks.count_of(marks[cell]) < 350
+  }
 }
 
 // The pane whose glass is in this cell. Lead and solder have none.
