@@ -67,3 +67,11 @@ test "a bead that has only just landed can leave again at a shallow angle" {
   landed = Bead { at: Point(0, -100.55), course: :on_frame(1.0) }
   expect not rolled(landed, :toward(Point(30, -89)), 1).is_on_frame()
 }
+
+// The pointer's place is divided by the size of the canvas, which could be 0.
+test "an aim that isn't a number doesn't lose the bead" {
+  aim = Point(each(F64.nan(), F64.infinity(), -1e300), each(0.0, F64.nan(), F64.infinity()))
+  bead = rolled(rolled(Bead(), :inward, each(0, 100)), :toward(aim), 1)
+  expect bead.at.length() < 100.61
+  expect rolled(bead, :toward(Point(0, 100)), 480).at.distance_to(Point(0, 100)) < 6.0
+}

@@ -13,3 +13,11 @@ pub fn Point.distance_to(self, other: Point) -> F64 { (other - self).length() }
 
 // The point that is this fraction of the way to `other`.
 pub fn Point.toward(self, other: Point, fraction: F64) -> Point { self + (other - self) * fraction }
+
+// One unit in this point's direction. If it has none, that's toward three o'clock.
+pub fn Point.direction(self) -> Point {
+  claim 0.999999 <= result.length() <= 1.000001
+
+  length = @length()
+  if 1e-6 <= length <= 1e6 { self / length } else { Point(1, 0) }
+}
