@@ -1,7 +1,7 @@
 // The bead of molten lead. It can be steered, but has no brake.
 import math { pi, tau }
 import ./grid { window_radius }
-import ./point { Point, polar }
+import ./point { Point, dot, polar }
 
 part proofs/bead
 

@@ -9,7 +9,7 @@ part proofs/glass
 // The steps to a cell's eight neighbours, in order round it.
 const ring = [-side - 1, -side, -side + 1, 1, side + 1, side, side - 1, -1]
 
-pub type Glass { lead: List<Bool>, pub readonly panes: Panes }
+pub type Glass { pub readonly lead: List<Bool>, pub readonly panes: Panes }
   // There is no boundary between districts that the player didn't draw.
   claim @lead.size == cell_count and @panes.are_parted_only_by(@lead)
   // Every boundary that the player did draw takes effect, from the drop that closes it.
@@ -18,6 +18,8 @@ pub type Glass { lead: List<Bool>, pub readonly panes: Panes }
   claim every cell in 0..cell_count { @lead[cell] or has_eight_neighbours(cell) }
 
 pub fn Glass.new() -> Glass {
+  claim every cell in 0..cell_count { result.lead[cell] == is_frame(cell) }
+
   lead = List.filled_by(cell_count, is_frame)
   Glass { panes: Panes(lead), lead }
 }
@@ -26,6 +28,7 @@ pub fn Glass.new() -> Glass {
 // apart make an unbroken line.
 pub fn Glass.pour(edit self, point: Point) -> Bool {
   claim result or identical(@panes, old @panes)
+  claim @lead == (old @lead).with_item_at(cell_at(point), true)
 
   cell = cell_at(point)
   if @lead[cell] { return false }
@@ -56,12 +59,10 @@ fn closes_shape(lead: [Bool], cell: Cell) -> Bool {
 
 // Going round the cell, the glass at its sides comes to an end at most once.
 spec fn has_way_round(lead: [Bool], cell: Int) -> Bool {
-  has_eight_neighbours(cell)
-    and ends(lead, cell, -side, 1)
-        + ends(lead, cell, 1, side)
-        + ends(lead, cell, side, -1)
-        + ends(lead, cell, -1, -side)
-      <= 1
+  if not has_eight_neighbours(cell) { return false }
+  on_the_right = ends(lead, cell, -side, 1) + ends(lead, cell, 1, side)
+  on_the_left = ends(lead, cell, side, -1) + ends(lead, cell, -1, -side)
+  on_the_right + on_the_left <= 1
 }
 
 // This is 1 if there's glass a step `from` the cell, but no way round the corner to a step `to`.

@@ -1,5 +1,7 @@
 // The window lies on a grid of cells, each one unit wide, which are numbered row by row.
-import ./point { Point }
+import ./point { Point, dot }
+
+part proofs/grid
 
 pub const window_radius = 100.0
 
@@ -13,6 +15,10 @@ pub type Cell = Int where 0 <= it < cell_count
 
 // The column of an x, or the row of a y.
 pub fn line_of(coordinate: F64) -> Int {
+  claim if coordinate.abs() <= 101.6 {
+    (F64(result) - half_side + 0.5 - coordinate).abs() <= 0.5001
+  }
+
   (coordinate + half_side).floor().to_int_clamped(0, side - 1)
 }
 
@@ -26,11 +32,19 @@ pub fn centre_of(cell: Int) -> Point {
 pub fn is_frame(cell: Int) -> Bool {
   claim if 0 <= cell < cell_count { result or has_eight_neighbours(cell) }
 
+  // The whole of such a cell is hidden by the rim, which is drawn from 98 units out.
+  claim if result { centre_of(cell).length() >= 98.75 }
+
   centre_of(cell).length() >= window_radius - 1.0
 }
 
 pub spec fn has_eight_neighbours(cell: Int) -> Bool {
   0 < cell % side < side - 1 and 0 < cell / side < side - 1
+}
+
+// The two cells are the same, or meet at a side or a corner.
+pub spec fn are_touching(one: Int, other: Int) -> Bool {
+  (one % side - other % side).abs() <= 1 and (one / side - other / side).abs() <= 1
 }
 
 expect centre_of(cell_at(Point(-3.2, 7.9))) == Point(-3.5, 7.5)

@@ -2,6 +2,8 @@
 import ./bead { Bead, Steering }
 import ./commission { Commission, Flaw, Goal, Verdict }
 import ./glass { Glass }
+import ./grid { cell_at, rim_is_frame, short_step_skips_no_cell }
+import ./lines { are_sealed, show_the_lead }
 import ./point { Point }
 import ./tally { Chip, Tally, Vote, count_votes, is_tally_of }
 import ./town { Town }
@@ -17,6 +19,8 @@ pub type Play {
   pub readonly tick: Int = 0,
 }
   claim @town.asks_for(@commission)
+  claim show_the_lead(@lines, @glass.lead)
+  claim are_sealed(@lines, @bead)
 
 pub fn Play.new(town: Town, goal: Goal) -> Play {
   claim identical(result.town, town) and result.commission.goal == goal
@@ -55,12 +59,23 @@ pub fn Play.advance(edit self, steering: Steering) {
   // Only the player's own lead can raise a warning or lift one.
   claim if @shapes_closed == old @shapes_closed { @warnings() == old @warnings() }
 
+  // The picture keeps its panes until a shape is closed.
+  claim @shapes_closed > old @shapes_closed or identical(@glass.panes, old @glass.panes)
+
+  // The bead moves at every tick, and lead is only ever added, under the bead.
+  claim old @has_rung() or (old @bead.at).distance_to(@bead.at) >= 0.59
+  claim @glass.lead == old @glass.lead
+    or @glass.lead == (old @glass.lead).with_item_at(cell_at(@bead.at), true)
+
   if @has_rung() { return }
   before = copy @bead
   @bead.roll(steering)
   @tick += 1
   if before.is_on_frame() and @bead.is_on_frame() { return }
 
+  proof if before.is_on_frame() { rim_is_frame(before.at) }
+  proof if @bead.is_on_frame() { rim_is_frame(@bead.at) }
+  proof short_step_skips_no_cell(before.at, @bead.at)
   if before.is_on_frame() { @lines.push([before.at]) }
   @lines[@lines.size - 1].push(@bead.at)
   if @glass.pour(@bead.at) { @shapes_closed += 1 }

@@ -21,3 +21,5 @@ pub fn Point.direction(self) -> Point {
   length = @length()
   if 1e-6 <= length <= 1e6 { self / length } else { Point(1, 0) }
 }
+
+pub spec fn dot(one: Point, other: Point) -> F64 { one.x * other.x + one.y * other.y }

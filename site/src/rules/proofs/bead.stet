@@ -1,8 +1,6 @@
 // The geometry of one step.
 part of bead
 
-spec fn dot(one: Point, other: Point) -> F64 { one.x * other.x + one.y * other.y }
-
 // This is the triangle inequality.
 proof fn steps_a_little(from: Point, way: Point) {
   require from.length() <= 100.61 and 0.999999 <= way.length() <= 1.000001
