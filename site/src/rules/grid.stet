@@ -47,4 +47,10 @@ pub spec fn are_touching(one: Int, other: Int) -> Bool {
   (one % side - other % side).abs() <= 1 and (one / side - other / side).abs() <= 1
 }
 
+// The cell is no more than `reach` rows and columns from the point's.
+pub spec fn is_in_reach(point: Point, reach: Int, cell: Int) -> Bool {
+  (cell % side - line_of(point.x)).abs() <= reach
+    and (cell / side - line_of(point.y)).abs() <= reach
+}
+
 expect centre_of(cell_at(Point(-3.2, 7.9))) == Point(-3.5, 7.5)

@@ -1,5 +1,7 @@
 // The panes of a window, which are the town's voting districts.
-import ./grid { cell_at, cell_count, centre_of, line_of, side }
+import ./grid {
+  Cell, cell_at, cell_count, centre_of, distances_to_cells, is_in_reach, line_of, side,
+}
 import ./pieces { changes_only_at, find_pieces, has_one_piece_each, is_joined }
 import ./point { Point }
 
@@ -82,29 +84,78 @@ pub fn Panes.in_cell(self, cell: Int) -> Int? {
 pub fn Panes.at(self, point: Point) -> Int {
   claim 0 <= result < @count
   claim if @numbers[cell_at(point)] != no_pane { result == @numbers[cell_at(point)] }
+  claim if @numbers[cell_at(point)] == no_pane and point.length() <= 101.5 and @count > 1 {
+    any cell in 0..cell_count { @numbers[cell] == result and @is_nearest_glass(cell, point) }
+  }
 
   if @in_cell(cell_at(point)) is some(pane) { return pane }
 
   // Glass is nearly always close by, so the quick searches come first.
-  @nearest(point, 3) else @nearest(point, 20) else @nearest(point, 2 * side) else 0
+  proof if point.length() <= 101.5 { distances_to_cells(point, 0) }
+  cell = @nearest(point, 3) else @nearest(point, 20) else @nearest(point, 2 * side) else return 0
+  @numbers[cell]
 }
 
-// The pane with the nearest glass, if there is any within `reach`.
-fn Panes.nearest(self, point: Point, reach: Int) -> Int? {
-  claim if result is some(pane) { 0 <= pane < @count }
+// The nearest cell that's in a pane, if there is any within `reach`.
+fn Panes.nearest(self, point: Point, reach: Int) -> Cell? {
+  proved require 0 <= reach <= 1000
+  claim if result is some(cell) { @numbers[cell] != no_pane }
+  claim if point.length() <= 101.5 and result is some(cell) { @is_nearest_glass(cell, point) }
+  claim if point.length() <= 101.5 and result is none { @have_no_glass_within(F64(reach), point) }
 
-  var best: Int? = none, best_distance = F64(reach)
+  var best: Cell? = none, best_distance = F64(reach)
   (column, row) = (line_of(point.x), line_of(point.y))
   for y in max(row - reach, 0)..min(row + reach + 1, side) {
+    invariant @is_best_before(y * side, point, reach, best, best_distance)
+
     for x in max(column - reach, 0)..min(column + reach + 1, side) {
-      pane = @in_cell(y * side + x) else continue
-      distance = point.distance_to(centre_of(y * side + x))
+      invariant @is_best_before(y * side + x, point, reach, best, best_distance)
+
+      cell = y * side + x
+      if @in_cell(cell) is none { continue }
+      distance = point.distance_to(centre_of(cell))
       if distance < best_distance {
-        best = pane
+        best = cell
         best_distance = distance
       }
     }
   }
 
+  proof if point.length() <= 101.5 { distances_to_cells(point, reach) }
   best
+}
+
+spec fn Panes.is_nearest_glass(self, cell: Cell, point: Point) -> Bool {
+  @have_no_glass_within(point.distance_to(centre_of(cell)), point)
+}
+
+spec fn Panes.have_no_glass_within(self, distance: F64, point: Point) -> Bool {
+  every cell in 0..cell_count { not @is_glass_within(cell, distance, point) }
+}
+
+spec fn Panes.is_glass_within(self, cell: Cell, distance: F64, point: Point) -> Bool {
+  @numbers[cell] != no_pane and point.distance_to(centre_of(cell)) < distance
+}
+
+// The search has got as far as the cell `next`, and has passed no glass that's nearer than `best`.
+spec fn Panes.is_best_before(
+  self,
+  next: Int,
+  point: Point,
+  reach: Int,
+  best: Cell?,
+  distance: F64,
+) -> Bool {
+  is_its_distance = match best {
+    some(cell) => @is_glass_within(cell, F64(reach), point)
+      and identical(distance, point.distance_to(centre_of(cell)))
+    none => identical(distance, F64(reach))
+  }
+
+  is_its_distance
+    and (every cell in 0..cell_count {
+      if cell < next and is_in_reach(point, reach, cell) {
+        not @is_glass_within(cell, distance, point)
+      }
+    })
 }

@@ -44,3 +44,40 @@ pub proof fn short_step_skips_no_cell(from: Point, to: Point) {
   prove (line_of(from.x) - line_of(to.x)).abs() <= 1
   prove (line_of(from.y) - line_of(to.y)).abs() <= 1
 }
+
+// A search of a square misses no cell that's within its reach, and the widest misses none at all.
+pub proof fn distances_to_cells(point: Point, reach: Int) {
+  require point.length() <= 101.5 and 0 <= reach <= 1000
+  claim every cell in 0..cell_count {
+    point.distance_to(centre_of(cell)) <= 300.0
+      and (is_in_reach(point, reach, cell) or point.distance_to(centre_of(cell)) >= F64(reach))
+  } by {
+    distance_to_cell(point, reach, cell)
+  }
+}
+
+proof fn distance_to_cell(point: Point, reach: Int, cell: Cell) {
+  require point.length() <= 101.5 and 0 <= reach <= 1000
+  claim point.distance_to(centre_of(cell)) <= 300.0
+  claim is_in_reach(point, reach, cell) or point.distance_to(centre_of(cell)) >= F64(reach)
+
+  prove point.x.abs() <= 101.6 and point.y.abs() <= 101.6
+
+  gap = centre_of(cell) - point
+  gap_to_line(point.x, reach, cell % side)
+  gap_to_line(point.y, reach, cell / side)
+  length_of_gap(gap)
+}
+
+proof fn gap_to_line(coordinate: F64, reach: Int, line: Int) {
+  require coordinate.abs() <= 101.6 and 0 <= reach <= 1000 and 0 <= line < side
+
+  spec gap = (F64(line) - half_side + 0.5 - coordinate).abs()
+  claim gap <= 204.0
+  claim (line - line_of(coordinate)).abs() <= reach or gap - 0.1 >= F64(reach)
+}
+
+proof fn length_of_gap(gap: Point) {
+  require gap.x.abs() <= 204.0 and gap.y.abs() <= 204.0
+  claim gap.x.abs() - 0.1 <= gap.length() and gap.y.abs() - 0.1 <= gap.length() <= 300.0
+}
