@@ -30,6 +30,8 @@ pub fn wanted_result(order: Commission) -> Text {
 
 // What to do next, while the bead is running.
 pub fn advice(current: Play) -> Text {
+  claim never panics
+
   (made, wanted) = (current.glass.panes.count, current.commission.panes)
   if made > wanted {
     return "That's too many panes, and lead can't be lifted. Start again?"
@@ -48,6 +50,8 @@ pub fn advice(current: Play) -> Text {
 
 // A headline for the result at the bell, and the reason for it.
 pub fn outcome(current: Play) -> (Text, Text) {
+  claim never panics
+
   spec verdict = current.commission.judge(current.tallies())
   claim (result.0 == "Too few panes") == (current.glass.panes.count < current.commission.panes)
   claim (result.0 == "Too many panes") == (current.glass.panes.count > current.commission.panes)

@@ -9,6 +9,8 @@ pub type Cue = beat(Int) | tock | pane_closed(count: Int) | bell | crack | fanfa
 
 // The sounds of what has happened since the play was at `last_tick`, with `last_panes` panes.
 pub fn cues_since(current: Play, last_tick: Int, last_panes: Int) -> List<Cue> {
+  claim never panics
+
   var cues = List<Cue>()
   if current.glass.panes.count > last_panes { cues.push(:pane_closed(current.glass.panes.count)) }
 

@@ -36,6 +36,8 @@ pub fn Helm.key_up(edit self, key: Key) {
 
 // The steering for the next tick. Of the keys that are down, the latest wins.
 pub fn Helm.steer(edit self, bead: Bead) -> Steering {
+  claim never panics
+
   if @keys.has(:inward) {
     @keys.retain(held => held != :inward)
     return :inward

@@ -21,8 +21,11 @@ pub type Play {
   claim @town.asks_for(@commission)
   claim show_the_lead(@lines, @glass.lead)
   claim are_sealed(@lines, @bead)
+  claim 0 <= @shapes_closed <= @tick <= @town.bell_tick()
+  claim @lines.sum(line => line.size - 1) <= @tick
 
 pub fn Play.new(town: Town, goal: Goal) -> Play {
+  claim never panics
   claim identical(result.town, town) and result.commission.goal == goal
 
   Play { town, commission: town.commission(goal), glass: Glass(), bead: Bead() }
@@ -37,7 +40,11 @@ pub fn Play.time(self) -> F64 {
 
 pub fn Play.crowd(self) -> List<Chip> { @town.crowd_at(@time()) }
 
-pub fn Play.tallies(self) -> List<Tally> { count_votes(@glass.panes, @crowd()) }
+pub fn Play.tallies(self) -> List<Tally> {
+  claim never panics
+
+  count_votes(@glass.panes, @crowd())
+}
 
 // The tallies that the bell would find, if no more shapes were closed.
 pub fn Play.forecast(self) -> List<Tally> { count_votes(@glass.panes, @town.crowd_at(1.0)) }
@@ -46,13 +53,23 @@ pub fn Play.forecast(self) -> List<Tally> { count_votes(@glass.panes, @town.crow
 // that's only passing through doesn't raise one, and a crowd that has yet to arrive does.
 pub fn Play.warnings(self) -> List<Flaw?> { @forecast().map(tally => @commission.flaw(tally)) }
 
-pub fn Play.crack_count(self) -> Int { @warnings().count(warning => warning is not none) }
+pub fn Play.crack_count(self) -> Int {
+  claim never panics
+
+  @warnings().count(warning => warning is not none)
+}
 
 pub fn Play.verdict(self) -> Verdict? {
+  claim never panics
+  claim terminates
+  claim if @has_rung() { result == some(@commission.judge(@tallies())) } else { result is none }
+
   if @has_rung() { @commission.judge(@tallies()) } else { none }
 }
 
 pub fn Play.advance(edit self, steering: Steering) {
+  claim never panics
+  claim terminates
   claim if old @has_rung() { identical(self, old self) } else { @tick == old @tick + 1 }
   claim identical(@town, old @town) and identical(@commission, old @commission)
 

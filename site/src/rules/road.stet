@@ -3,6 +3,7 @@ import ./point { Point }
 
 // `distances` says how far along the road each of the points is.
 pub type Road { pub readonly points: List<Point>, distances: List<F64> }
+  claim @distances.size == @points.size and @points.size >= 2
 
 // The road runs from the first corner to the last, and rounds off those in between.
 pub fn Road.new(corners: [Point]) -> Road {

@@ -1,6 +1,6 @@
 // A window earns a star for winning, and a winner can earn two more for craft.
 import ./bead { glass_speed }
-import ./commission { Commission }
+import ./commission { Commission, Verdict }
 import ./play { Play }
 import ./routes { Route }
 
@@ -17,6 +17,10 @@ pub fn Stars.count(self) -> Int {
 }
 
 pub fn award(finished: Play, route: Route) -> Stars {
+  claim never panics
+  claim result.is_won == (finished.verdict() == some(Verdict.won))
+  claim result.is_won or not (result.is_even or result.is_thrifty)
+
   is_won = finished.verdict() is some(:won)
   (fewest, most) = even_range(finished.commission)
   Stars {

@@ -1,14 +1,17 @@
 // A town and its carnival day.
 import ./bead { ticks_per_second }
 import ./commission { Commission, Goal, PaneCount }
+import ./grid { cell_count }
 import ./outing { Outing }
 import ./tally { Chip, Tally, Vote }
 
 // Some residents who spend the day together.
 pub data Party { votes: List<Vote>, outing: Outing }
 
-// `seconds` is how long the day lasts.
+// `seconds` is how long the day lasts. There has to be someone for each pane, and room for them
+// all.
 pub data Town { name: Text, story: Text, panes: PaneCount, seconds: u8, parties: List<Party> }
+  where panes <= parties.flat_map(party => party.votes).size <= cell_count
 
 pub fn Town.bell_tick(self) -> Int { Int(@seconds) * ticks_per_second }
 
