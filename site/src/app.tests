@@ -28,6 +28,33 @@ test "a few clicks win the first round, and the next asks for a fair result from
   expect tab.is_visible("Give ruby 2 and amber 1")
 }
 
+// Leaves the frame, makes a quarter turn to the left near the centre, and runs on to the frame.
+fn cut_a_quarter(tab: BrowserTab) {
+  tab.press("up")
+  wait(2s)
+  hold(tab, "left", 600ms)
+  wait(2600ms)
+}
+
+fn hold(tab: BrowserTab, key: Str, time: Duration) {
+  tab.key_down(key)
+  wait(time)
+  tab.key_up(key)
+}
+
+test "the first round can be won without touching the pointer" {
+  set_time_limit(120s)
+  tab = open_game()
+  tab.press("enter")
+  cut_a_quarter(tab)
+  hold(tab, "right", 3s)
+  cut_a_quarter(tab)
+  tab.press("b")
+  wait(4s)
+  expect tab.texts(css("h2")) == ["Amber steals it!"]
+  expect rows(tab) == ["A 11 0 Ruby", "B 2 6 Amber", "C 3 5 Amber"]
+}
+
 test "one cut is too few, and the pane that had a warning cracks" {
   set_time_limit(120s)
   tab = started_game()
