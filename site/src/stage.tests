@@ -1,6 +1,9 @@
 import test_tabs { BrowserTab, css, wait }
 import ./paint/roomiest { roomiest_points }
-import ./rules/play { halved }
+import ./rules/glazier { Glazier }
+import ./rules/play { Play, halved }
+import ./rules/point { polar }
+import ./rules/rounds
 import ./player {
   click_at, colour_at, cut, hurry_to_bell, open_game, pixel_of, point_to, seconds_shown, seen_at,
   started_game,
@@ -160,4 +163,41 @@ test "a pause forgets a held key, whose release might never be heard" {
   tab.press("p")
   wait(6s)
   expect seen_at(tab, Point(0, 20)) == :grey
+}
+
+// The two points that are this far to each side of the line's point `i`.
+fn beside(line: [Point], i: Int, offset: F64) -> List<Point> {
+  forward = (line[i + 1] - line[i - 1]).direction()
+  [offset, -offset].map(it => line[i] + Point(-forward.y, forward.x) * it)
+}
+
+test "each line is drawn over its lead, and the glass beside it has its own pane's colour" {
+  set_time_limit(240s)
+  tab = open_game()
+  tab.click("Watch the glazier")
+  wait(16s)
+  tab.resize(1600, 1200)
+  wait(400ms)
+
+  var model = Play(rounds.all[0].town, :upset), glazier = Glazier(rounds.all[0].route)
+  for _ in 0..984 { model.advance(glazier.steer(model.bead)) }
+  expect model.lines.size == 2 and model.bead.is_on_frame()
+  for line in model.lines {
+    var tried = 0
+    for i in 20..line.size - 20 by 20 {
+      // People stand on top of the lead.
+      if model.crowd().any(chip => chip.at.distance_to(line[i]) < 9.0) { continue }
+      tried += 1
+      for spot in beside(line, i, 1.2) { expect seen_at(tab, spot) == :grey }
+      for spot in beside(line, i, 1.9) {
+        leader = model.tallies()[model.glass.panes.at(spot)].leader()
+        expect leader?.name == some(seen_at(tab, spot).name)
+      }
+    }
+
+    expect tried >= 8
+  }
+
+  // The rim hides the frame's cells.
+  for step in 0..6 { expect colour_at(tab, polar(F64(step), 98.4)).r < 30 }
 }
