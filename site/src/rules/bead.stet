@@ -130,7 +130,6 @@ fn step_round(from: Point, spin: F64) -> Point {
   claim 1.0 <= from.distance_to(result) <= 2.0
   claim 99.99 <= result.length() <= 100.01
 
-  prove from.x.abs() <= 102.0 and from.y.abs() <= 102.0
   turn = frame_turn * (window_radius / from.length())
   proof turns_a_little(from, turn.x, spin * turn.y)
   from * turn.x + Point(-from.y, from.x) * (spin * turn.y)

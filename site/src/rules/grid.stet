@@ -1,5 +1,5 @@
 // The window lies on a grid of cells, each one unit wide, which are numbered row by row.
-import ./point { Point, dot }
+import ./point { Point }
 
 part proofs/grid
 

@@ -17,6 +17,7 @@ pub fn find_pieces(lead: [Bool]) -> Pieces {
 
   var numbers = List.filled(cell_count, no_piece), areas = List<Int>()
   for start in 0..cell_count {
+    // Each flood takes a new number, so it leaves the earlier pieces and their areas as they were.
     invariant has_one_piece_each(lead, numbers)
     invariant every number in numbers { no_piece <= number < areas.size }
     invariant every piece, area in areas { area == numbers.count_of(piece) }

@@ -8,11 +8,9 @@ proof fn steps_a_little(from: Point, way: Point) {
   claim (from + way * glass_speed).length() <= 101.3
 
   prove from.x.abs() <= 102.0 and from.y.abs() <= 102.0
-  prove way.x.abs() <= 2.0 and way.y.abs() <= 2.0
-  prove dot(from, from) <= 10123.0 and dot(way, way) <= 1.0001
+
+  // A square isn't negative, which limits `dot(from, way)`.
   prove dot(from - way * 100.0, from - way * 100.0) >= 0.0
-  prove dot(from, way) <= 101.0
-  prove dot(from + way * glass_speed, from + way * glass_speed) <= 10250.0
 }
 
 // As complex numbers, the step is `from` times `change`, so their lengths multiply.
@@ -25,9 +23,5 @@ proof fn turns_a_little(from: Point, outward: F64, sideways: F64) {
   claim from.distance_to(to) <= 2.0
 
   (step, change) = (to - from, Point(outward - 1.0, sideways))
-  prove 0.0 <= dot(from, from) <= 10262.0
   prove 0.0 <= dot(change, change) <= 0.00035
-  prove dot(from, from) * dot(change, change) <= 3.6
-  prove dot(step, step) <= dot(from, from) * dot(change, change) + 0.01
-  prove dot(step, step) <= 3.7
 }

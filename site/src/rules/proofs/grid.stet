@@ -24,14 +24,6 @@ proof fn stays_near_rim(point: Point, centre: Point) {
   require 99.99 <= point.length() <= 101.5
   require (centre.x - point.x).abs() <= 0.501 and (centre.y - point.y).abs() <= 0.501
   claim centre.length() >= 99.0
-
-  prove point.x.abs() <= 101.6 and point.y.abs() <= 101.6
-  prove centre.x.abs() <= 103.0 and centre.y.abs() <= 103.0
-
-  shift = centre - point
-  prove dot(point, point) >= 9997.9 and dot(shift, shift) <= 0.503
-  prove dot(point + shift * 141.0, point + shift * 141.0) >= 0.0
-  prove dot(centre, centre) >= 9820.0
 }
 
 pub proof fn short_step_skips_no_cell(from: Point, to: Point) {
