@@ -11,6 +11,9 @@ pub const ticks_per_second = 60
 pub const glass_speed = 0.6
 pub const frame_speed = 1.3
 
+// A bead lands up to a step past the rim. This leaves a little room for rounding.
+const furthest_landing = 100.61
+
 // The cosine and sine of the angle that a tick on the frame covers.
 const frame_turn: Point = polar(frame_speed / window_radius, 1.0)
 
@@ -60,7 +63,7 @@ pub fn Bead.roll(edit self, steering: Steering) {
   match (@course, steering) {
     (:on_glass(heading), _) => @cross_glass(heading + @turn(heading, steering))
     // However its angles come out, it can't creep outward by leaving and landing again.
-    (:on_frame(spin), _) if @at.length() > window_radius + glass_speed => @run_round(spin)
+    (:on_frame(spin), _) if @at.length() > furthest_landing => @run_round(spin)
     (_, :inward) => @cross_glass(@at.angle() + pi)
     (_, :toward(aim)) if not is_frame_aim(aim) => @cross_glass((aim - @at).angle())
     (:on_frame(spin), _) => @run_round(@next_spin(spin, steering))

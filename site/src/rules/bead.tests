@@ -20,7 +20,7 @@ test "however it's steered, the bead never stops, jumps or leaves the window" (
         expect step.is_near(0.6, 0.000001)
       }
 
-      expect bead.at.length() < 100.6
+      expect bead.at.length() < 100.600001
     }
   }
 }
@@ -74,4 +74,14 @@ test "an aim that isn't a number doesn't lose the bead" {
   bead = rolled(rolled(Bead(), :inward, each(0, 100)), :toward(aim), 1)
   expect bead.at.length() < 100.61
   expect rolled(bead, :toward(Point(0, 100)), 480).at.distance_to(Point(0, 100)) < 6.0
+}
+
+// Three diameters are just 1,000 steps, so rounding can leave the bead a hair short of the rim.
+test "a bead that lands a whole step past the rim can leave again at once" {
+  var bead = rolled(Bead(), :ahead, each(0..60))
+  for _ in 0..2100 {
+    was_on_frame = bead.is_on_frame()
+    bead.roll(:inward)
+    expect bead.at.length() < 100.600001 and not (was_on_frame and bead.is_on_frame())
+  }
 }
