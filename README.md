@@ -27,30 +27,42 @@ Where the brief is silent, the game decides like this.
 - The minority, which is always amber, wins if it has more panes than ruby. A result is fair if each colour has its share of the panes, to the nearest pane.
 - A pane cracks if at the bell it holds under half of an equal share of the town, or over one and a half shares. Its people still count, but the round is lost.
 - A scrap of glass under about a hundredth of the window fills with solder. Anyone on lead or solder counts in the nearest pane.
+- The panes are worked out whenever the bead closes a shape. Until the next one, fresh lead still counts as the glass that it covers.
+- The glass is a grid of cells, 200 across the window. Lead is one cell wide and is drawn three wide, so two lines whose edges only brush, or a line that only brushes the rim, don't close a shape.
 
 ### What's proved
 
-These are claims in site/src/rules/. They hold for any town and any steering, for the calls that return. That the code never panics isn't proved.
+These are claims in site/src/rules/ and site/src/wording.stet. They hold for any town and any steering.
 
-- **Everyone counts exactly once.** At the bell, each pane's tally is the votes of those who are placed in it, and the tallies add up to the town's roll for each colour. Every point belongs to one pane, and a point on a pane's glass belongs to that one. Choosing the nearest pane for a point on lead is only tested.
+- **Everyone counts exactly once.** At the bell, each pane's tally is the votes of those who are placed in it, and the tallies add up to the town's roll for each colour. Every point belongs to one pane, and a point on a pane's glass belongs to that one.
+- **On lead or solder, you count in the nearest pane,** measured to the centres of its cells. That's for anyone in the window, and a tie may go to either pane.
 - **Nobody changes their vote.** At every moment the crowd has the votes on the roll, in the same order.
-- **Only lead divides the glass.** Two cells of glass that lie side by side are never in different panes. That a closed line always does divide them is only tested.
-- **Cracks come with fair warning.** A pane cracks just when it's outside the limits above. At the bell, the panes that crack are exactly those that have a warning, and the warnings change only when the bead closes a shape. Noticing that it has closed one, and drawing the warning, are only tested.
-- **A round is won** just when it has the right number of panes, none cracks, and the result is the one asked for. A town's winning window never has an empty pane. The totals of voters that the limits and the fair shares come from are only tested.
+- **The lines are the lead.** There's lead in the frame and in the cells under the lines' points, and nowhere else. It's only ever added, and only under the bead. Each line skips no cell, and runs from the frame to the frame, at any angle, or to the bead. The proof stops at the list of lines that the canvas is given.
+- **Lead divides the glass, and nothing else does.** At every tick, two cells of glass that lie side by side are never in different panes, and two that lead has cut apart are never in the same one.
+- **Only scraps are solder.** Glass is solder only if lead fences it in with under 350 cells. Each pane had at least 350 when the last shape was closed, unless only scraps are left, and then the window is one district.
+- **Cracks come with fair warning.** A pane cracks just when it's outside the limits above. At the bell, the panes that crack are exactly those that have a warning, and the warnings change only when the bead closes a shape.
+- **A round is won** just when it has the right number of panes, none cracks, and the result is the one asked for. Its limits and fair shares come from the town's roll. A winning window never has an empty pane, and a losing one earns no star.
+- **The reason given is the true one.** A warning says "too few" just when the pane is under its limit, and "too many" just when it's over. The headline at the bell names the first thing that's wrong: too few or too many panes, then a crack, then the result.
+- **The bead never stops, jumps or leaves the window.** It moves from 0.59 to 2 cells at every tick, and never gets past the rim. Which way it goes is only tested, since the prover can't follow sines and cosines.
+- **No steering makes a round's rules panic,** from setting it up, through each tick and its warnings, to the verdict, its words and its stars. Each tick and the verdict also come to an end. The page's state, drawing and sound aren't covered.
 
 ### What's only tested
 
-- **Every round can be won by a route you could really drive.** Each of the twelve has a route, which the tests drive through the real steering for all three stars. A clumsy driver, who thinks before each cut, misses each aim and reacts late, also wins each round in all of twenty tries, with over five seconds to spare. The first and last rounds are won by clicks on the real page. No test wins a round by keys alone.
-- The bead never stops, jumps or leaves the window.
-- After a straight cut, anyone who isn't under the line is counted on the side where they're seen.
+- **Every round can be won by a route you could really drive.** Each of the twelve has a route, which the tests drive through the real steering for all three stars. Two simulated players, who think before each cut, also win each round in all of twenty tries, with over five seconds to spare. One has a pointer, misses each aim and reacts late. The other has only the keys, and changes them about ten times a second. On the real page, the first and last rounds are won by clicks, and the first by keys alone.
+- **People count on the side where they're seen.** The proofs are about cells, so the panes are also compared with the geometry of the lines, for every route, for loops, for shallow landings and for random steering. That leaves out anyone who is under a line or on solder. For one route, the canvas's pixels are checked along both lines.
+- The bead goes where it's steered, and gets to any aim within eight seconds.
+- Where everyone walks, and that they stay inside the window.
 - No round's route would win if the crowd stayed where it started, or would win the town's other round.
+- The stars for evenness and thrift, and the figures in a warning or under a headline.
 - All that the page shows and hears: the controls, the figures, the panes' colours, the warnings, the banners and the saved stars. Labels on the canvas are checked by a few pixels, and aren't read digit by digit. The tests check when each sound is due, but nobody has listened to them.
+
+One rule is checked as a town is made, which for these six is when the page is built: it has someone for each pane, and no more people than the grid has cells.
 
 ## The code
 
 | In site/src/ | What's there |
 |-|-|
-| rules/ | The game, with no vars or views. Start at play.stet. The levels are in towns.stet and routes.stet, and a changed town may need a new route. |
+| rules/ | The game, with no vars or views. Start at play.stet. The levels are in towns.stet and routes.stet, and a changed town may need a new route. The longer lemmas are in rules/proofs/. |
 | paint/ | What's drawn on the canvas. Start at picture.stet. |
 | game, rehearsal, camera, progress, sound | The state. |
 | stage, keys | The loop of frames, and the input. |

@@ -23,3 +23,6 @@ pub fn Point.direction(self) -> Point {
 }
 
 pub spec fn dot(one: Point, other: Point) -> F64 { one.x * other.x + one.y * other.y }
+
+// The claims measure with these too, so they're checked by hand.
+expect Point(-3, 4).length() == 5.0 and Point(1, 2).distance_to(Point(6, -10)) == 13.0
