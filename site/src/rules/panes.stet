@@ -23,6 +23,7 @@ pub fn Panes.new(lead: [Bool]) -> Panes {
   require lead.size == cell_count
   claim result.are_parted_only_by(lead) and result.are_each_one_piece(lead)
   claim result.solder_only_scraps(lead)
+  claim every cell in 0..cell_count { not lead[cell] or result.in_cell(cell) is none }
 
   pieces = find_pieces(lead)
   var pane_of_piece = List<Int>(), count: Size = 0
