@@ -35,6 +35,23 @@ test "a wide loop is a pane, and a tight one fills with solder" {
   expect (glass.panes.in_cell(cell_at(Point(9, 9))) is none) == (count == 1)
 }
 
+test "lead that has closed no shape still sends whoever is on it to the nearest pane" {
+  var glass = three_bands()
+  pour_line(edit glass, [Point(-100, 29.5), Point(20, 29.5), Point(20, 28.5), Point(-20, 28.5)])
+
+  // The glass now stops at y = 28, and starts again at y = 31.
+  expect glass.panes.at(Point(5, 29.2)) == 1 and glass.panes.at(Point(5, 29.8)) == 2
+}
+
+test "a pane that lead wears down to a scrap fills with solder at once" {
+  // The loop holds 361 cells, and a spur inside it covers some of them.
+  (spur, count) = each((11.0, 2), (12.0, 1))
+  var glass = Glass()
+  pour_line(edit glass, [Point(0, 0), Point(20, 0), Point(20, 20), Point(0, 20), Point(0, 0)])
+  pour_line(edit glass, [Point(0, 10), Point(spur, 10)])
+  expect glass.panes.count == count
+}
+
 // A slow model of the pieces. Each cell of glass ends up with the lowest cell that it can reach.
 fn lowest_reachable(lead: [Bool]) -> List<Int> {
   var lowest: List<Int> = List.filled_by(cell_count, cell => cell), is_settled = false
