@@ -14,7 +14,7 @@ pub type Glass { pub readonly lead: List<Bool>, pub readonly panes: Panes }
   claim @lead.size == cell_count and @panes.are_parted_only_by(@lead)
   // Every boundary that the player did draw takes effect, from the drop that closes it.
   claim @panes.are_each_one_piece(@lead)
-  claim @panes.solder_only_scraps(@lead)
+  claim @panes.solder_only_scraps(@lead) and @panes.leave_out(@lead)
   claim every cell in 0..cell_count { @lead[cell] or has_eight_neighbours(cell) }
 
 pub fn Glass.new() -> Glass {

@@ -22,8 +22,7 @@ pub type Panes { numbers: List<Int>, pub readonly count: Size }
 pub fn Panes.new(lead: [Bool]) -> Panes {
   require lead.size == cell_count
   claim result.are_parted_only_by(lead) and result.are_each_one_piece(lead)
-  claim result.solder_only_scraps(lead)
-  claim every cell in 0..cell_count { not lead[cell] or result.in_cell(cell) is none }
+  claim result.solder_only_scraps(lead) and result.leave_out(lead)
 
   pieces = find_pieces(lead)
   var pane_of_piece = List<Int>(), count: Size = 0
@@ -61,6 +60,11 @@ pub spec fn Panes.are_parted_only_by(self, lead: [Bool]) -> Bool {
 // Glass that the lead has cut apart is never in the same pane.
 pub spec fn Panes.are_each_one_piece(self, lead: [Bool]) -> Bool {
   has_one_piece_each(lead, @numbers)
+}
+
+// Lead is in no pane, so it adds to no pane's size, and whoever stands on it goes to the nearest.
+pub spec fn Panes.leave_out(self, lead: [Bool]) -> Bool {
+  every cell in 0..cell_count { not lead[cell] or @numbers[cell] == no_pane }
 }
 
 // All the glass is in a pane, unless the lead fences it in with under 350 cells.
