@@ -27,7 +27,6 @@ Where the brief is silent, the game decides like this.
 - The minority, which is always amber, wins if it has more panes than ruby. A result is fair if each colour has its share of the panes, to the nearest pane.
 - A pane cracks if at the bell it holds under half of an equal share of the town, or over one and a half shares. Its people still count, but the round is lost.
 - A scrap of glass under about a hundredth of the window fills with solder. Anyone on lead or solder counts in the nearest pane.
-- The panes are worked out whenever the bead closes a shape. Until the next one, fresh lead still counts as the glass that it covers.
 - The glass is a grid of cells, 200 across the window. Lead is one cell wide and is drawn three wide, so two lines whose edges only brush, or a line that only brushes the rim, don't close a shape.
 
 ### What's proved
@@ -39,8 +38,8 @@ These are claims in site/src/rules/ and site/src/wording.stet. They hold for any
 - **Nobody changes their vote.** At every moment the crowd has the votes on the roll, in the same order.
 - **The lines are the lead.** There's lead in the frame and in the cells under the lines' points, and nowhere else. It's only ever added, and only under the bead. Each line skips no cell, and runs from the frame to the frame, at any angle, or to the bead. The proof stops at the list of lines that the canvas is given.
 - **Lead divides the glass, and nothing else does.** At every tick, two cells of glass that lie side by side are never in different panes, and two that lead has cut apart are never in the same one.
-- **Only scraps are solder.** Glass is solder only if lead fences it in with under 350 cells. Each pane had at least 350 when the last shape was closed, unless only scraps are left, and then the window is one district.
-- **Cracks come with fair warning.** A pane cracks just when it's outside the limits above. At the bell, the panes that crack are exactly those that have a warning, and the warnings change only when the bead closes a shape.
+- **Only scraps are solder.** Glass is solder only if lead fences it in with under 350 cells. At every tick each pane has at least 350, unless only scraps are left, and then the window is one district.
+- **Cracks come with fair warning.** A pane cracks just when it's outside the limits above. At the bell, the panes that crack are exactly those that have a warning, and the warnings change only when the bead lays lead.
 - **A round is won** just when it has the right number of panes, none cracks, and the result is the one asked for. Its limits and fair shares come from the town's roll. A winning window never has an empty pane, and a losing one earns no star.
 - **The reason given is the true one.** A warning says "too few" just when the pane is under its limit, and "too many" just when it's over. The headline at the bell names the first thing that's wrong: too few or too many panes, then a crack, then the result.
 - **The bead never stops, jumps or leaves the window.** It moves from 0.59 to 2 cells at every tick, and never gets past the rim. Which way it goes is only tested, since the prover can't follow sines and cosines.

@@ -45,7 +45,7 @@ pub type Picture {
   crowd: List<Chip> = [],
   tallies: List<Tally> = [],
   shapes: List<PaneShape> = [],
-  // The try and the number of closed shapes that `shapes` was made for.
+  // The try and the number of recuts that `shapes` was made for.
   shapes_key: (Int, Int)? = none,
   last_pour_tick: Int = 0,
   seconds: F64 = 0.0,
@@ -57,8 +57,8 @@ pub fn Picture.new() -> Picture { Picture { pattern: paint_tracery(), scenery: S
 pub fn Picture.update(edit self, play: Play, try_number: Int, scene: Scene, seconds: F64) {
   @crowd = play.town.crowd_at(scene.time)
   @tallies = count_votes(play.glass.panes, @crowd)
-  if @shapes_key != some((try_number, play.shapes_closed)) {
-    @shapes_key = (try_number, play.shapes_closed)
+  if @shapes_key != some((try_number, play.recuts)) {
+    @shapes_key = (try_number, play.recuts)
     hearts = roomiest_points(play.glass.panes, play.town.crowd_at(1.0).map(chip => chip.at))
     @shapes = cut_shapes(play.glass.panes, @tallies, hearts)
   }

@@ -24,22 +24,31 @@ pub fn Glass.new() -> Glass {
   Glass { panes: Panes(lead), lead }
 }
 
-// Drops lead on a point, and returns whether that closed a shape. Drops that are less than a unit
-// apart make an unbroken line.
+// Drops lead on a point. Drops that are less than a unit apart make an unbroken line. Returns
+// whether the panes had to be recut, because it closed a shape or wore a pane down to a scrap.
 pub fn Glass.pour(edit self, point: Point) -> Bool {
-  claim result or identical(@panes, old @panes)
+  claim result or @keeps_panes_of(old self)
+  claim if (old @lead)[cell_at(point)] { identical(self, old self) }
   claim @lead == (old @lead).with_item_at(cell_at(point), true)
 
   cell = cell_at(point)
   if @lead[cell] { return false }
-  closes = closes_shape(@lead, cell)
+  must_recut = closes_shape(@lead, cell) or not @panes.can_spare(cell)
   @lead[cell] = true
-  if closes { @panes = Panes(@lead) }
-  prove if not closes { stays_connected(old @lead, @lead) } by {
+  if must_recut { @panes = Panes(@lead) } else { @panes.cover(cell) }
+  prove if not must_recut { stays_connected(old @lead, @lead) } by {
     cuts_nothing(old @lead, @lead, cell)
   }
 
-  closes
+  must_recut
+}
+
+// There are as many panes as there were, and all the glass that's left is in the one that it was.
+pub spec fn Glass.keeps_panes_of(self, earlier: Glass) -> Bool {
+  @panes.count == earlier.panes.count
+    and (every cell in 0..cell_count {
+      @lead[cell] or @panes.in_cell(cell) == earlier.panes.in_cell(cell)
+    })
 }
 
 // Lead in a cell can only divide the glass if two separate stretches of glass touch its sides.

@@ -12,12 +12,12 @@ const smallest_pane = 350
 const no_pane = -1
 
 // Panes are numbered from 0, from the top of the window down.
-pub type Panes { numbers: List<Int>, pub readonly count: Size }
-  claim @numbers.size == cell_count and @count >= 1
-  claim every number in @numbers { no_pane <= number < @count }
+pub type Panes { numbers: List<Int>, areas: List<Int>, pub readonly count: Size }
+  claim @numbers.size == cell_count
+  claim every number in @numbers { no_pane <= number < @areas.size }
   // No scrap is a district, and there's no district without glass, unless it's the only one.
-  claim (every pane in 0..@count { @numbers.count_of(pane) >= 350 })
-    or (@count == 1 and (every number in @numbers { number == no_pane }))
+  claim @count == max(@areas.size, 1)
+  claim every pane, area in @areas { area == @numbers.count_of(pane) and area >= 350 }
 
 pub fn Panes.new(lead: [Bool]) -> Panes {
   require lead.size == cell_count
@@ -25,31 +25,48 @@ pub fn Panes.new(lead: [Bool]) -> Panes {
   claim result.solder_only_scraps(lead) and result.leave_out(lead)
 
   pieces = find_pieces(lead)
-  var pane_of_piece = List<Int>(), count: Size = 0
+  var pane_of_piece = List<Int>(), areas = List<Int>()
   for done, area in pieces.areas {
     invariant pane_of_piece.size == done
-    invariant every pane in 0..count { pane_of_piece.has(pane) }
-    invariant every number in pane_of_piece { no_pane <= number < count }
+    invariant every pane in 0..areas.size { pane_of_piece.has(pane) }
+    invariant every number in pane_of_piece { no_pane <= number < areas.size }
     invariant every piece, pane in pane_of_piece {
       (pane == no_pane) == (pieces.areas[piece] < smallest_pane)
+        and (pane == no_pane or areas[pane] == pieces.areas[piece])
         and (every earlier in 0..piece { pane == no_pane or pane_of_piece[earlier] < pane })
     }
 
     if area < smallest_pane {
       pane_of_piece.push(no_pane)
     } else {
-      pane_of_piece.push(count)
-      count += 1
+      pane_of_piece.push(areas.size)
+      areas.push(area)
     }
   }
 
   // A window that was all solder would still be one district.
   numbers = pieces.numbers.map(piece => pane_of_piece.get(piece) else no_pane)
   prove every piece, pane in pane_of_piece {
-    pane == no_pane or numbers.count_of(pane) >= pieces.numbers.count_of(piece)
+    pane == no_pane or numbers.count_of(pane) == pieces.numbers.count_of(piece)
   }
 
-  Panes { numbers, count: max(count, 1) }
+  Panes { count: max(areas.size, 1), numbers, areas }
+}
+
+// Without this cell, its pane would still be more than a scrap.
+pub fn Panes.can_spare(self, cell: Cell) -> Bool {
+  pane = @in_cell(cell) else return true
+  @areas[pane] > smallest_pane
+}
+
+// Takes a cell out of its pane, if it's in one.
+pub fn Panes.cover(edit self, cell: Cell) {
+  proved require @can_spare(cell)
+  claim @numbers == (old @numbers).with_item_at(cell, no_pane) and @count == old @count
+
+  pane = @in_cell(cell) else return
+  @areas[pane] -= 1
+  @numbers[cell] = no_pane
 }
 
 // Two cells that lie side by side are in the same pane, unless one of them is lead.

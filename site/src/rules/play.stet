@@ -15,13 +15,14 @@ pub type Play {
   pub readonly bead: Bead,
   // There's a line for each time that the bead left the frame.
   pub readonly lines: List<List<Point>> = [],
-  pub readonly shapes_closed: Int = 0,
+  // How many times the panes have been worked out afresh.
+  pub readonly recuts: Int = 0,
   pub readonly tick: Int = 0,
 }
   claim @town.asks_for(@commission)
   claim show_the_lead(@lines, @glass.lead)
   claim are_sealed(@lines, @bead)
-  claim 0 <= @shapes_closed <= @tick <= @town.bell_tick()
+  claim 0 <= @recuts <= @tick <= @town.bell_tick()
   claim @lines.sum(line => line.size - 1) <= @tick
 
 pub fn Play.new(town: Town, goal: Goal) -> Play {
@@ -74,10 +75,10 @@ pub fn Play.advance(edit self, steering: Steering) {
   claim identical(@town, old @town) and identical(@commission, old @commission)
 
   // Only the player's own lead can raise a warning or lift one.
-  claim if @shapes_closed == old @shapes_closed { @warnings() == old @warnings() }
+  claim if @glass.lead == old @glass.lead { @warnings() == old @warnings() }
 
-  // The picture keeps its panes until a shape is closed.
-  claim @shapes_closed > old @shapes_closed or identical(@glass.panes, old @glass.panes)
+  // The picture keeps its panes until they're recut.
+  claim @recuts > old @recuts or @glass.keeps_panes_of(old @glass)
 
   // The bead moves at every tick, and lead is only ever added, under the bead.
   claim old @has_rung() or (old @bead.at).distance_to(@bead.at) >= 0.59
@@ -95,7 +96,7 @@ pub fn Play.advance(edit self, steering: Steering) {
   proof short_step_skips_no_cell(before.at, @bead.at)
   if before.is_on_frame() { @lines.push([before.at]) }
   @lines[@lines.size - 1].push(@bead.at)
-  if @glass.pour(@bead.at) { @shapes_closed += 1 }
+  if @glass.pour(@bead.at) { @recuts += 1 }
 }
 
 // The bell counts each resident once, in the pane where they stand, with the vote on the roll.
