@@ -124,3 +124,19 @@ test "a line that runs along the frame divides nothing until it lands, however s
 fn skim(bead: Bead, spin: F64, radius: F64) -> Steering {
   :toward(bead.at.toward(polar(bead.at.angle() + spin * 0.1, radius), 50.0))
 }
+
+test "a line that brushes another closes a shape, and one that just clears it doesn't" {
+  // The second line turns back 2.8 or 3.4 units from the first.
+  (x, count) = each((1.0, 4), (1.5, 3))
+  play = driven(all[0], [
+    [Point(0, -100), Point(0, 0), Point(0, 100)],
+    [Point(60, 80), Point(x, 0), Point(60, -80)],
+  ])
+  expect play.glass.panes.count == count
+}
+
+test "a line that brushes the rim closes a shape, and one that just clears it doesn't" {
+  // The bead turns back 97.1 or 95.9 units out.
+  (ticks, count) = each((305, 2), (303, 1))
+  expect steered([(:inward, ticks), (:left, 70)]).glass.panes.count == count
+}
