@@ -2,6 +2,7 @@
 import browser
 import math { pi, tau }
 import ../rules/grid { window_radius }
+import ../rules/lines { rim_width }
 import ../rules/point { Point }
 import ./drawing { Pen, disc, fill, ink, placed, stroke, trace_circle }
 
@@ -48,7 +49,7 @@ fn draw_light(pen: Pen, angle: F64, is_green: Bool, is_lit: Bool) {
 
 pub fn draw_rim(pen: Pen) {
   trace_circle(pen, Point {}, window_radius)
-  stroke(pen, ink, 4.0)
+  stroke(pen, ink, rim_width)
   stroke(pen, "#77738c", 1.1)
 }
 

@@ -1,11 +1,9 @@
 // The lines of lead, and the molten bead that lays them.
 import browser
 import ../rules/grid { window_radius }
+import ../rules/lines { lead_width }
 import ../rules/point { Point, polar }
 import ./drawing { Pen, chalk, disc, glow, ink, stroke, trace_circle, trace_line }
-
-// This is wide enough to cover every cell that the line runs through.
-const lead_width = 3.0
 
 const shadow = "rgb(44 28 52 / 0.45)"
 

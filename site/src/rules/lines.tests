@@ -140,3 +140,29 @@ test "a line that brushes the rim closes a shape, and one that just clears it do
   (ticks, count) = each((305, 2), (303, 1))
   expect steered([(:inward, ticks), (:left, 70)]).glass.panes.count == count
 }
+
+test "at any angle, two lines close a shape just when they're drawn touching" (angle: u8, aim: u8) {
+  set_time_limit(120s)
+
+  // The second line is a V, whose point ends up from about 1 to 4 units from the first.
+  at = F64(angle)
+  play = driven(all[0], [
+    [polar(at, 100.0), Point {}, polar(at, -100.0)],
+    [polar(at + 2.5, 100.0), polar(at + 1.57, F64(aim % 31) / 10.0 - 0.7), polar(at + 0.64, 100.0)],
+  ])
+
+  is_touching = play.lines[0].any(one => play.lines[1].any(other => one.distance_to(other) <= 3.0))
+  expect play.glass.panes.count == if is_touching { 4 } else { 3 }
+}
+
+test "anywhere round the rim, a line closes a shape just when it's drawn touching" (
+  delay: u8,
+  extra: u8,
+  is_left: Bool,
+) {
+  set_time_limit(120s)
+  key = if is_left { Steering.left } else { Steering.right }
+  play = steered([(:ahead, 2 * Int(delay)), (:inward, 302 + Int(extra % 6)), (key, 70)])
+  is_touching = play.lines[0][100..].any(point => point.length() + 1.5 >= 98.0)
+  expect play.glass.panes.count == if is_touching { 2 } else { 1 }
+}

@@ -3,7 +3,7 @@ import ./bead { Bead, Steering }
 import ./commission { Commission, Flaw, Goal, Verdict }
 import ./glass { Glass }
 import ./grid { cell_at, rim_is_frame, short_step_skips_no_cell }
-import ./lines { are_sealed, show_the_lead }
+import ./lines { are_joined, are_sealed, show_the_lead }
 import ./point { Point }
 import ./tally { Chip, Tally, Vote, count_votes, is_tally_of }
 import ./town { Town }
@@ -22,6 +22,7 @@ pub type Play {
   claim @town.asks_for(@commission)
   claim show_the_lead(@lines, @glass.lead)
   claim are_sealed(@lines, @bead)
+  claim are_joined(@lines, @glass.lead)
   claim 0 <= @recuts <= @tick <= @town.bell_tick()
   claim @lines.sum(line => line.size - 1) <= @tick
 
