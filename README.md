@@ -27,7 +27,7 @@ Where the brief is silent, the game decides like this.
 - The minority, which is always amber, wins if it has more panes than ruby. A result is fair if each colour has its share of the panes, to the nearest pane.
 - A pane cracks if at the bell it holds under half of an equal share of the town, or over one and a half shares. Its people still count, but the round is lost.
 - A scrap of glass under about a hundredth of the window fills with solder. Anyone on lead or solder counts in the nearest pane.
-- The glass is a grid of cells, 200 across the window. Lead is one cell wide and is drawn three wide, so two lines whose edges only brush, or a line that only brushes the rim, don't close a shape.
+- The glass is a grid of cells, 200 across the window. A line is one cell wide and is drawn three wide. Wherever it's drawn touching a line or the rim, the lead runs across and makes a joint.
 
 ### What's proved
 
@@ -36,7 +36,8 @@ These are claims in site/src/rules/ and site/src/wording.stet. They hold for any
 - **Everyone counts exactly once.** At the bell, each pane's tally is the votes of those who are placed in it, and the tallies add up to the town's roll for each colour. Every point belongs to one pane, and a point on a pane's glass belongs to that one.
 - **On lead or solder, you count in the nearest pane,** measured to the centres of its cells. That's for anyone in the window, and a tie may go to either pane.
 - **Nobody changes their vote.** At every moment the crowd has the votes on the roll, in the same order.
-- **The lines are the lead.** There's lead in the frame and in the cells under the lines' points, and nowhere else. It's only ever added, and only under the bead. Each line skips no cell, and runs from the frame to the frame, at any angle, or to the bead. The proof stops at the list of lines that the canvas is given.
+- **The lines are the lead.** There's lead in the frame and in the cells under the lines' points, and the only other lead is in joints. It's only ever added, and only under the bead or in a joint that the bead makes. Each line skips no cell, and runs from the frame to the frame, at any angle, or to the bead. The proof stops at the list of lines that the canvas is given.
+- **What's seen to touch is joined.** Lead runs unbroken between any two points of the lines that are under three cells apart, and to the rim from any point that's drawn against it. That leaves out points that the rim hides.
 - **Lead divides the glass, and nothing else does.** At every tick, two cells of glass that lie side by side are never in different panes, and two that lead has cut apart are never in the same one.
 - **Only scraps are solder.** Glass is solder only if lead fences it in with under 350 cells. At every tick each pane has at least 350, unless only scraps are left, and then the window is one district.
 - **Cracks come with fair warning.** A pane cracks just when it's outside the limits above. At the bell, the panes that crack are exactly those that have a warning, and the warnings change only when the bead lays lead.
@@ -49,6 +50,7 @@ These are claims in site/src/rules/ and site/src/wording.stet. They hold for any
 
 - **Every round can be won by a route you could really drive.** Each of the twelve has a route, which the tests drive through the real steering for all three stars. Two simulated players, who think before each cut, also win each round in all of twenty tries, with over five seconds to spare. One has a pointer, misses each aim and reacts late. The other has only the keys, and changes them about ten times a second. On the real page, the first and last rounds are won by clicks, and the first by keys alone.
 - **People count on the side where they're seen.** The proofs are about cells, so the panes are also compared with the geometry of the lines, for every route, for loops, for shallow landings and for random steering. That leaves out anyone who is under a line or on solder. For one route, the canvas's pixels are checked along both lines.
+- A line that just clears another, or the rim, closes nothing.
 - The bead goes where it's steered, and gets to any aim within eight seconds.
 - Where everyone walks, and that they stay inside the window.
 - No round's route would win if the crowd stayed where it started, or would win the town's other round.

@@ -2,7 +2,7 @@
 import browser
 import math { pi, tau }
 import ../rules/grid { window_radius }
-import ../rules/lines { rim_width }
+import ../rules/joints { rim_width }
 import ../rules/point { Point }
 import ./drawing { Pen, disc, fill, ink, placed, stroke, trace_circle }
 

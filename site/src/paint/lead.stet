@@ -1,7 +1,7 @@
 // The lines of lead, and the molten bead that lays them.
 import browser
 import ../rules/grid { window_radius }
-import ../rules/lines { lead_width }
+import ../rules/joints { lead_width }
 import ../rules/point { Point, polar }
 import ./drawing { Pen, chalk, disc, glow, ink, stroke, trace_circle, trace_line }
 

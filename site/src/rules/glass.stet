@@ -43,6 +43,29 @@ pub fn Glass.pour(edit self, point: Point) -> Bool {
   must_recut
 }
 
+// Returns whether any of the drops recut the panes.
+pub fn Glass.pour_all(edit self, drops: [Point]) -> Bool {
+  claim result or @keeps_panes_of(old self)
+  claim if @lead == old @lead { identical(self, old self) }
+  claim every cell in 0..cell_count {
+    @lead[cell] == ((old @lead)[cell] or (any drop in drops { cell_at(drop) == cell }))
+  }
+
+  var is_recut = false
+  for done, drop in drops {
+    invariant is_recut or @keeps_panes_of(old self)
+    invariant identical(self, old self)
+      or (any cell in 0..cell_count { @lead[cell] and not (old @lead)[cell] })
+    invariant every cell in 0..cell_count {
+      @lead[cell] == ((old @lead)[cell] or (any i in 0..done { cell_at(drops[i]) == cell }))
+    }
+
+    if @pour(drop) { is_recut = true }
+  }
+
+  is_recut
+}
+
 // There are as many panes as there were, and all the glass that's left is in the one that it was.
 pub spec fn Glass.keeps_panes_of(self, earlier: Glass) -> Bool {
   @panes.count == earlier.panes.count

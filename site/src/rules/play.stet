@@ -2,8 +2,11 @@
 import ./bead { Bead, Steering }
 import ./commission { Commission, Flaw, Goal, Verdict }
 import ./glass { Glass }
-import ./grid { cell_at, rim_is_frame, short_step_skips_no_cell }
-import ./lines { are_joined, are_sealed, show_the_lead }
+import ./grid { cell_at, cell_count, rim_is_frame, short_step_skips_no_cell }
+import ./joints {
+  are_joined, drops_at, is_in_any_joint, is_in_joint, is_on, keeps_its_joints, stays_joined,
+}
+import ./lines { are_sealed, show_the_lead }
 import ./point { Point }
 import ./tally { Chip, Tally, Vote, count_votes, is_tally_of }
 import ./town { Town }
@@ -81,10 +84,12 @@ pub fn Play.advance(edit self, steering: Steering) {
   // The picture keeps its panes until they're recut.
   claim @recuts > old @recuts or @glass.keeps_panes_of(old @glass)
 
-  // The bead moves at every tick, and lead is only ever added, under the bead.
+  // The bead moves at every tick, and lead is only ever added, under the bead or its joints.
   claim old @has_rung() or (old @bead.at).distance_to(@bead.at) >= 0.59
-  claim @glass.lead == old @glass.lead
-    or @glass.lead == (old @glass.lead).with_item_at(cell_at(@bead.at), true)
+  claim every cell, is_lead in @glass.lead {
+    is_lead == (old @glass.lead)[cell]
+      or (is_lead and (cell == cell_at(@bead.at) or is_in_joint(@lines, @bead.at, cell)))
+  }
 
   if @has_rung() { return }
   before = copy @bead
@@ -97,7 +102,19 @@ pub fn Play.advance(edit self, steering: Steering) {
   proof short_step_skips_no_cell(before.at, @bead.at)
   if before.is_on_frame() { @lines.push([before.at]) }
   @lines[@lines.size - 1].push(@bead.at)
-  if @glass.pour(@bead.at) { @recuts += 1 }
+  prove every point: Point {
+    is_on(@lines, point)
+      == (is_on(old @lines, point) or identical(point, before.at) or identical(point, @bead.at))
+  }
+
+  drops = drops_at(@lines, @bead.at)
+  if @glass.pour_all(drops) { @recuts += 1 }
+  proof keeps_its_joints(old @lines, @lines)
+  prove every cell: Int {
+    if is_in_joint(@lines, @bead.at, cell) { is_in_any_joint(@lines, cell) }
+  }
+
+  proof stays_joined(old @lines, @lines, @bead.at, drops, old @glass.lead, @glass.lead)
 }
 
 // The bell counts each resident once, in the pane where they stand, with the vote on the roll.

@@ -33,8 +33,23 @@ pub proof fn short_step_skips_no_cell(from: Point, to: Point) {
   prove from.x.abs() <= 101.6 and from.y.abs() <= 101.6
   prove to.x.abs() <= 101.6 and to.y.abs() <= 101.6
   prove (to.x - from.x).abs() <= 0.7 and (to.y - from.y).abs() <= 0.7
-  prove (line_of(from.x) - line_of(to.x)).abs() <= 1
-  prove (line_of(from.y) - line_of(to.y)).abs() <= 1
+
+  near_points_touch(from, to)
+}
+
+pub proof fn near_points_touch(from: Point, to: Point) {
+  require from.x.abs() <= 101.6 and from.y.abs() <= 101.6
+  require to.x.abs() <= 101.6 and to.y.abs() <= 101.6
+  require (to.x - from.x).abs() <= 0.95 and (to.y - from.y).abs() <= 0.95
+  claim are_touching(cell_at(from), cell_at(to))
+
+  skips_no_line(from.x, to.x)
+  skips_no_line(from.y, to.y)
+}
+
+proof fn skips_no_line(from: F64, to: F64) {
+  require from.abs() <= 101.6 and to.abs() <= 101.6 and (to - from).abs() <= 0.95
+  claim (line_of(from) - line_of(to)).abs() <= 1
 }
 
 // A search of a square misses no cell that's within its reach, and the widest misses none at all.
