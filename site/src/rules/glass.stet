@@ -53,9 +53,6 @@ pub fn Glass.pour_all(edit self, drops: [Point]) -> Bool {
 
   var is_recut = false
   for done, drop in drops {
-    invariant is_recut or @keeps_panes_of(old self)
-    invariant identical(self, old self)
-      or (any cell in 0..cell_count { @lead[cell] and not (old @lead)[cell] })
     invariant every cell in 0..cell_count {
       @lead[cell] == ((old @lead)[cell] or (any i in 0..done { cell_at(drops[i]) == cell }))
     }

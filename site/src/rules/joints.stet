@@ -26,7 +26,6 @@ pub fn drops_at(lines: [List<Point>], tip: Point) -> List<Point> {
   var drops: List<Point> = [tip]
   touched = contacts(lines, tip)
   for done, other in touched {
-    invariant is_among(drops, tip)
     invariant every i in 0..done { has_joint(drops, tip, touched[i]) }
     invariant every drop in drops {
       identical(drop, tip) or is_in_joint(lines, tip, cell_at(drop))

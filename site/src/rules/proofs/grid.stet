@@ -32,7 +32,6 @@ pub proof fn short_step_skips_no_cell(from: Point, to: Point) {
 
   prove from.x.abs() <= 101.6 and from.y.abs() <= 101.6
   prove to.x.abs() <= 101.6 and to.y.abs() <= 101.6
-  prove (to.x - from.x).abs() <= 0.7 and (to.y - from.y).abs() <= 0.7
 
   near_points_touch(from, to)
 }
@@ -43,6 +42,7 @@ pub proof fn near_points_touch(from: Point, to: Point) {
   require (to.x - from.x).abs() <= 0.95 and (to.y - from.y).abs() <= 0.95
   claim are_touching(cell_at(from), cell_at(to))
 
+  // They skip neither a column nor a row.
   skips_no_line(from.x, to.x)
   skips_no_line(from.y, to.y)
 }

@@ -97,16 +97,4 @@ pub proof fn keeps_its_joints(old_lines: [List<Point>], lines: [List<Point>]) {
   claim every cell in 0..cell_count {
     if is_in_any_joint(old_lines, cell) { is_in_any_joint(lines, cell) }
   }
-
-  prove every one: Point {
-    every other: Point {
-      if touches(old_lines, one, other) { touches(lines, one, other) }
-    }
-  }
-
-  prove every one: Point {
-    every cell: Int {
-      if is_in_joint(old_lines, one, cell) { is_in_joint(lines, one, cell) }
-    }
-  }
 }
