@@ -24,3 +24,10 @@ test "on a phone, the whole window and the button that starts it are on the firs
   (glass, button) = (tab.bounding_box(css("canvas")), tab.bounding_box("Pour the lead"))
   expect glass.width == 390.0 and glass.height == 390.0 and button.y + button.height <= 760.0
 }
+
+test "a small phone that's held sideways still has a window large enough to play on" {
+  set_time_limit(120s)
+  tab = open_game()
+  tab.resize(568, 320)
+  expect tab.bounding_box(css("canvas")).width >= 280.0
+}
