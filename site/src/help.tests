@@ -31,3 +31,17 @@ test "a small phone that's held sideways still has a window large enough to play
   tab.resize(568, 320)
   expect tab.bounding_box(css("canvas")).width >= 280.0
 }
+
+test "on a screen of any shape, the canvas has half the shorter side, and the panel fits beside it" {
+  set_time_limit(240s)
+  tab = open_game()
+  if each(false, true) { tab.click("Pour the lead") }
+  for width in [320, 420, 568, 667, 850, 1280] {
+    for height in [256, 375, 560, 660, 840] {
+      tab.resize(width, height)
+      glass = tab.bounding_box(css("canvas"))
+      expect 2.0 * min(glass.width, glass.height) >= F64(min(width, height))
+      expect ["html", "main > header", ".panel"].all(it => not tab.overflows_horizontally(css(it)))
+    }
+  }
+}
