@@ -16,7 +16,7 @@
 
 main {
   display: grid;
-  grid-template: "stage header" auto "stage panel" minmax(0, 1fr) / minmax(0, 1fr) 26.5rem;
+  grid-template: "stage header" auto "stage panel" minmax(0, 1fr) / minmax(0, 1fr) min(26.5rem, 50%);
   height: 100dvh;
   background: var(--night);
   color: var(--chalk);
@@ -25,6 +25,7 @@ main {
 main > header {
   grid-area: header;
   display: flex;
+  flex-wrap: wrap;
   align-items: center;
   gap: 0.1rem;
   margin: 0;
@@ -32,7 +33,7 @@ main > header {
   border-bottom: 1px solid var(--stone);
 }
 
-h1 { margin: 0 auto 0 0; font-size: 1.8rem; line-height: 1; letter-spacing: 0; color: var(--gold); }
+h1 { flex: 1 1 6rem; margin: 0; font-size: 1.8rem; line-height: 1; letter-spacing: 0; color: var(--gold); }
 h1 small { display: block; margin-top: 0.2rem; font: italic 400 1.05rem var(--font-heading); color: var(--dusk); }
 
 /* The window */
@@ -64,20 +65,21 @@ h2, h3 { font-family: var(--font-heading); letter-spacing: 0; }
 .story { font: italic 1.1rem/1.35 var(--font-heading); color: var(--dusk); }
 .advice { color: var(--dusk); }
 
-.voters { display: flex; gap: 3px; font-size: 0.85rem; font-weight: 600; white-space: nowrap; }
+.voters { display: flex; flex-wrap: wrap; gap: 3px; font-size: 0.85rem; font-weight: 600; white-space: nowrap; }
 .voters span { flex-basis: 0; padding: 0.3rem 0; text-align: center; }
 .voters .ruby { background: #ba1242; border-radius: 1rem 0 0 1rem; }
 .voters .amber { background: #ffab2e; color: var(--night); border-radius: 0 1rem 1rem 0; }
 
 .checklist { margin: 0; padding: 0; list-style: none; }
-.checklist li { display: flex; align-items: center; gap: 0.55rem; margin: 0; padding: 0.5rem 0; border-bottom: 1px solid var(--stone); }
+.checklist li { display: flex; flex-wrap: wrap; align-items: center; gap: 0 0.55rem; margin: 0; padding: 0.5rem 0; border-bottom: 1px solid var(--stone); }
 .checklist svg { flex: none; color: var(--dusk); }
+.checklist span { flex: 1; }
 .checklist small { margin-left: auto; white-space: nowrap; color: var(--dusk); }
 .checklist .met :is(svg, small) { color: #5fe3b0; }
 .awards .met :is(svg, small) { color: var(--gold); fill: var(--gold); }
 
 .buttons { display: flex; flex-wrap: wrap; gap: 0.5rem; }
-.buttons button { flex: auto; min-height: 2.6rem; }
+.buttons button { flex: auto; height: auto; min-height: 2.6rem; white-space: normal; }
 .panel button.primary { min-height: 2.9rem; font-size: 1.05rem; font-weight: 600; }
 
 .rehearsal { display: grid; grid-template-columns: auto 1fr auto; align-items: center; gap: 0.2rem 0.5rem; }
