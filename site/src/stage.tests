@@ -201,3 +201,19 @@ test "each line is drawn over its lead, and the glass beside it has its own pane
   // The rim hides the frame's cells.
   for step in 0..6 { expect colour_at(tab, polar(F64(step), 98.4)).r < 30 }
 }
+
+test "on a phone, the warning of a pane by the rim doesn't run off the canvas" {
+  set_time_limit(120s)
+  tab = started_game()
+  tab.resize(360, 640)
+  cut(tab, [Point(-92, -46), Point(-89, 0), Point(-92, 46)])
+  wait(1s)
+  expect tab.texts(css(".checklist small"))[..2] == ["2 so far", "2 will crack"]
+  expect has_chalk_in_column(tab, -100.0) and not has_chalk_in_column(tab, -124.9)
+}
+
+fn has_chalk_in_column(tab: BrowserTab, x: F64) -> Bool {
+  List
+    .filled_by(25, row => colour_at(tab, Point(x, 3.0 * F64(row) - 30.0)))
+    .any(it => it.r == 255 and it.b > 200)
+}
