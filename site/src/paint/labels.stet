@@ -5,13 +5,53 @@ import random { Rng }
 import ../rules/point { Point, polar }
 import ../rules/tally { Chip, Tally }
 import ./chips { draw_chip }
-import ./drawing { Pen, chalk, fill, ink, placed, stroke }
+import ./drawing { Pen, chalk, disc, fill, ink, placed, stroke, trace_line }
 import ./glazing { PaneShape }
+import ./spacing { Plate, space_out }
 
-// Labels are laid out as if in pixels, and `size` is how many of the window's units one takes.
-pub fn draw_count(pen: Pen, at: Point, size: F64, letter: Str, votes: Tally) {
+// Labels are laid out as if in pixels.
+const count_width = 112.0
+const pill_height = 24.0
+const warning_y = 25.0
+
+pub data Label { heart: Point, letter: Text, votes: Tally, warning: Text? }
+
+// `size` is how many of the window's units a label's pixel takes. No label goes past `edge`.
+pub fn draw_labels(pen: Pen, labels: [Label], size: F64, edge: F64) {
+  plates = space_out(labels.map(label => label.plate(pen, size)), edge)
+  places = plates.map(plate => plate.centre - Point(0, plate.height - pill_height * size) / 2.0)
+  for i, label in labels {
+    // A label that has had to move may be over another pane, so it points back to its own.
+    if places[i].distance_to(label.heart) > size * pill_height / 2.0 {
+      trace_line(pen, [places[i], label.heart])
+      stroke(pen, ink, 2.0 * size)
+      disc(pen, label.heart, 4.0 * size, ink)
+    }
+  }
+
+  for i, label in labels {
+    draw_count(pen, places[i], size, label.letter, label.votes)
+    if label.warning is some(warning) { draw_warning(pen, places[i], size, warning) }
+  }
+}
+
+fn Label.plate(self, pen: Pen, size: F64) -> Plate {
+  (width, drop) = match @warning {
+    some(warning) => (max(count_width, warning_width(pen, warning)), warning_y)
+    none => (count_width, 0.0)
+  }
+
+  Plate { centre: @heart + Point(0, drop * size / 2.0), width: width * size, height: (pill_height + drop) * size }
+}
+
+fn warning_width(pen: Pen, warning: Str) -> F64 {
+  pen.font = font_of(13)
+  pen.measure_text(warning).width + 18.0
+}
+
+fn draw_count(pen: Pen, at: Point, size: F64, letter: Str, votes: Tally) {
   placed(pen, at, size, () => {
-    draw_pill(pen, 0, 112, "rgb(20 16 28 / 0.82)")
+    draw_pill(pen, 0, count_width, "rgb(20 16 28 / 0.82)")
     write(pen, letter, Point(-42, 0), 13, "#b9b0d0")
     placed(pen, Point(-23, 0), 1.9, () => draw_chip(pen, Chip { vote: :ruby, at: Point {} }))
     write(pen, "{votes.ruby}", Point(-4, 0), 15, chalk)
@@ -20,17 +60,16 @@ pub fn draw_count(pen: Pen, at: Point, size: F64, letter: Str, votes: Tally) {
   })
 }
 
-pub fn draw_warning(pen: Pen, at: Point, size: F64, warning: Str) {
+fn draw_warning(pen: Pen, at: Point, size: F64, warning: Str) {
   placed(pen, at, size, () => {
-    pen.font = font_of(13)
-    draw_pill(pen, 25, pen.measure_text(warning).width + 18.0, chalk)
-    write(pen, warning, Point(0, 25), 13, ink)
+    draw_pill(pen, warning_y, warning_width(pen, warning), chalk)
+    write(pen, warning, Point(0, warning_y), 13, ink)
   })
 }
 
 fn draw_pill(pen: Pen, y: F64, width: F64, colour: Str) {
   pen.begin_path()
-  pen.round_rect(-width / 2.0, y - 12.0, width, 24, 12)
+  pen.round_rect(-width / 2.0, y - pill_height / 2.0, width, pill_height, pill_height / 2.0)
   fill(pen, colour)
 }
 

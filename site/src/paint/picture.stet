@@ -14,7 +14,7 @@ import ./chips { draw_chip, draw_ghost }
 import ./drawing { Pen }
 import ./frame { draw_frame, draw_rim }
 import ./glazing { PaneShape, cut_shapes, draw_panes }
-import ./labels { draw_count, draw_fractures, draw_warning }
+import ./labels { Label, draw_fractures, draw_labels }
 import ./lead { draw_aim, draw_bead, draw_heat, draw_lead, draw_lead_shadow }
 import ./roomiest { roomiest_points }
 import ./square { Square }
@@ -128,12 +128,13 @@ fn Picture.draw_labels(self, pen: Pen, play: Play) {
   shorter_side = max(min(pen.canvas.client_width, pen.canvas.client_height), 1)
   size = max(0.64 * close_span / F64(shorter_side), 0.29)
   (warnings, forecast) = (play.warnings(), play.forecast())
-  for pane, shape in @shapes {
-    draw_count(pen, shape.heart, size, wording.pane_name(pane), @tallies[pane])
-    if warnings[pane] is some(flaw) {
-      draw_warning(pen, shape.heart, size, wording.warning(flaw, forecast[pane]))
-    }
-  }
+  pane_labels = List.filled_by(@shapes.size, pane => Label {
+    heart: @shapes[pane].heart,
+    letter: wording.pane_name(pane),
+    votes: @tallies[pane],
+    warning: warnings[pane].map(flaw => wording.warning(flaw, forecast[pane])),
+  })
+  draw_labels(pen, pane_labels, size, close_span / 2.0 - 2.0)
 }
 
 fn Picture.draw_celebration(self, pen: Pen, play: Play, pull_back: F64) {

@@ -11,10 +11,7 @@ fn share_room(one: Plate, other: Plate) -> Bool {
       < min(one.centre.y + a.y, other.centre.y + b.y)
 }
 
-// No town asks for more than seven panes.
-test "wherever eight panes are, each label is whole, and none covers another" (
-  labels: [(i8, i8, Bool); 8],
-) {
+fn check_spacing(labels: [(i8, i8, Bool)]) {
   wanted = labels.map(it => on_a_phone(it.0, it.1, it.2))
   spaced = space_out(wanted, 123.0)
   expect spaced.map(it => (it.width, it.height)) == wanted.map(it => (it.width, it.height))
@@ -25,9 +22,21 @@ test "wherever eight panes are, each label is whole, and none covers another" (
   }
 }
 
+// No town asks for more than seven panes.
+test "wherever eight panes are, each label is whole, and none covers another" (
+  labels: [(i8, i8, Bool); 8],
+) {
+  check_spacing(labels)
+}
+
+test "a column of warnings down the middle makes room for two more" {
+  heights: List<i8> = [-120, -72, -24, 24, 72, 120, 0, -89]
+  check_spacing(heights.map(y => (i8(0), y, true)))
+}
+
 test "a label that has room stays put, and one that hasn't goes no further than it must" {
   wanted = [on_a_phone(0, 0, true), on_a_phone(0, 60, false), on_a_phone(5, -20, true)]
   spaced = space_out(wanted, 123.0)
-  expect spaced[..2] == wanted[..2]
-  expect 6.0 <= spaced[2].centre.distance_to(wanted[2].centre) < 12.0
+  expect spaced[1..] == wanted[1..]
+  expect spaced[0].centre == Point(0, 6.5)
 }
