@@ -1,3 +1,4 @@
+import ./rules/play { halved }
 import ./rules/point { Point }
 import ./rules/rounds { all, driven }
 
@@ -25,4 +26,11 @@ test "a cross makes a pane too many, and an empty corner cracks" {
   cornered = driven(all[0], [down, [Point(-95, -31), Point(-55, -55), Point(-31, -95)]])
   expect outcome(cornered)
     == ("The glass cracked", "Each pane had to hold 5 to 13 people, and 2 didn't.")
+}
+
+test "a bead that has closed the last pane in mid-glass isn't said to be on the frame" {
+  var current = halved()
+  while not current.bead.has_reached(Point(-100, 0)) { current.advance(:toward(Point(-100, 0))) }
+  while not current.bead.has_reached(Point(20, 0)) { current.advance(:toward(Point(20, 0))) }
+  expect advice(current) == "That's every pane, so don't close another."
 }
