@@ -41,7 +41,11 @@ fn Label.plate(self, pen: Pen, size: F64) -> Plate {
     none => (count_width, 0.0)
   }
 
-  Plate { centre: @heart + Point(0, drop * size / 2.0), width: width * size, height: (pill_height + drop) * size }
+  Plate {
+    centre: @heart + Point(0, drop * size / 2.0),
+    width: width * size,
+    height: (pill_height + drop) * size,
+  }
 }
 
 fn warning_width(pen: Pen, warning: Str) -> F64 {

@@ -134,6 +134,7 @@ fn Picture.draw_labels(self, pen: Pen, play: Play) {
     votes: @tallies[pane],
     warning: warnings[pane].map(flaw => wording.warning(flaw, forecast[pane])),
   })
+
   draw_labels(pen, pane_labels, size, close_span / 2.0 - 2.0)
 }
 
