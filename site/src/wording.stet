@@ -28,18 +28,24 @@ pub fn wanted_result(order: Commission) -> Text {
   }
 }
 
+const advice_to_wait =
+  "That's every pane. Leave the bead on the frame, and wait or hurry to the bell."
+
 // What to do next, while the bead is running.
 pub fn advice(current: Play) -> Text {
   claim never panics
+
+  // Nobody is told to wait while the bead is laying lead, or the number of panes is wrong.
+  spec is_finished =
+    current.bead.is_on_frame() and current.glass.panes.count == current.commission.panes
+  claim (result == advice_to_wait) == is_finished
 
   (made, wanted) = (current.glass.panes.count, current.commission.panes)
   if made > wanted {
     return "That's too many panes, and lead can't be lifted. Start again?"
   }
 
-  if made == wanted {
-    return "That's every pane. Leave the bead on the frame, and wait or hurry to the bell."
-  }
+  if made == wanted { return advice_to_wait }
 
   if current.bead.is_on_frame() {
     "Press on the frame to call the bead round. Press on the glass to lead it across."
