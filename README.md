@@ -42,7 +42,7 @@ These are claims in site/src/rules/ and site/src/wording.stet. They hold for any
 - **Only scraps are solder.** Glass is solder only if lead fences it in with under 350 cells. At every tick each pane has at least 350, unless only scraps are left, and then the window is one district.
 - **Cracks come with fair warning.** A pane cracks just when it's outside the limits above. At the bell, the panes that crack are exactly those that have a warning, and the warnings change only when the bead lays lead.
 - **A round is won** just when it has the right number of panes, none cracks, and the result is the one asked for. Its limits and fair shares come from the town's roll. A winning window never has an empty pane, and a losing one earns no star.
-- **The reason given is the true one.** A warning says "too few" just when the pane is under its limit, and "too many" just when it's over. The headline at the bell names the first thing that's wrong: too few or too many panes, then a crack, then the result.
+- **The reason given is the true one.** A warning says "too few" just when the pane is under its limit, and "too many" just when it's over. The headline at the bell names the first thing that's wrong: too few or too many panes, then a crack, then the result. The player is told to wait for the bell just when the window has the right number of panes and the bead is on the frame.
 - **The bead never stops, jumps or leaves the window.** It moves from 0.59 to 2 cells at every tick, and never gets past the rim. Which way it goes is only tested, since the prover can't follow sines and cosines.
 - **No steering makes a round's rules panic,** from setting it up, through each tick and its warnings, to the verdict, its words and its stars. Each tick and the verdict also come to an end. The page's state, drawing and sound aren't covered.
 

@@ -45,7 +45,8 @@ pub fn advice(current: Play) -> Text {
     return "That's too many panes, and lead can't be lifted. Start again?"
   }
 
-  if made == wanted { return advice_to_wait }
+  if made == wanted and current.bead.is_on_frame() { return advice_to_wait }
+  if made == wanted { return "That's every pane, so don't close another." }
 
   if current.bead.is_on_frame() {
     "Press on the frame to call the bead round. Press on the glass to lead it across."
