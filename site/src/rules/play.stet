@@ -32,6 +32,7 @@ pub type Play {
 pub fn Play.new(town: Town, goal: Goal) -> Play {
   claim never panics
   claim identical(result.town, town) and result.commission.goal == goal
+  claim result.tick == 0 and result.lines.is_empty()
 
   Play { town, commission: town.commission(goal), glass: Glass(), bead: Bead() }
 }
@@ -51,12 +52,21 @@ pub fn Play.tallies(self) -> List<Tally> {
   count_votes(@glass.panes, @crowd())
 }
 
-// The tallies that the bell would find, if no more shapes were closed.
+// The tallies that the bell would find, if no more lead were laid.
 pub fn Play.forecast(self) -> List<Tally> { count_votes(@glass.panes, @town.crowd_at(1.0)) }
 
 // For each pane, why it's going to crack, if it is. A warning looks ahead to the bell, so a crowd
 // that's only passing through doesn't raise one, and a crowd that has yet to arrive does.
-pub fn Play.warnings(self) -> List<Flaw?> { @forecast().map(tally => @commission.flaw(tally)) }
+pub fn Play.warnings(self) -> List<Flaw?> {
+  claim result.size == @glass.panes.count
+  claim every pane, warning in result {
+    any tally: Tally {
+      is_tally_of(tally, @glass.panes, pane, @town.crowd_at(1.0)) and warning == @commission.flaw(tally)
+    }
+  }
+
+  @forecast().map(tally => @commission.flaw(tally))
+}
 
 pub fn Play.crack_count(self) -> Int {
   claim never panics
