@@ -48,7 +48,7 @@ These are claims in site/src/rules/ and site/src/wording.stet. They hold for any
 
 ### What's only tested
 
-- **Every round can be won by a route you could really drive.** Each of the twelve has a route, which the tests drive through the real steering for all three stars. Two simulated players, who think before each cut, also win each round in all of twenty tries, with over five seconds to spare. One has a pointer, misses each aim and reacts late. The other has only the keys, and changes them about ten times a second. On the real page, the first and last rounds are won by clicks, and the first by keys alone.
+- **Every round can be won by a route you could really drive.** Each of the twelve has a route, which the tests drive through the real steering for all three stars. Two simulated players, who think before each cut, also win each round in all of twenty tries, with over five seconds to spare. One has a pointer, misses each aim and reacts late. The other has only the keys, changes them about ten times a second, and earns all three stars. On the real page, the first and last rounds are won by clicks, and the first by keys alone.
 - **People count on the side where they're seen.** The proofs are about cells, so the panes are also compared with the geometry of the lines, for every route, for loops, for shallow landings and for random steering. That leaves out anyone who is under a line or on solder. For one route, the canvas's pixels are checked along both lines.
 - A line that just clears another, or the rim, closes nothing.
 - The bead goes where it's steered, and gets to any aim within eight seconds.

@@ -1,10 +1,10 @@
 // Drives each route by keys alone, which turn the bead over three times as widely as a pointer.
 import math { pi, tau }
 import random { Rng }
-import ./commission { Verdict }
 import ./helm { Helm, Key }
 import ./play { Play }
 import ./rounds { Round, all }
+import ./stars { award }
 
 type Driver { play: Play, helm: Helm, rng: Rng }
 
@@ -59,9 +59,9 @@ fn driven_by_keys(round: Round, seed: Int) -> Play {
   driver.play
 }
 
-test "a player with only the keys has time to spare, and wins every round twenty times in twenty" {
+test "a player with only the keys has time to spare, and earns every star twenty times in twenty" {
   set_time_limit(120s)
   round = all[each(0..all.size)]
-  verdicts = List.filled_by(20, seed => driven_by_keys(round, seed).verdict())
-  expect verdicts.count(verdict => verdict == some(Verdict.won)) == 20
+  awards = List.filled_by(20, seed => award(driven_by_keys(round, seed), round.route))
+  expect awards.count(earned => earned.count() == 3) == 20
 }
