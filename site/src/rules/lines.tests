@@ -29,6 +29,17 @@ fn is_in_plain_sight(play: Play, spot: Point) -> Bool {
   spot.length() < 98.0 and play.lines.all(line => line.all(it => it.distance_to(spot) > 1.5))
 }
 
+// The walk goes between two things that are drawn touching.
+fn crosses_a_joint(play: Play, from: Point, to: Point) -> Bool {
+  points = play.lines.flat_map(line => line)
+  points.any(one => {
+    rim = polar(one.angle(), 99.5)
+    (points + [rim]).any(
+      other => one.distance_to(other) <= 3.0 and crossings([one, other], from, to) == 1
+    )
+  })
+}
+
 // The residents, and places close to the lines and to their ends, where a mistake would show.
 fn spots_to_try(play: Play) -> List<Point> {
   var spots = play.crowd().map(chip => chip.at), rng = random.new(1)
@@ -53,7 +64,9 @@ fn check_sides(play: Play) -> Int {
   for i, one in spots {
     for other in spots[..i] {
       crossed = play.lines.map(line => crossings(line, one, other))
-      if crossed.all(times => times == 0) { expect panes.at(one) == panes.at(other) }
+      if crossed.all(times => times == 0) {
+        expect panes.at(one) == panes.at(other) or crosses_a_joint(play, one, other)
+      }
 
       // There's no way round a line from frame to frame that lies between them.
       if crossed[..finished].any(times => times % 2 == 1) {
@@ -165,4 +178,10 @@ test "anywhere round the rim, a line closes a shape just when it's drawn touchin
   play = steered([(:ahead, 2 * Int(delay)), (:inward, 302 + Int(extra % 6)), (key, 70)])
   is_touching = play.lines[0][100..].any(point => point.length() + 1.5 >= 98.0)
   expect play.glass.panes.count == if is_touching { 2 } else { 1 }
+}
+
+test "a line that the bell stops against the rim has closed its shape" {
+  play = steered([(:inward, 60), (:right, 1920), (:ahead, 120)])
+  expect play.has_rung() and 97.0 < play.bead.at.length() < 97.5
+  expect play.glass.panes.count == 3 and check_sides(play) == 3
 }
