@@ -58,6 +58,26 @@ test "on the glass, left and right are the bead's own" {
   expect rolled(heading_down, :right, 30).at.x < -5.0
 }
 
+// This is positive if the bead's next step goes clockwise round the window.
+fn sweep(bead: Bead, steering: Steering) -> F64 {
+  next = rolled(bead, steering, 1).at
+  bead.at.x * next.y - bead.at.y * next.x
+}
+
+test "anywhere on the frame, a tap of right runs the bead clockwise, and left the other way" {
+  bead = rolled(Bead(), each(Steering.left, Steering.right), 1 + 40 * each(0..12))
+  expect sweep(rolled(bead, :right, 1), :ahead) > 0.0
+  expect sweep(rolled(bead, :left, 1), :ahead) < 0.0
+}
+
+test "a bead that lands at a slant carries on the way that it was going" {
+  var bead = rolled(rolled(Bead(), :ahead, 40 * each(0..12)), :inward, 50)
+  bead = rolled(bead, each(Steering.left, Steering.right), 10)
+  way = sweep(bead, :ahead)
+  while not bead.is_on_frame() { bead.roll(:ahead) }
+  expect sweep(bead, :ahead) * way > 0.0
+}
+
 test "an aim just inside the rim brings the bead to the frame, and isn't circled" {
   aim = polar(F64(each(0..63)) / 10.0, each(95.1, 96.0, 98.0))
   expect rolled(rolled(Bead(), :inward, 100), :toward(aim), 300).is_on_frame()
