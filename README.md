@@ -8,6 +8,12 @@ It's written in Stet, whose pages are experimental. It has only been tried in Ch
     stet prove          # proves the claims
     stet test           # runs the tests, of which the page's need Chromium
 
+## Questions for the owner
+
+- **Should a small loop with people in it be a pane?** A scrap goes by its area alone. A tight loop round the eight who follow Little Pewter's band fills with solder, so they count in the pane outside it, although eight would be a sound pane. The alternative is that any piece with enough people at the bell is a pane, which would let a wobble in a crowd make one by accident.
+- **Is it fair warning if a pane is closed just before the bell?** A warning shows from the moment that a pane closes, which may be the last tick. The alternative is to preview the panes that the bead would make if it went straight on.
+- **Should Mute cut off a sound that has begun?** It only stops new ones, so the bell and its fanfare play out, for up to five seconds.
+
 ## How to play
 
 Watch the rehearsal, or drag its slider, to see where everyone goes. Then pour the lead.
