@@ -65,7 +65,10 @@ pub fn outcome(current: Play) -> (Text, Text) {
   claim (result.0 == "The glass cracked") == (verdict == :cracked)
   claim (result.0 is "No upset this year" | "That wasn't fair") == (verdict == :wrong_result)
   claim (result.0 is "Amber steals it!" | "Fair and square!") == (verdict == :won)
-  claim if result.0 is "Amber steals it!" | "No upset this year" { current.commission.goal == :upset }
+  claim if result.0 is "Amber steals it!" | "No upset this year" {
+    current.commission.goal == :upset
+  }
+
   claim if result.0 is "Fair and square!" | "That wasn't fair" { current.commission.goal == :fair }
 
   (order, tallies) = (current.commission, current.tallies())

@@ -61,7 +61,8 @@ pub fn Play.warnings(self) -> List<Flaw?> {
   claim result.size == @glass.panes.count
   claim every pane, warning in result {
     any tally: Tally {
-      is_tally_of(tally, @glass.panes, pane, @town.crowd_at(1.0)) and warning == @commission.flaw(tally)
+      is_tally_of(tally, @glass.panes, pane, @town.crowd_at(1.0))
+        and warning == @commission.flaw(tally)
     }
   }
 
