@@ -8,15 +8,9 @@ It's written in Stet, whose pages are experimental. It has only been tried in Ch
     stet prove          # proves the claims
     stet test           # runs the tests, of which the page's need Chromium
 
-## Questions for the owner
-
-- **Should a small loop with people in it be a pane?** A scrap goes by its area alone. A tight loop round the eight who follow Little Pewter's band fills with solder, so they count in the pane outside it, although eight would be a sound pane. The alternative is that any piece with enough people at the bell is a pane, which would let a wobble in a crowd make one by accident.
-- **Is it fair warning if a pane is closed just before the bell?** A warning shows from the moment that a pane closes, which may be the last tick. The alternative is to preview the panes that the bead would make if it went straight on.
-- **Should Mute cut off a sound that has begun?** It only stops new ones, so the bell and its fanfare play out, for up to five seconds.
-
 ## How to play
 
-Watch the rehearsal, or drag its slider, to see where everyone goes. Then pour the lead.
+Read the town's story, which a screen of any size shows until the lead is poured. Watch the rehearsal, or drag its slider, to see where everyone goes. Then pour the lead.
 
 - The bead never stops, but it leaves no line while it runs round the frame.
 - With a mouse or a finger, hold on the frame to call the bead there. Drag or click on the glass to lead it across.
@@ -32,8 +26,13 @@ Where the brief is silent, the game decides like this.
 - A round asks for an exact number of panes. A pane goes to its majority, and a tied one goes to nobody.
 - The minority, which is always amber, wins if it has more panes than ruby. A result is fair if each colour has its share of the panes, to the nearest pane.
 - A pane cracks if at the bell it holds under half of an equal share of the town, or over one and a half shares. Its people still count, but the round is lost.
-- A scrap of glass under about a hundredth of the window fills with solder. Anyone on lead or solder counts in the nearest pane.
+- A warning shows from the moment that its pane closes. That's fair warning even just before the bell, since the player's own lead made the pane.
+- A piece of glass is a pane if it has at least 350 cells, which is about a hundredth of the window, or if at least the round's fewest people (the 5 of "Put 5 to 13 people in each") will stand on its own glass at the bell. Any other piece is a scrap, and fills with solder.
+- So a small pane is one from the moment that it closes, even while it's empty, and a crowd that's passing through makes none. If later lead divides a pane, wears it down or covers the cell where someone will stand, each piece is judged again at once.
+- Anyone on lead or solder counts in the nearest pane, which may be a small one, but doesn't help a piece to be a pane.
 - The glass is a grid of cells, 200 across the window. A line is one cell wide and is drawn three wide. Wherever it's drawn touching a line or the rim, the lead runs across and makes a joint.
+- The label of a pane under 1,000 cells stands clear of that pane's glass, with its warning and a thread back. Where there's no room, staying whole on the canvas and clear of other labels comes first.
+- Mute silences everything at once, including a bell that's ringing and a fanfare that's due. Unmuting replays nothing.
 
 ### What's proved
 
