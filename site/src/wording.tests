@@ -1,3 +1,4 @@
+import ./rules/helpers { bottom_cut, counts, fountain_cut }
 import ./rules/play { halved }
 import ./rules/point { Point }
 import ./rules/rounds { all, driven }
@@ -33,4 +34,22 @@ test "a bead that has closed the last pane in mid-glass isn't said to be on the 
   while not current.bead.has_reached(Point(-100, 0)) { current.advance(:toward(Point(-100, 0))) }
   while not current.bead.has_reached(Point(20, 0)) { current.advance(:toward(Point(20, 0))) }
   expect advice(current) == "That's every pane, so don't close another."
+}
+
+test "with every pane cut, the advice names the first that will crack" {
+  current = driven(all[0], [bottom_cut, fountain_cut])
+  expect counts(current) == ["11/5", "2/6", "3/0"]
+  expect advice(current) == "Pane A will crack, and lead can't be lifted. Start again?"
+}
+
+test "with panes still to cut, the advice names the first that has too few people" {
+  current = driven(all[0], [bottom_cut])
+  expect counts(current) == ["13/11", "3/0"]
+  expect advice(current) == "Pane B will crack, and lead can't be lifted. Start again?"
+}
+
+test "a pane with too many people isn't given up while it can still be divided" {
+  current = driven(all[0], [fountain_cut])
+  expect counts(current) == ["14/5", "2/6"]
+  expect advice(current).starts_with("Press on the frame")
 }

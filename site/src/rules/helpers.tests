@@ -1,5 +1,6 @@
 import ./bead { Steering }
 import ./glass { Glass }
+import ./play { Play }
 import ./point { Point }
 
 // Pours straight lines from each corner to the next.
@@ -29,4 +30,13 @@ pub fn Gesture.steering(self) -> Steering {
     :inward => :inward
     :point(x, y) => :toward(Point(F64(x), F64(y)))
   }
+}
+
+// In Little Pewter, these cut off the eight at the top right and the three at the bottom.
+pub const fountain_cut: List<Point> = [Point(100, 2), Point(17, -19), Point(8, -100)]
+pub const bottom_cut: List<Point> = [Point(-60, 80), Point(-22, 40), Point(20, 98)]
+
+// Each pane's ruby and amber votes at the bell, as in "13/11".
+pub fn counts(play: Play) -> List<Text> {
+  play.forecast().map(tally => "{tally.ruby}/{tally.amber}")
 }
