@@ -31,14 +31,29 @@ pub fn wanted_result(order: Commission) -> Text {
 const advice_to_wait =
   "That's every pane. Leave the bead on the frame, and wait or hurry to the bell."
 
+fn advice_of_crack(pane: Int) -> Text {
+  "Pane {pane_name(pane)} will crack, and lead can't be lifted. Start again?"
+}
+
 // What to do next, while the bead is running.
 pub fn advice(current: Play) -> Text {
   claim never panics
 
-  // Nobody is told to wait while the bead is laying lead, or the number of panes is wrong.
-  spec is_finished =
-    current.bead.is_on_frame() and current.glass.panes.count == current.commission.panes
-  claim (result == advice_to_wait) == is_finished
+  // Nobody is told to wait while the bead is laying lead, the number of panes is wrong, or a pane
+  // has a warning.
+  spec warnings = current.warnings()
+  spec to_cut = current.commission.panes - current.glass.panes.count
+  claim (result == advice_to_wait)
+    == (current.bead.is_on_frame() and to_cut == 0 and warnings.all(it => it is none))
+
+  // The first pane that's past saving is named, wherever the bead is, and there's no false alarm.
+  claim result.starts_with("Pane") == (any it in warnings { is_past_saving(it, to_cut) })
+  claim every pane, it in warnings {
+    if is_past_saving(it, to_cut)
+        and (every earlier in 0..pane { not is_past_saving(warnings[earlier], to_cut) }) {
+      result == advice_of_crack(pane)
+    }
+  }
 
   (made, wanted) = (current.glass.panes.count, current.commission.panes)
   if made > wanted {
@@ -52,6 +67,15 @@ pub fn advice(current: Play) -> Text {
     "Press on the frame to call the bead round. Press on the glass to lead it across."
   } else {
     "Lead the bead on to the frame to close a pane."
+  }
+}
+
+// With too many panes, the round is lost whatever cracks.
+spec fn is_past_saving(flaw: Flaw?, to_cut: Int) -> Bool {
+  match flaw {
+    some(:too_few) => to_cut >= 0
+    some(:too_many) => to_cut == 0
+    none => false
   }
 }
 
