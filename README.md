@@ -27,6 +27,7 @@ Where the brief is silent, the game decides like this.
 - The minority, which is always amber, wins if it has more panes than ruby. A result is fair if each colour has its share of the panes, to the nearest pane.
 - A pane cracks if at the bell it holds under half of an equal share of the town, or over one and a half shares. Its people still count, but the round is lost.
 - A warning shows from the moment that its pane closes. That's fair warning even just before the bell, since the player's own lead made the pane.
+- The advice names a pane that's past saving, wherever the bead is. With the right number of panes, that's the first that has a warning. With panes still to cut, it's the first that has too few people. With too many panes, or while the glazier drives, it names none.
 - A piece of glass is a pane if it has at least 350 cells, which is about a hundredth of the window, or if at least the round's fewest people (the 5 of "Put 5 to 13 people in each") will stand on its own glass at the bell. Any other piece is a scrap, and fills with solder.
 - So a small pane is one from the moment that it closes, even while it's empty, and a crowd that's passing through makes none. If later lead divides a pane, wears it down or covers the cell where someone will stand, each piece is judged again at once.
 - Anyone on lead or solder counts in the nearest pane, which may be a small one, but doesn't help a piece to be a pane.
@@ -47,7 +48,7 @@ These are claims in site/src/rules/ and site/src/wording.stet. They hold for any
 - **Only scraps are solder.** Glass is solder only if lead fences it in with under 350 cells. At every tick each pane has at least 350, unless only scraps are left, and then the window is one district.
 - **Cracks come with fair warning.** A pane cracks just when it's outside the limits above. At every tick, a pane's warning is about those who'll be in it at the bell. At the bell, the panes that crack are exactly those that have a warning, and the warnings change only when the bead lays lead.
 - **A round is won** just when it has the right number of panes, none cracks, and the result is the one asked for. Its limits and fair shares come from the town's roll. A winning window never has an empty pane, and a losing one earns no star.
-- **The reason given is the true one.** A warning says "too few" just when the pane is under its limit, and "too many" just when it's over. The headline at the bell names the first thing that's wrong: too few or too many panes, then a crack, then the result. The player is told to wait for the bell just when the window has the right number of panes and the bead is on the frame.
+- **The reason given is the true one.** A warning says "too few" just when the pane is under its limit, and "too many" just when it's over. The headline at the bell names the first thing that's wrong: too few or too many panes, then a crack, then the result. The player is told to wait for the bell just when the window has the right number of panes, none has a warning and the bead is on the frame. The advice names a pane just when one is past saving, and it names the first.
 - **The bead never stops, jumps or leaves the window.** It moves from 0.59 to 2 cells at every tick, and never gets past the rim. Which way it goes is only tested, since the prover can't follow sines and cosines.
 - **No steering makes a round's rules panic,** from setting it up, through each tick and its warnings, to the verdict, its words and its stars. Each tick and the verdict also come to an end. The page's state, drawing and sound aren't covered.
 

@@ -60,6 +60,12 @@ pub fn advice(current: Play) -> Text {
     return "That's too many panes, and lead can't be lifted. Start again?"
   }
 
+  // A pane with too many people can still be divided, as long as there are panes to cut.
+  lost = current.warnings().find_where(flaw => {
+    if made == wanted { flaw is not none } else { flaw is some(:too_few) }
+  })
+
+  if lost is some(pane) { return advice_of_crack(pane) }
   if made == wanted and current.bead.is_on_frame() { return advice_to_wait }
   if made == wanted { return "That's every pane, so don't close another." }
 

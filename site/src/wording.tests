@@ -29,11 +29,23 @@ test "a cross makes a pane too many, and an empty corner cracks" {
     == ("The glass cracked", "Each pane had to hold 5 to 13 people, and 2 didn't.")
 }
 
-test "a bead that has closed the last pane in mid-glass isn't said to be on the frame" {
+// Halves the window, and then crosses that line from the left or the right, without landing.
+fn crossed_from(side: Point) -> Play {
   var current = halved()
-  while not current.bead.has_reached(Point(-100, 0)) { current.advance(:toward(Point(-100, 0))) }
-  while not current.bead.has_reached(Point(20, 0)) { current.advance(:toward(Point(20, 0))) }
-  expect advice(current) == "That's every pane, so don't close another."
+  for aim in [side, side * -0.2] {
+    while not current.bead.has_reached(aim) { current.advance(:toward(aim)) }
+  }
+
+  current
+}
+
+test "a bead that has closed the last pane in mid-glass isn't said to be on the frame" {
+  expect advice(crossed_from(Point(100, 0))) == "That's every pane, so don't close another."
+}
+
+test "a crack is named while the bead is still on the glass" {
+  expect advice(crossed_from(Point(-100, 0)))
+    == "Pane A will crack, and lead can't be lifted. Start again?"
 }
 
 test "with every pane cut, the advice names the first that will crack" {
