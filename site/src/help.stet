@@ -1,6 +1,7 @@
 // How to play.
 import widgets/dialog
 import widgets/shortcuts
+import ./game
 import ./keys
 
 pub view Help(on.close) {
@@ -29,7 +30,12 @@ pub view Help(on.close) {
     <h3>"Cracks"</h3>
     <p>
       "A pane with too many or too few people cracks at the bell, and that loses the round. "
-      "It shows a warning from the moment that you close it. Tiny scraps just fill with solder."
+      "It shows a warning from the moment that you close it."
+    </p>
+    <h3>"Small loops"</h3>
+    <p>
+      "A small piece of glass is a pane if enough people will stand on it at the bell, which in this round is {game.current.commission.fewest()}. "
+      "Otherwise it fills with solder. People on lead or solder don't help to make a pane, but they count in the nearest one."
     </p>
     <h3>"Shortcuts"</h3>
     <shortcuts.Sheet commands={keys.commands}/>

@@ -15,6 +15,16 @@ test "the help pauses the round, and keys pressed in it don't reach the game" {
   expect tab.is_visible("Paused") and seconds_shown(tab) == 35
 }
 
+test "the help says how many people make a small pane in this round" {
+  set_time_limit(120s)
+  (town, fewest) = each(("Little Pewter", 5), ("Great Tracery", 6))
+  tab = open_game()
+  tab.click("Towns")
+  tab.click("{town}: Make it fair, 0 stars")
+  tab.click("How to play")
+  expect tab.has_text(role(:dialog), "stand on it at the bell, which in this round is {fewest}.")
+}
+
 test "on a phone, the whole window and the button that starts it are on the first screen" {
   set_time_limit(120s)
   tab = open_game()

@@ -1,4 +1,4 @@
-import ./rules/helpers { bottom_cut, counts, fountain_cut }
+import ./rules/helpers { band_loop, bottom_cut, counts, fountain_cut }
 import ./rules/play { halved }
 import ./rules/point { Point }
 import ./rules/rounds { all, driven }
@@ -14,6 +14,7 @@ test "each result is explained with its own figures" {
   expect outcome(driven(upset, fair.route))
     == ("No upset this year", "The panes went ruby 2, amber 1. Amber needed more than ruby.")
   expect outcome(driven(fair, fair.route)).0 == "Fair and square!"
+  expect outcome(driven(fair, [band_loop, fountain_cut])).0 == "Fair and square!"
   expect outcome(driven(fair, upset.route))
     == ("That wasn't fair", "The panes went ruby 1, amber 2. Fair would be ruby 2, amber 1.")
 }

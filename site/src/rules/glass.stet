@@ -1,6 +1,6 @@
 // A window's glass, and the lead that has been poured on it.
 import ./grid { Cell, cell_at, cell_count, has_eight_neighbours, is_frame, side }
-import ./panes { Panes }
+import ./panes { Panes, Quorum }
 import ./pieces { are_connected, changes_only_at }
 import ./point { Point }
 
@@ -17,25 +17,27 @@ pub type Glass { pub readonly lead: List<Bool>, pub readonly panes: Panes }
   claim @panes.solder_only_scraps(@lead) and @panes.leave_out(@lead)
   claim every cell in 0..cell_count { @lead[cell] or has_eight_neighbours(cell) }
 
-pub fn Glass.new() -> Glass {
+pub fn Glass.new(quorum: Quorum) -> Glass {
   claim every cell in 0..cell_count { result.lead[cell] == is_frame(cell) }
+  claim identical(result.panes.quorum, quorum)
 
   lead = List.filled_by(cell_count, is_frame)
-  Glass { panes: Panes(lead), lead }
+  Glass { panes: Panes(lead, quorum), lead }
 }
 
 // Drops lead on a point. Drops that are less than a unit apart make an unbroken line. Returns
-// whether the panes had to be recut, because it closed a shape or wore a pane down to a scrap.
+// whether the panes had to be recut, because it closed a shape or turned a pane into a scrap.
 pub fn Glass.pour(edit self, point: Point) -> Bool {
   claim result or @keeps_panes_of(old self)
   claim if (old @lead)[cell_at(point)] { identical(self, old self) }
   claim @lead == (old @lead).with_item_at(cell_at(point), true)
+  claim identical(@panes.quorum, old @panes.quorum)
 
   cell = cell_at(point)
   if @lead[cell] { return false }
   must_recut = closes_shape(@lead, cell) or not @panes.can_spare(cell)
   @lead[cell] = true
-  if must_recut { @panes = Panes(@lead) } else { @panes.cover(cell) }
+  if must_recut { @panes = Panes(@lead, @panes.quorum) } else { @panes.cover(cell) }
   prove if not must_recut { stays_connected(old @lead, @lead) } by {
     cuts_nothing(old @lead, @lead, cell)
   }
@@ -47,6 +49,7 @@ pub fn Glass.pour(edit self, point: Point) -> Bool {
 pub fn Glass.pour_all(edit self, drops: [Point]) -> Bool {
   claim result or @keeps_panes_of(old self)
   claim if @lead == old @lead { identical(self, old self) }
+  claim identical(@panes.quorum, old @panes.quorum)
   claim every cell in 0..cell_count {
     @lead[cell] == ((old @lead)[cell] or (any drop in drops { cell_at(drop) == cell }))
   }

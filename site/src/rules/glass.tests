@@ -1,7 +1,7 @@
-import ./helpers { pour_line, three_bands }
+import ./helpers { nobody, pour_line, three_bands }
 
 test "an untouched window is one pane, and a line that stops short leaves it so" {
-  var glass = Glass()
+  var glass = Glass(nobody)
   expect glass.panes.count == 1
   pour_line(edit glass, [Point(-100, 0), Point(95, 0)])
   expect glass.panes.count == 1
@@ -22,7 +22,7 @@ test "someone on the lead, on the frame or outside it is counted in the nearest 
 
 test "a wide loop is a pane, and a tight one fills with solder" {
   (width, count) = each((19.0, 1), (20.0, 2))
-  var glass = Glass()
+  var glass = Glass(nobody)
   pour_line(edit glass, [
     Point(0, 0),
     Point(width, 0),
@@ -46,7 +46,7 @@ test "lead that has closed no shape still sends whoever is on it to the nearest 
 test "a pane that lead wears down to a scrap fills with solder at once" {
   // The loop holds 361 cells, and a spur inside it covers some of them.
   (spur, count) = each((11.0, 2), (12.0, 1))
-  var glass = Glass()
+  var glass = Glass(nobody)
   pour_line(edit glass, [Point(0, 0), Point(20, 0), Point(20, 20), Point(0, 20), Point(0, 0)])
   pour_line(edit glass, [Point(0, 10), Point(spur, 10)])
   expect glass.panes.count == count
@@ -74,7 +74,7 @@ fn lowest_reachable(lead: [Bool]) -> List<Int> {
 
 test "after any scribble, each pane is exactly one piece of glass" (corners: [(i8, i8); 6]) {
   set_time_limit(120s)
-  var glass = Glass()
+  var glass = Glass(nobody)
   pour_line(edit glass, corners.map(corner => Point(F64(corner.0), F64(corner.1))))
 
   lowest = lowest_reachable(glass.lead)
@@ -87,4 +87,51 @@ test "after any scribble, each pane is exactly one piece of glass" (corners: [(i
   }
 
   expect piece_of_pane.size == glass.panes.count
+}
+
+// The ring holds 361 cells.
+const wide_ring = [Point(0, 0), Point(20, 0), Point(20, 20), Point(0, 20), Point(0, 0)]
+
+test "a pane that's worn down stays one if it has enough people, who may share a cell" {
+  (fewest, count) = each((3, 2), (4, 1))
+  people = [Point(5, 5), Point(5, 5), Point(15, 15), Point(3, 10), Point(0, 4)]
+  var glass = Glass(Quorum { cells: people.map(cell_at), fewest })
+  pour_line(edit glass, wide_ring)
+
+  // The spur covers the fourth person's cell, and the fifth is on the ring.
+  pour_line(edit glass, [Point(0, 10), Point(15, 10)])
+  expect glass.panes.count == count
+}
+
+// Every piece of glass is solder just when it's both small and short of people.
+fn check_solder(glass: Glass, quorum: Quorum) {
+  lowest = lowest_reachable(glass.lead)
+  for cell in 0..cell_count {
+    if glass.lead[cell] or lowest[cell] != cell { continue }
+    people = quorum.cells.count(it => lowest[it] == cell)
+    is_scrap = lowest.count(it => it == cell) < 350 and people < quorum.fewest
+    expect (glass.panes.in_cell(cell) is none) == is_scrap
+  }
+}
+
+fn in_wide_ring(place: (u8, u8)) -> Point { Point(F64(place.0 % 21), F64(place.1 % 21)) }
+
+test "in a crowded ring, the same pieces are solder whatever order the lead is laid in" (
+  people: [(u8, u8); 12],
+  corners: [(u8, u8); 4],
+  limit: u8,
+) {
+  set_time_limit(120s)
+  quorum = Quorum { cells: people.map(it => cell_at(in_wide_ring(it))), fewest: 1 + Int(limit % 8) }
+  scribble = corners.map(in_wide_ring)
+  var ring_first = Glass(quorum), ring_last = Glass(quorum)
+  pour_line(edit ring_first, wide_ring)
+  pour_line(edit ring_first, scribble)
+  check_solder(ring_first, quorum)
+
+  for i in reverse 0..3 { pour_line(edit ring_last, scribble[i..i + 2]) }
+  pour_line(edit ring_last, wide_ring)
+  for cell in 0..cell_count {
+    expect (ring_last.panes.in_cell(cell) is none) == (ring_first.panes.in_cell(cell) is none)
+  }
 }

@@ -1,7 +1,11 @@
 import ./bead { Steering }
 import ./glass { Glass }
+import ./panes { Quorum }
 import ./play { Play }
 import ./point { Point }
+
+// With nobody in town, a piece goes by its size alone.
+pub const nobody = Quorum { cells: [], fewest: 1 }
 
 // Pours straight lines from each corner to the next.
 pub fn pour_line(edit glass: Glass, corners: [Point]) {
@@ -14,7 +18,7 @@ pub fn pour_line(edit glass: Glass, corners: [Point]) {
 
 // Three panes: 0 is above y = -30, 1 is in the middle, and 2 is below y = 30.
 pub fn three_bands() -> Glass {
-  var glass = Glass()
+  var glass = Glass(nobody)
   pour_line(edit glass, [Point(-100, -30), Point(100, -30), Point(100, 30), Point(-100, 30)])
   glass
 }
@@ -35,6 +39,12 @@ pub fn Gesture.steering(self) -> Steering {
 // In Little Pewter, these cut off the eight at the top right and the three at the bottom.
 pub const fountain_cut: List<Point> = [Point(100, 2), Point(17, -19), Point(8, -100)]
 pub const bottom_cut: List<Point> = [Point(-60, 80), Point(-22, 40), Point(20, 98)]
+
+// This rings the eight who follow the band, where they'll be at the bell.
+pub const band_loop: List<Point> = [
+  Point(85, 53), Point(70, 38), Point(52, 19), Point(42, 29), Point(60, 48), Point(77, 31),
+  Point(93, 37),
+]
 
 // Each pane's ruby and amber votes at the bell, as in "13/11".
 pub fn counts(play: Play) -> List<Text> {

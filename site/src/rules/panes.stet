@@ -5,24 +5,36 @@ import ./grid {
 import ./pieces { changes_only_at, find_pieces, has_one_piece_each, is_joined }
 import ./point { Point }
 
-// A piece of glass smaller than this, which is about a hundredth of the window, fills with solder.
-// So a wobble or a tight loop doesn't make a district.
-const smallest_pane = 350
+// A piece of glass this large, which is about a hundredth of the window, is a pane whoever is in
+// it. A smaller one needs a quorum, so a wobble or an empty loop doesn't make a district.
+const large_area = 350
 
 const no_pane = -1
 
+// `cells` has the cell where each resident will stand at the bell. A small piece of glass is a pane
+// if it has at least `fewest` of them.
+pub data Quorum { cells: List<Cell>, fewest: Int } where fewest >= 1
+
 // Panes are numbered from 0, from the top of the window down.
-pub type Panes { numbers: List<Int>, areas: List<Int>, pub readonly count: Size }
+pub type Panes {
+  numbers: List<Int>,
+  areas: List<Int>,
+  pub readonly count: Size,
+  pub readonly quorum: Quorum,
+}
   claim @numbers.size == cell_count
   claim every number in @numbers { no_pane <= number < @areas.size }
   // No scrap is a district, and there's no district without glass, unless it's the only one.
   claim @count == max(@areas.size, 1)
-  claim every pane, area in @areas { area == @numbers.count_of(pane) and area >= 350 }
+  claim every pane, area in @areas {
+    area == @numbers.count_of(pane) and not is_small_and_short(@numbers, pane, @quorum)
+  }
 
-pub fn Panes.new(lead: [Bool]) -> Panes {
+pub fn Panes.new(lead: [Bool], take quorum: Quorum) -> Panes {
   require lead.size == cell_count
   claim result.are_parted_only_by(lead) and result.are_each_one_piece(lead)
   claim result.solder_only_scraps(lead) and result.leave_out(lead)
+  claim identical(result.quorum, quorum)
 
   pieces = find_pieces(lead)
   var pane_of_piece = List<Int>(), areas = List<Int>()
@@ -31,12 +43,13 @@ pub fn Panes.new(lead: [Bool]) -> Panes {
     invariant every pane in 0..areas.size { pane_of_piece.has(pane) }
     invariant every number in pane_of_piece { no_pane <= number < areas.size }
     invariant every piece, pane in pane_of_piece {
-      (pane == no_pane) == (pieces.areas[piece] < smallest_pane)
+      (pane == no_pane) == is_small_and_short(pieces.numbers, piece, quorum)
         and (pane == no_pane or areas[pane] == pieces.areas[piece])
         and (every earlier in 0..piece { pane == no_pane or pane_of_piece[earlier] < pane })
     }
 
-    if area < smallest_pane {
+    people = quorum.cells.count(cell => pieces.numbers[cell] == done)
+    if area < large_area and people < quorum.fewest {
       pane_of_piece.push(no_pane)
     } else {
       pane_of_piece.push(areas.size)
@@ -50,19 +63,21 @@ pub fn Panes.new(lead: [Bool]) -> Panes {
     pane == no_pane or numbers.count_of(pane) == pieces.numbers.count_of(piece)
   }
 
-  Panes { count: max(areas.size, 1), numbers, areas }
+  Panes { count: max(areas.size, 1), numbers, areas, quorum }
 }
 
 // Without this cell, its pane would still be more than a scrap.
 pub fn Panes.can_spare(self, cell: Cell) -> Bool {
   pane = @in_cell(cell) else return true
-  @areas[pane] > smallest_pane
+  @areas[pane] > large_area
+    or @quorum.cells.count(other => other != cell and @numbers[other] == pane) >= @quorum.fewest
 }
 
 // Takes a cell out of its pane, if it's in one.
 pub fn Panes.cover(edit self, cell: Cell) {
   proved require @can_spare(cell)
   claim @numbers == (old @numbers).with_item_at(cell, no_pane) and @count == old @count
+  claim identical(@quorum, old @quorum)
 
   pane = @in_cell(cell) else return
   @areas[pane] -= 1
@@ -84,17 +99,22 @@ pub spec fn Panes.leave_out(self, lead: [Bool]) -> Bool {
   every cell in 0..cell_count { not lead[cell] or @numbers[cell] == no_pane }
 }
 
-// All the glass is in a pane, unless the lead fences it in with under 350 cells.
+// All the glass is in a pane, unless the lead fences it in with too few cells and people.
 pub spec fn Panes.solder_only_scraps(self, lead: [Bool]) -> Bool {
   every cell in 0..cell_count {
-    lead[cell] or @numbers[cell] != no_pane or is_scrap(lead, cell)
+    lead[cell] or @numbers[cell] != no_pane or is_scrap(lead, cell, @quorum)
   }
 }
 
-spec fn is_scrap(lead: [Bool], cell: Int) -> Bool {
+spec fn is_scrap(lead: [Bool], cell: Int, quorum: Quorum) -> Bool {
   any marks: List<Int> {
-    changes_only_at(lead, marks) and marks.count_of(marks[cell]) < 350
+    changes_only_at(lead, marks) and is_small_and_short(marks, marks[cell], quorum)
   }
+}
+
+// Under 350 cells have this mark, and too few people will stand on them at the bell.
+spec fn is_small_and_short(marks: [Int], mark: Int, quorum: Quorum) -> Bool {
+  marks.count_of(mark) < 350 and quorum.cells.count(cell => marks[cell] == mark) < quorum.fewest
 }
 
 // The pane whose glass is in this cell. Lead and solder have none.

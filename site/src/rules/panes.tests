@@ -1,6 +1,6 @@
 import ./glass { Glass }
 import ./grid { is_frame }
-import ./helpers { pour_line }
+import ./helpers { nobody, pour_line }
 
 // A slow model, which measures from the point to every cell of each pane.
 fn distances_to_panes(panes: Panes, point: Point) -> List<F64> {
@@ -15,7 +15,7 @@ fn distances_to_panes(panes: Panes, point: Point) -> List<F64> {
 
 test "solder between two panes is shared down its middle" {
   // The line across the window forks round a scrap, which is from y = -6 to y = 9 with its lead.
-  var glass = Glass()
+  var glass = Glass(nobody)
   for y in [-5.5, 8.5] {
     pour_line(edit glass, [
       Point(-100, 0),
@@ -36,10 +36,11 @@ test "solder between two panes is shared down its middle" {
 
 test "in a wide field of solder, the nearest pane is found however far off it is" {
   // Between x = -40 and x = 60, every other cell is lead.
-  panes = Panes(List.filled_by(cell_count, cell => {
+  lead = List.filled_by(cell_count, cell => {
     is_frame(cell) or (-40.0 < centre_of(cell).x < 60.0 and cell % 2 == 0)
-  }))
+  })
 
+  panes = Panes(lead, nobody)
   expect panes.count == 2
   expect [-39.0, -25.0, 9.0, 10.0, 45.0, 58.0].map(x => panes.at(Point(x, 0))) == [0, 0, 0, 1, 1, 1]
 }
@@ -51,7 +52,7 @@ test "after any scribble, whoever is on lead or solder counts in the nearest pan
   set_time_limit(120s)
 
   // The first three lines always leave a triangle of solder, with panes all round it.
-  var glass = Glass()
+  var glass = Glass(nobody)
   pour_line(edit glass, [Point(-110, 7), Point(110, 7)])
   pour_line(edit glass, [Point(-50, -101), Point(65, 99)])
   pour_line(edit glass, [Point(50, -101), Point(-65, 99)])

@@ -7,6 +7,7 @@ import ./joints {
   are_joined, drops_at, is_in_any_joint, is_in_joint, is_on, keeps_its_joints, stays_joined,
 }
 import ./lines { are_sealed, show_the_lead }
+import ./panes { Quorum }
 import ./point { Point }
 import ./tally { Chip, Tally, Vote, count_votes, is_tally_of }
 import ./town { Town }
@@ -23,6 +24,11 @@ pub type Play {
   pub readonly tick: Int = 0,
 }
   claim @town.asks_for(@commission)
+  // Small pieces are judged by where everyone stands at the bell, and by the round's own limit.
+  claim if @town.crowd_at(1.0) returns crowd {
+    @glass.panes.quorum.cells == crowd.map(chip => cell_at(chip.at))
+  }
+  claim if @commission.fewest() returns fewest { @glass.panes.quorum.fewest == fewest }
   claim show_the_lead(@lines, @glass.lead)
   claim are_sealed(@lines, @bead)
   claim are_joined(@lines, @glass.lead)
@@ -34,7 +40,13 @@ pub fn Play.new(town: Town, goal: Goal) -> Play {
   claim identical(result.town, town) and result.commission.goal == goal
   claim result.tick == 0 and result.lines.is_empty()
 
-  Play { town, commission: town.commission(goal), glass: Glass(), bead: Bead() }
+  order = town.commission(goal)
+  quorum = Quorum {
+    cells: town.crowd_at(1.0).map(chip => cell_at(chip.at)),
+    fewest: order.fewest(),
+  }
+
+  Play { town, commission: order, glass: Glass(quorum), bead: Bead() }
 }
 
 pub fn Play.has_rung(self) -> Bool { @tick >= @town.bell_tick() }

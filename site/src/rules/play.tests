@@ -1,4 +1,7 @@
-import ./helpers { Gesture }
+import ./cues { cues_since }
+import ./glazier { Glazier }
+import ./helpers { Gesture, band_loop, counts, fountain_cut, pour_line }
+import ./rounds { all, driven }
 import ./towns { conga_cross, little_pewter }
 
 // Cuts from the top of the window to the bottom, which takes about six seconds.
@@ -62,5 +65,80 @@ test "anyone who isn't under a line is counted on the side where they're seen" (
     offset = (chip.at.x - aim.x) * across.x + (chip.at.y - aim.y) * across.y
     expect offset.abs() < 1.5
       or (panes.at(chip.at) == panes.at(aim + across * 9.0)) == (offset > 0.0)
+  }
+}
+
+const in_loop = Point(62, 39)
+
+fn pane_under(glass: Glass, point: Point) -> Int? { glass.panes.in_cell(cell_at(point)) }
+
+fn area_of(glass: Glass, pane: Int) -> Int {
+  List.filled_by(cell_count, cell => glass.panes.in_cell(cell)).count(it => it == some(pane))
+}
+
+test "a tight loop round the band's place at the bell is a sound pane as soon as it closes" {
+  var play = Play(little_pewter, :fair), glazier = Glazier([band_loop])
+  while play.glass.panes.count == 1 and not play.has_rung() {
+    play.advance(glazier.steer(play.bead))
+  }
+
+  expect not play.bead.is_on_frame() and play.tallies()[1] == Tally {}
+  expect 280 < area_of(play.glass, 1) < 320 and play.warnings()[1] is none
+  expect cues_since(play, play.tick - 1, 1).has(:pane_closed(2))
+}
+
+test "the loop and the fountain cut are fair, and the empty wedge by the rim is solder" {
+  play = driven(all[1], [band_loop, fountain_cut])
+  expect counts(play) == ["6/5", "2/6", "8/0"] and play.verdict() == some(Verdict.won)
+  expect not play.glass.lead[cell_at(Point(82, 41))]
+    and pane_under(play.glass, Point(82, 41)) is none
+}
+
+test "a loop round six of the band is a pane, and one round four is solder" {
+  six = driven(all[0], [band_loop[..2] + [Point(56, 23), Point(45, 34)] + band_loop[4..]])
+  expect counts(six) == ["10/11", "6/0"] and pane_under(six.glass, in_loop) == 1
+  four = driven(all[0], [band_loop[..2] + [Point(60, 27), Point(50, 38)] + band_loop[4..]])
+  expect counts(four) == ["16/11"] and pane_under(four.glass, in_loop) is none
+}
+
+test "a small pane that's cut into two fours turns to solder at once, and everyone still counts" {
+  var play = Play(little_pewter, :upset)
+  var glazier = Glazier([band_loop, [Point(99, -10), Point(56, 33), Point(-10, 99)]])
+  halves = [in_loop, Point(51, 27)]
+  while not play.bead.has_reached(Point(56, 33)) { play.advance(glazier.steer(play.bead)) }
+  expect halves.all(half => pane_under(play.glass, half) is not none)
+
+  // It takes under half a second to get to the far side.
+  for _ in 0..30 { play.advance(glazier.steer(play.bead)) }
+  expect halves.all(half => pane_under(play.glass, half) is none)
+  tallies = at_bell(play).tallies()
+  expect tallies.sum(tally => tally.ruby) == 16 and tallies.sum(tally => tally.amber) == 11
+}
+
+// The first round's glass, with a ring of lead through these corners.
+fn ringed(corners: [Point]) -> Glass {
+  var glass = Play(little_pewter, :upset).glass
+  pour_line(edit glass, corners + [corners[0]])
+  glass
+}
+
+test "five people make a small pane, and one drop where any of them will stand unmakes it" {
+  var glass = ringed([
+    Point(70, 38), Point(56, 24), Point(53, 28), Point(55, 33), Point(52, 39), Point(60, 48),
+  ])
+  five = little_pewter.crowd_at(1.0).filter(chip => pane_under(glass, chip.at) == 1)
+  expect five.size == 5 and area_of(glass, 1) < 350
+
+  // Nobody will stand here.
+  expect not glass.pour(in_loop) and glass.panes.count == 2
+  expect glass.pour(five[each(0..5)].at) and glass.panes.count == 1
+  expect five.all(chip => pane_under(glass, chip.at) is none)
+}
+
+test "a small piece round the place where the band starts is solder" {
+  glass = ringed([Point(-59, -69), Point(-35, -61), Point(-39, -49), Point(-63, -57)])
+  expect glass.panes.count == 1
+  for chip in little_pewter.crowd_at(0.0)[..8] {
+    expect not glass.lead[cell_at(chip.at)] and pane_under(glass, chip.at) is none
   }
 }
