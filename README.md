@@ -32,7 +32,7 @@ Where the brief is silent, the game decides like this.
 - So a small pane is one from the moment that it closes, even while it's empty, and a crowd that's passing through makes none. If later lead divides a pane, wears it down or covers the cell where someone will stand, each piece is judged again at once.
 - Anyone on lead or solder counts in the nearest pane, which may be a small one, but doesn't help a piece to be a pane.
 - The glass is a grid of cells, 200 across the window. A line is one cell wide and is drawn three wide. Wherever it's drawn touching a line or the rim, the lead runs across and makes a joint.
-- The label of a pane under 1,000 cells stands clear of that pane's glass, with its warning and a thread back. Where there's no room, staying whole on the canvas and clear of other labels comes first.
+- The label of a pane under 1,000 cells stands clear of that pane's glass, with its warning and a thread back. It goes a little further to avoid another small pane. Where there's no room, staying whole on the canvas and clear of other labels comes first.
 - Mute silences everything at once, including a bell that's ringing and a fanfare that's due. Unmuting replays nothing.
 
 ### What's proved
@@ -61,7 +61,7 @@ These are claims in site/src/rules/ and site/src/wording.stet. They hold for any
 - Where everyone walks, and that they stay inside the window.
 - No round's route would win if the crowd stayed where it started, or would win the town's other round.
 - The stars for evenness and thrift, and the figures in a warning or under a headline.
-- Labels stay on the canvas and clear of each other, for up to eight panes on a phone that's 360 pixels wide. One that has had to move has a thread back to its pane.
+- Labels stay on the canvas and clear of each other, and a small pane's is clear of its glass, for up to eight panes on a phone that's 360 pixels wide. One that has had to move has a thread back to its pane.
 - All that the page shows and hears: the controls, the figures, the panes' colours, the warnings, the banners and the saved stars. Labels on the canvas are checked by a few pixels, and aren't read digit by digit. The tests check when each sound is due, but nobody has listened to them.
 
 One rule is checked as a town is made, which for these six is when the page is built: it has someone for each pane, and no more people than the grid has cells.

@@ -1,6 +1,7 @@
 import test_tabs { BrowserTab, css, wait }
 import ./paint/roomiest { roomiest_points }
 import ./rules/glazier { Glazier }
+import ./rules/helpers { band_loop, fountain_cut }
 import ./rules/play { Play, halved }
 import ./rules/point { polar }
 import ./rules/rounds
@@ -206,7 +207,10 @@ test "on a phone, the warning of a pane by the rim doesn't run off the canvas" {
   set_time_limit(120s)
   tab = started_game()
   tab.resize(360, 640)
-  cut(tab, [Point(-92, -46), Point(-89, 0), Point(-92, 46)])
+
+  // The first pane is small, so its label stands above it. The second has room for one.
+  (end, x) = each((Point(-92, 46), -89.0), (Point(-75, 70), -82.0))
+  cut(tab, [Point(end.x, -end.y), Point(x, 0), end])
   wait(1s)
   expect tab.texts(css(".checklist small"))[..2] == ["2 so far", "2 will crack"]
   expect has_chalk_in_column(tab, -100.0) and not has_chalk_in_column(tab, -124.9)
@@ -214,6 +218,42 @@ test "on a phone, the warning of a pane by the rim doesn't run off the canvas" {
 
 fn has_chalk_in_column(tab: BrowserTab, x: F64) -> Bool {
   List
-    .filled_by(25, row => colour_at(tab, Point(x, 3.0 * F64(row) - 30.0)))
+    .filled_by(35, row => colour_at(tab, Point(x, 3.0 * F64(row) - 60.0)))
     .any(it => it.r == 255 and it.b > 200)
+}
+
+test "a tight loop round the band glows and wins, and its label hides none of the eight" {
+  set_time_limit(240s)
+  tab = open_game()
+  tab.click("Towns")
+  tab.click("Little Pewter: Make it fair, 0 stars")
+  tab.click("Pour the lead")
+
+  // The loop's corners are too close together for five frames a second.
+  tab.set_frame_rate(20)
+  cut(tab, band_loop)
+  tab.set_frame_rate(5)
+  cut(tab, fountain_cut)
+  expect seen_at(tab, Point(60.4, 37.7)) == :blue
+
+  hurry_to_bell(tab)
+  expect tab.texts(css("h2")) == ["Fair and square!"] and tab.count(css(".awards .met")) == 3
+  expect tab.texts(css(".returns tbody tr")) == ["A 6 5 Ruby", "B 2 6 Amber", "C 8 0 Ruby"]
+  for width in [1280, 390] {
+    tab.resize(width, 800)
+    wait(200ms)
+    for chip in rounds.all[1].town.crowd_at(1.0)[..8] { expect colour_at(tab, chip.at).r == 255 }
+  }
+}
+
+test "a small pane's warning stands clear of its glass too" {
+  set_time_limit(120s)
+  tab = started_game()
+  tab.resize(390, 800)
+  cut(tab, [Point(-30, 98), Point(0, 75), Point(30, 98)])
+  wait(1s)
+  expect tab.texts(css(".advice")) == ["Pane B will crack, and lead can't be lifted. Start again?"]
+  for x in [-9.0, 9.0] {
+    for y in [85.0, 88.0] { expect seen_at(tab, Point(x, y)) == :blue }
+  }
 }

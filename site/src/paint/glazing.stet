@@ -5,6 +5,7 @@ import ../rules/panes { Panes }
 import ../rules/point { Point }
 import ../rules/tally { Tally }
 import ./drawing { Pen }
+import ./spacing { Plate }
 
 data Colour { red: F64, green: F64, blue: F64 }
 Colour is vector
@@ -13,30 +14,44 @@ const ruby_glass = Colour { red: 172, green: 14, blue: 60 }
 const amber_glass = Colour { red: 255, green: 146, blue: 10 }
 const tied_glass = Colour { red: 70, green: 122, blue: 160 }
 
-// The label goes at `heart`.
+// `outline` is made of `strips`. The label goes at `heart`, or has a thread back to it.
 // `lean` is -1 for ruby, 0 for a tie and 1 for amber, and is in between while the colour changes.
-pub data PaneShape { outline: Path2D, heart: Point, lean: F64 }
+pub data PaneShape { outline: Path2D, strips: List<Plate>, heart: Point, lean: F64 }
 
 pub fn cut_shapes(panes: Panes, tallies: [Tally], hearts: [Point]) -> List<PaneShape> {
-  outlines = List.filled_by(panes.count, _ => Path2D())
+  strips = strips_of(panes)
+  List.filled_by(panes.count, pane => PaneShape {
+    outline: outline_of(strips[pane]),
+    strips: strips[pane],
+    heart: hearts[pane],
+    lean: lean_of(tallies[pane]),
+  })
+}
 
-  // Each run of cells becomes a rectangle, whose ragged ends are hidden under the lead.
-  var start = 0
+// Each run of a pane's cells becomes a rectangle, whose ragged ends are hidden under the lead.
+pub fn strips_of(panes: Panes) -> List<List<Plate>> {
+  var strips = List.filled(panes.count, List<Plate>()), start = 0
   for cell in 1..cell_count {
     if panes.in_cell(cell) == panes.in_cell(start) { continue }
     if panes.in_cell(start) is some(pane) {
-      first = centre_of(start)
-      outlines[pane].rect(first.x - 0.7, first.y - 0.7, F64(cell - start) + 0.4, 1.4)
+      centre = centre_of(start).toward(centre_of(cell - 1), 0.5)
+      strips[pane].push(Plate { centre, width: F64(cell - start) + 0.4, height: 1.4 })
     }
 
     start = cell
   }
 
-  List.filled_by(panes.count, pane => PaneShape {
-    outline: outlines[pane],
-    heart: hearts[pane],
-    lean: lean_of(tallies[pane]),
-  })
+  strips
+}
+
+fn outline_of(strips: [Plate]) -> Path2D {
+  outline = Path2D()
+  for strip in strips {
+    corner = strip.centre - Point(strip.width, strip.height) / 2.0
+    outline.rect(corner.x, corner.y, strip.width, strip.height)
+  }
+
+  outline
 }
 
 fn lean_of(tally: Tally) -> F64 {

@@ -7,19 +7,35 @@ import ../rules/tally { Chip, Tally }
 import ./chips { draw_chip }
 import ./drawing { Pen, chalk, disc, fill, ink, placed, stroke, trace_line }
 import ./glazing { PaneShape }
-import ./spacing { Plate, space_out }
+import ./spacing { Plate, space_out, stand_clear }
 
 // Labels are laid out as if in pixels.
 const count_width = 112.0
 const pill_height = 24.0
 const warning_y = 25.0
 
-pub data Label { heart: Point, letter: Text, votes: Tally, warning: Text? }
+// A label would hide the people in a pane with fewer cells than this.
+pub const roomy_area = 1000
+
+// `keep_clear` has the pane's glass if that's too small to stand on, and is otherwise empty.
+pub data Label { heart: Point, keep_clear: List<Plate>, letter: Text, votes: Tally, warning: Text? }
+
+// Finding room for many labels is slow, so the answer is kept until the question changes.
+pub type Layout { question: (List<Plate>, List<List<Plate>>, F64)? = none, plates: List<Plate> = [] }
+
+pub fn Layout.new() -> Layout { Layout {} }
+
+fn Layout.arrange(edit self, take wanted: List<Plate>, take glass: List<List<Plate>>, edge: F64) {
+  question = (wanted, glass, edge)
+  if @question == question { return }
+  @plates = stand_clear(question.0, question.1, edge)
+  @question = question
+}
 
 // `size` is how many of the window's units a label's pixel takes. No label goes past `edge`.
-pub fn draw_labels(pen: Pen, labels: [Label], size: F64, edge: F64) {
-  plates = space_out(labels.map(label => label.plate(pen, size)), edge)
-  places = plates.map(plate => plate.centre - Point(0, plate.height - pill_height * size) / 2.0)
+pub fn draw_labels(pen: Pen, edit layout: Layout, labels: [Label], size: F64, edge: F64) {
+  layout.arrange(labels.map(it => it.plate(pen, size)), labels.map(it => it.keep_clear), edge)
+  places = layout.plates.map(it => it.centre - Point(0, it.height - pill_height * size) / 2.0)
   for i, label in labels {
     // A label that has had to move may be over another pane, so it points back to its own.
     if places[i].distance_to(label.heart) > size * pill_height / 2.0 {

@@ -14,7 +14,7 @@ import ./chips { draw_chip, draw_ghost }
 import ./drawing { Pen }
 import ./frame { draw_frame, draw_rim }
 import ./glazing { PaneShape, cut_shapes, draw_panes }
-import ./labels { Label, draw_fractures, draw_labels }
+import ./labels { Label, Layout, draw_fractures, draw_labels, roomy_area }
 import ./lead { draw_aim, draw_bead, draw_heat, draw_lead, draw_lead_shadow }
 import ./roomiest { roomiest_points }
 import ./square { Square }
@@ -42,6 +42,7 @@ pub data Scene {
 pub type Picture {
   pattern: HTMLCanvasElement,
   scenery: Square,
+  layout: Layout,
   crowd: List<Chip> = [],
   tallies: List<Tally> = [],
   shapes: List<PaneShape> = [],
@@ -51,7 +52,7 @@ pub type Picture {
   seconds: F64 = 0.0,
 }
 
-pub fn Picture.new() -> Picture { Picture { pattern: paint_tracery(), scenery: Square() } }
+pub fn Picture.new() -> Picture { Picture { pattern: paint_tracery(), scenery: Square(), layout: Layout() } }
 
 // Catches up with the play, after `seconds` have passed.
 pub fn Picture.update(edit self, play: Play, try_number: Int, scene: Scene, seconds: F64) {
@@ -68,7 +69,7 @@ pub fn Picture.update(edit self, play: Play, try_number: Int, scene: Scene, seco
   @seconds += seconds
 }
 
-pub fn Picture.draw(self, pen: Pen, play: Play, scene: Scene) {
+pub fn Picture.draw(edit self, pen: Pen, play: Play, scene: Scene) {
   point_camera(pen, scene.pull_back)
   pen.line_cap = :round
   pen.line_join = :round
@@ -91,7 +92,7 @@ fn point_camera(pen: Pen, pull_back: F64) {
   )
 }
 
-fn Picture.draw_window(self, pen: Pen, play: Play, scene: Scene) {
+fn Picture.draw_window(edit self, pen: Pen, play: Play, scene: Scene) {
   draw_frame(pen, scene.time)
   @draw_glass(pen, play, 1.0 + 0.3 * scene.pull_back)
   for party in play.town.parties { draw_festivity(pen, party, scene.time, @seconds) }
@@ -123,19 +124,20 @@ fn Picture.draw_ghosts(self, pen: Pen, play: Play) {
   }
 }
 
-fn Picture.draw_labels(self, pen: Pen, play: Play) {
+fn Picture.draw_labels(edit self, pen: Pen, play: Play) {
   // Labels shrink with the window, but only as far as they can still be read.
   shorter_side = max(min(pen.canvas.client_width, pen.canvas.client_height), 1)
   size = max(0.64 * close_span / F64(shorter_side), 0.29)
   (warnings, forecast) = (play.warnings(), play.forecast())
   pane_labels = List.filled_by(@shapes.size, pane => Label {
     heart: @shapes[pane].heart,
+    keep_clear: if play.glass.panes.area(pane) < roomy_area { @shapes[pane].strips } else { [] },
     letter: wording.pane_name(pane),
     votes: @tallies[pane],
     warning: warnings[pane].map(flaw => wording.warning(flaw, forecast[pane])),
   })
 
-  draw_labels(pen, pane_labels, size, close_span / 2.0 - 2.0)
+  draw_labels(pen, edit @layout, pane_labels, size, close_span / 2.0 - 2.0)
 }
 
 fn Picture.draw_celebration(self, pen: Pen, play: Play, pull_back: F64) {

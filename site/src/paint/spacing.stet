@@ -1,9 +1,20 @@
 // Keeps the labels where they can be read.
-import ../rules/point { Point }
+import math { tau }
+import ../rules/point { Point, polar }
 
 const gap = 0.5
 
-// The room that a label takes up, in the window's units.
+// Someone at the edge of a pane is drawn about this far beyond its glass.
+const overhang = 3.0
+
+// A label looks for room in this many directions, a step at a time.
+const directions = 24
+const step = 3.0
+
+// It goes up to this much further, so as not to cover another small pane instead.
+const longest_detour = 30.0
+
+// The room that a label or a strip of glass takes up, in the window's units.
 pub data Plate { centre: Point, width: F64, height: F64 }
 
 // Moves each plate a little, if it has to, so that it's within `edge` of the centre in both
@@ -21,6 +32,55 @@ pub fn space_out(plates: [Plate], edge: F64) -> List<Plate> {
   }
 
   spaced
+}
+
+// Spaces the plates out, and stands each clear of the strips that `glass` has for it, if any. With
+// no room for that, it stays where `space_out` put it.
+pub fn stand_clear(wanted: [Plate], glass: [List<Plate>], edge: F64) -> List<Plate> {
+  var plates = space_out(wanted, edge)
+
+  // One that's hemmed in tries again, once the others have moved.
+  for is_retry in [false, true] {
+    for i, own in glass {
+      if own.is_empty() or (is_retry and not plates[i].is_near(own, overhang)) { continue }
+      others = plates[..i] + plates[i + 1..]
+      if wanted[i].moved_off(own, others, glass, edge) is some(moved) { plates[i] = moved }
+    }
+  }
+
+  plates
+}
+
+// A place close by that's within `edge`, and clear of its own glass and of the other plates.
+fn Plate.moved_off(
+  self,
+  own: [Plate],
+  others: [Plate],
+  all_glass: [List<Plate>],
+  edge: F64,
+) -> Plate? {
+  var nearest: Plate? = none, detour = 0.0
+  for steps in 0..(2.0 * edge / step).to_int_clamped() {
+    for turn in 0..directions {
+      offset = polar(tau * F64(turn) / F64(directions), step * F64(steps))
+      place = Plate { ..self, centre: @centre + offset }.within(edge)
+      if place.is_near(own, overhang) or place.is_near(others, gap) { continue }
+      if not all_glass.any(strips => place.is_near(strips, overhang)) { return place }
+      if nearest is none { nearest = place }
+    }
+
+    if nearest is not none { detour += step }
+    if detour > longest_detour { break }
+  }
+
+  nearest
+}
+
+fn Plate.is_near(self, others: [Plate], margin: F64) -> Bool {
+  others.any(other => {
+    (@centre.x - other.centre.x).abs() < (@width + other.width) / 2.0 + margin
+      and (@centre.y - other.centre.y).abs() < (@height + other.height) / 2.0 + margin
+  })
 }
 
 fn Plate.within(self, edge: F64) -> Plate {

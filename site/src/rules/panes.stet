@@ -122,6 +122,13 @@ pub fn Panes.in_cell(self, cell: Int) -> Int? {
   if @numbers[cell] == no_pane { none } else { @numbers[cell] }
 }
 
+// How many cells of glass a pane has. If only scraps are left, the one district has none.
+pub fn Panes.area(self, pane: Int) -> Int {
+  claim if pane >= 0 { result == @numbers.count_of(pane) }
+
+  @areas.get(pane) else 0
+}
+
 // The pane in which someone who stands here is counted. On lead or solder, that's the nearest.
 pub fn Panes.at(self, point: Point) -> Int {
   claim 0 <= result < @count

@@ -72,10 +72,6 @@ const in_loop = Point(62, 39)
 
 fn pane_under(glass: Glass, point: Point) -> Int? { glass.panes.in_cell(cell_at(point)) }
 
-fn area_of(glass: Glass, pane: Int) -> Int {
-  List.filled_by(cell_count, cell => glass.panes.in_cell(cell)).count(it => it == some(pane))
-}
-
 test "a tight loop round the band's place at the bell is a sound pane as soon as it closes" {
   var play = Play(little_pewter, :fair), glazier = Glazier([band_loop])
   while play.glass.panes.count == 1 and not play.has_rung() {
@@ -83,7 +79,7 @@ test "a tight loop round the band's place at the bell is a sound pane as soon as
   }
 
   expect not play.bead.is_on_frame() and play.tallies()[1] == Tally {}
-  expect 280 < area_of(play.glass, 1) < 320 and play.warnings()[1] is none
+  expect 280 < play.glass.panes.area(1) < 320 and play.warnings()[1] is none
   expect cues_since(play, play.tick - 1, 1).has(:pane_closed(2))
 }
 
@@ -127,7 +123,7 @@ test "five people make a small pane, and one drop where any of them will stand u
     Point(70, 38), Point(56, 24), Point(53, 28), Point(55, 33), Point(52, 39), Point(60, 48),
   ])
   five = little_pewter.crowd_at(1.0).filter(chip => pane_under(glass, chip.at) == 1)
-  expect five.size == 5 and area_of(glass, 1) < 350
+  expect five.size == 5 and glass.panes.area(1) < 350
 
   // Nobody will stand here.
   expect not glass.pour(in_loop) and glass.panes.count == 2
