@@ -62,7 +62,7 @@ These are claims in site/src/rules/ and site/src/wording.stet. They hold for any
 - No round's route would win if the crowd stayed where it started, or would win the town's other round.
 - The stars for evenness and thrift, and the figures in a warning or under a headline.
 - Labels stay on the canvas and clear of each other, and a small pane's is clear of its glass, for up to eight panes on a phone that's 360 pixels wide. One that has had to move has a thread back to its pane.
-- All that the page shows and hears: the controls, the figures, the panes' colours, the warnings, the banners and the saved stars. Labels on the canvas are checked by a few pixels, and aren't read digit by digit. The tests check when each sound is due, but nobody has listened to them.
+- All that the page shows and hears: the controls, the figures, the panes' colours, the warnings, the banners and the saved stars. Labels on the canvas are checked by a few pixels, and aren't read digit by digit. The tests check when each sound is due, and that Mute tells the speaker to fall silent, but nobody has listened to them.
 
 One rule is checked as a town is made, which for these six is when the page is built: it has someone for each pane, and no more people than the grid has cells.
 
@@ -73,7 +73,7 @@ One rule is checked as a town is made, which for these six is when the page is b
 | rules/ | The game, with no vars or views. Start at play.stet. The levels are in towns.stet and routes.stet, and a changed town may need a new route. The longer lemmas are in rules/proofs/. |
 | paint/ | What's drawn on the canvas. Start at picture.stet. |
 | game, rehearsal, camera, progress, sound | The state. |
-| stage, keys | The loop of frames, and the input. |
+| stage, keys, speaker | The loop of frames, the input, and the browser's audio. |
 | app, and the rest | The panel, the dialogs and their words. |
 
 It uses Stet's look, icons, dialog, tooltips, shortcuts and data_table. It leaves out tabs, since "The square" and "The window" move a camera and have no panels, and toasts, since advice has to stay in view beside the glass. The steering keys bypass shortcuts, which doesn't hear a key being let go.

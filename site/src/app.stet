@@ -5,8 +5,11 @@ import ./game
 import ./keys
 import ./planning { Planning }
 import ./result { Result }
+import ./speaker { Speaker, WebAudio }
 import ./stage { Stage }
 import ./toolbar { Toolbar }
+
+with Speaker = WebAudio {}
 
 view Page() {
   <main class="dark" on.keydown={keys.key_down(event)} on.keyup={keys.key_up(event)}>

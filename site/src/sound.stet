@@ -2,6 +2,7 @@
 import browser
 import storage
 import ./rules/cues { Cue }
+import ./speaker { Note, Speaker }
 
 // A polka, in MIDI note numbers. The tune has a note for each beat, where 0 is a rest, and the
 // bass has one for each bar of four.
@@ -15,17 +16,20 @@ const bass = [48, 48, 43, 43, 43, 43, 48, 48]
 // A church bell's overtones, in semitones from its note.
 const bell_partials = [-12, 0, 3, 7, 12, 19, 24]
 
-live mute_setting = storage.slot("muted", false)
+// Mute may be pressed in another tab.
+live mute_setting = storage.slot("muted", false, on.outside_change: silence_if_muted())
 pub live is_muted = @mute_setting.value
 
-var audio: AudioContext? = none
+pub fn warm_up() { Speaker.warm_up() }
 
-// Some browsers only allow sound that was set up during a click or a key press.
-pub fn warm_up() {
-  if @audio is none and window.supports("AudioContext") { @audio = AudioContext() }
+pub fn toggle_mute() {
+  @mute_setting.set(not @is_muted)
+  silence_if_muted()
 }
 
-pub fn toggle_mute() { @mute_setting.set(not @is_muted) }
+fn silence_if_muted() {
+  if @is_muted { Speaker.silence() }
+}
 
 pub fn make(cue: Cue) {
   if @is_muted { return }
@@ -58,15 +62,5 @@ fn play_beat(beat: Int) {
 }
 
 fn note(wave: OscillatorType, pitch: Int, loudness: F64, seconds: F64, delay: F64 = 0.0) {
-  context = @audio else return
-  start = context.current_time + delay
-  tone = OscillatorNode(context, frequency: 440.0 * (F64(pitch - 69) / 12.0).exp2(), type: wave)
-  volume = GainNode(context)
-  volume.gain.set_value_at_time(0.0, start)
-  volume.gain.linear_ramp_to_value_at_time(loudness, start + 0.01)
-  volume.gain.exponential_ramp_to_value_at_time(0.0005, start + seconds)
-  tone.connect(volume)
-  volume.connect(context.destination)
-  tone.start(start)
-  tone.stop(start + seconds)
+  Speaker.play(Note { wave, pitch, loudness, seconds, delay })
 }
