@@ -62,6 +62,7 @@ These are claims in site/src/rules/ and site/src/wording.stet. They hold for any
 - No round's route would win if the crowd stayed where it started, or would win the town's other round.
 - The stars for evenness and thrift, and the figures in a warning or under a headline.
 - Labels stay on the canvas and clear of each other, and a small pane's is clear of its glass, for up to eight panes on a phone that's 360 pixels wide. One that has had to move has a thread back to its pane.
+- The story and "Pour the lead" are in view together, on phones down to 320 by 568, either way up. At 400% zoom, the story has to be scrolled to.
 - All that the page shows and hears: the controls, the figures, the panes' colours, the warnings, the banners and the saved stars. Labels on the canvas are checked by a few pixels, and aren't read digit by digit. The tests check when each sound is due, and that Mute tells the speaker to fall silent, but nobody has listened to them.
 
 One rule is checked as a town is made, which for these six is when the page is built: it has someone for each pane, and no more people than the grid has cells.

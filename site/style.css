@@ -82,10 +82,17 @@ h2, h3 { font-family: var(--font-heading); letter-spacing: 0; }
 .buttons button { flex: auto; height: auto; min-height: 2.6rem; white-space: normal; }
 .panel button.primary { min-height: 2.9rem; font-size: 1.05rem; font-weight: 600; }
 
+/* "Pour the lead" stays in view, since giving it the focus would otherwise scroll the story away. */
+.planning { gap: 0.9rem; }
+.planning .brief { margin-bottom: 0.4rem; }
+.planning .actions { display: contents; }
+.planning .primary { position: sticky; bottom: 0; }
+
 .rehearsal { display: grid; grid-template-columns: auto 1fr auto; align-items: center; gap: 0.2rem 0.5rem; }
 .rehearsal p { grid-column: 1 / -1; color: var(--dusk); }
 .rehearsal strong { color: var(--chalk); }
 .rehearsal input { width: 100%; }
+.rehearsal :is(button, input) { scroll-margin-bottom: 4rem; }
 
 .countdown { color: var(--dusk); }
 .countdown strong { font: 700 3.2rem/1 var(--font-heading); font-variant-numeric: lining-nums tabular-nums; color: var(--chalk); }
@@ -129,6 +136,12 @@ dialog h2 { font-size: 1.6rem; }
   .story { display: none; }
   .checklist li { padding: 0.2rem 0; }
   .countdown strong { font-size: 1.6rem; }
+
+  /* These make room for the story, until the lead is poured. */
+  .planning, .planning .brief { gap: 0.3rem; margin: 0; }
+  .planning .primary { bottom: -0.3rem; box-shadow: 0 0 0 0.3rem var(--night); }
+  .planning .checklist li { padding: 0.1rem 0; }
+  .planning .story { display: block; font-size: 0.95rem; line-height: 1.25; }
 }
 
 @media (max-width: 32rem) {

@@ -23,7 +23,7 @@ view Page() {
     </div>
     // Each has a panel of its own, so that it starts scrolled to the top.
     match game.phase {
-      :planning => <div class="panel" key={game.try_number}><Brief/><Planning/></div>
+      :planning => <div class="panel planning" key={game.try_number}><Brief/><Planning/></div>
       :driving | :paused => <div class="panel"><Brief/><Driving/></div>
       :rung => <div class="panel"><Result/></div>
     }

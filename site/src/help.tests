@@ -1,5 +1,6 @@
-import test_tabs { css, role, wait }
+import test_tabs { BrowserTab, css, role, wait }
 import ./player { open_game, seconds_shown, started_game }
+import ./rules/rounds
 
 with test_tabs
 
@@ -54,4 +55,47 @@ test "on a screen of any shape, the canvas has half the shorter side, and the pa
       expect ["html", "main > header", ".panel"].all(it => not tab.overflows_horizontally(css(it)))
     }
   }
+}
+
+// None of it is scrolled out of the panel.
+fn is_in_view(tab: BrowserTab, target: Str) -> Bool {
+  (box, panel) = (tab.bounding_box(target), tab.bounding_box(css(".panel")))
+  panel.y <= box.y and box.y + box.height <= panel.y + panel.height
+}
+
+fn check_story_in_view(tab: BrowserTab, town: Str) {
+  tab.click("Towns")
+  tab.click("{town}: Make the minority win, 0 stars")
+  expect is_in_view(tab, css(".story")) and is_in_view(tab, "Pour the lead")
+  expect not tab.bounding_box("Pour the lead").overlaps(tab.bounding_box(css(".story")))
+  expect tab.is_focused("Pour the lead")
+}
+
+test "a phone shows each town's story, the rehearsal and the button, without scrolling" {
+  set_time_limit(120s)
+  tab = open_game()
+  tab.resize(390, 800)
+  for number in 0..rounds.all.size by 2 {
+    town = rounds.all[number].town
+    check_story_in_view(tab, town.name)
+    expect tab.texts(css(".story")) == [town.story] and is_in_view(tab, css(".round-name"))
+    expect not tab.bounding_box("Pour the lead").overlaps(tab.bounding_box("Time of day"))
+  }
+
+  // The advice needs its room.
+  tab.click("Pour the lead")
+  expect not tab.is_visible(css(".story")) and is_in_view(tab, css(".advice"))
+}
+
+test "where the panel has to scroll, it opens with the story in view" {
+  set_time_limit(240s)
+  tab = open_game()
+  for (width, height) in [(320, 568), (360, 640), (568, 320), (844, 390), (660, 645)] {
+    tab.resize(width, height)
+    for town in ["Little Pewter", "Whirligig"] { check_story_in_view(tab, town) }
+  }
+
+  // At 400% zoom, the panel is shorter than its heading and the story together.
+  tab.resize(320, 256)
+  expect tab.is_visible(css(".story"))
 }
