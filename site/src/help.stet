@@ -34,7 +34,8 @@ pub view Help(on.close) {
     </p>
     <h3>"Small loops"</h3>
     <p>
-      "A small piece of glass is a pane if enough people will stand on it at the bell, which in this round is {game.current.commission.fewest()}. "
+      "A large piece of glass is always a pane. "
+      "A tiny one is too, if at least the round's fewest people ({game.current.commission.fewest()} this time) will stand on it at the bell. "
       "Otherwise it fills with solder. People on lead or solder don't help to make a pane, but they count in the nearest one."
     </p>
     <h3>"Shortcuts"</h3>

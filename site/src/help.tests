@@ -23,7 +23,7 @@ test "the help says how many people make a small pane in this round" {
   tab.click("Towns")
   tab.click("{town}: Make it fair, 0 stars")
   tab.click("How to play")
-  expect tab.has_text(role(:dialog), "stand on it at the bell, which in this round is {fewest}.")
+  expect tab.has_text(role(:dialog), "people ({fewest} this time) will stand on it at the bell.")
 }
 
 test "on a phone, the whole window and the button that starts it are on the first screen" {
