@@ -8,6 +8,7 @@ pub port Speaker {
   // Some browsers only allow sound that was set up during a click or a key press.
   warm_up()
   play(note: Note)
+
   // Nothing more is ever heard of the notes so far, whether they're sounding or still due.
   silence()
 }

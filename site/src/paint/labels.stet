@@ -21,7 +21,10 @@ pub const roomy_area = 1000
 pub data Label { heart: Point, keep_clear: List<Plate>, letter: Text, votes: Tally, warning: Text? }
 
 // Finding room for many labels is slow, so the answer is kept until the question changes.
-pub type Layout { question: (List<Plate>, List<List<Plate>>, F64)? = none, plates: List<Plate> = [] }
+pub type Layout {
+  question: (List<Plate>, List<List<Plate>>, F64)? = none,
+  plates: List<Plate> = [],
+}
 
 pub fn Layout.new() -> Layout { Layout {} }
 

@@ -52,7 +52,9 @@ pub type Picture {
   seconds: F64 = 0.0,
 }
 
-pub fn Picture.new() -> Picture { Picture { pattern: paint_tracery(), scenery: Square(), layout: Layout() } }
+pub fn Picture.new() -> Picture {
+  Picture { pattern: paint_tracery(), scenery: Square(), layout: Layout() }
+}
 
 // Catches up with the play, after `seconds` have passed.
 pub fn Picture.update(edit self, play: Play, try_number: Int, scene: Scene, seconds: F64) {
