@@ -45,7 +45,7 @@ These are claims in site/src/rules/ and site/src/wording.stet. They hold for any
 - **The lines are the lead.** There's lead in the frame and in the cells under the lines' points, and the only other lead is in joints. It's only ever added, and only under the bead or in a joint that the bead makes. Each line skips no cell, and runs from the frame to the frame, at any angle, or to the bead. The proof stops at the list of lines that the canvas is given.
 - **What's seen to touch is joined.** Lead runs unbroken between any two points of the lines that are under three cells apart, and to the rim from any point that's drawn against it. That leaves out points that the rim hides.
 - **Lead divides the glass, and nothing else does.** At every tick, two cells of glass that lie side by side are never in different panes, and two that lead has cut apart are never in the same one.
-- **A piece is solder just when it's both small and short of people.** At every tick, glass is solder only if lead fences it in with under 350 cells and under the round's fewest people, where they stand at the bell. Each pane has at least 350 cells, or that many people on its own glass, unless only scraps are left, and then the window is one district.
+- **A piece is solder just when it's both small and short of people.** At every tick, glass is solder only if lead fences it in with under 350 cells and under the round's fewest people, where they stand at the bell. Each pane has at least 350 cells, or that many people on its own glass, unless only scraps are left, and then the window is one district. A pane with some glass, but under 350 cells, is never warned of having too few.
 - **Cracks come with fair warning.** A pane cracks just when it's outside the limits above. At every tick, a pane's warning is about those who'll be in it at the bell. At the bell, the panes that crack are exactly those that have a warning, and the warnings change only when the bead lays lead.
 - **A round is won** just when it has the right number of panes, none cracks, and the result is the one asked for. Its limits and fair shares come from the town's roll. A winning window never has an empty pane, and a losing one earns no star.
 - **The reason given is the true one.** A warning says "too few" just when the pane is under its limit, and "too many" just when it's over. The headline at the bell names the first thing that's wrong: too few or too many panes, then a crack, then the result. The player is told to wait for the bell just when the window has the right number of panes, none has a warning and the bead is on the frame. The advice names a pane just when one is past saving, and it names the first.

@@ -9,7 +9,7 @@ import ./joints {
 import ./lines { are_sealed, show_the_lead }
 import ./panes { Quorum }
 import ./point { Point }
-import ./tally { Chip, Tally, Vote, count_votes, is_tally_of }
+import ./tally { Chip, Tally, Vote, count_votes, counts_its_own, is_tally_of }
 import ./town { Town }
 
 pub type Play {
@@ -186,4 +186,14 @@ pub proof fn warnings_come_true(play: Play) {
     (if verdict == some(Verdict.cracked) { warnings.any(it => it is not none) })
       and (if verdict == some(Verdict.won) { warnings.all(it => it is none) })
   }
+}
+
+// A loop can't make a small pane that's bound to crack for want of people.
+pub proof fn no_small_pane_has_too_few(play: Play, pane: Int) {
+  require 0 <= pane < play.glass.panes.count
+  claim if play.warnings() returns warnings and 0 < play.glass.panes.area(pane) < 350 {
+    warnings[pane] != some(Flaw.too_few)
+  }
+
+  if play.town.crowd_at(1.0) returns crowd { counts_its_own(play.glass.panes, pane, crowd) }
 }

@@ -1,4 +1,5 @@
 // Counts the votes in each pane.
+import ./grid { cell_at }
 import ./panes { Panes }
 import ./point { Point }
 
@@ -55,6 +56,15 @@ pub fn count_votes(panes: Panes, crowd: [Chip]) -> List<Tally> {
 pub spec fn is_tally_of(tally: Tally, panes: Panes, pane: Int, crowd: [Chip]) -> Bool {
   tally.ruby == crowd.count(chip => chip.vote == :ruby and panes.at(chip.at) == pane)
     and tally.amber == crowd.count(chip => chip.vote == :amber and panes.at(chip.at) == pane)
+}
+
+// A pane's votes are at least those of the people on its own glass.
+pub proof fn counts_its_own(panes: Panes, pane: Int, crowd: [Chip]) {
+  claim crowd.map(chip => cell_at(chip.at)).count(cell => panes.in_cell(cell) == some(pane))
+    <= crowd.count(chip => chip.vote == :ruby and panes.at(chip.at) == pane)
+      + crowd.count(chip => chip.vote == :amber and panes.at(chip.at) == pane)
+
+  if crowd.size > 0 { counts_its_own(panes, pane, crowd[..crowd.size - 1]) }
 }
 
 // How many panes each colour leads in.
