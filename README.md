@@ -10,7 +10,7 @@ It's written in Stet, whose pages are experimental. It has only been tried in Ch
 
 ## How to play
 
-Read the town's story, which a screen of any size shows until the lead is poured. Watch the rehearsal, or drag its slider, to see where everyone goes. Then pour the lead.
+Read the town's story, which a screen of any size shows until the lead is poured. Watch the rehearsal, or drag its slider, to see where everyone goes. Pin out a plan if you like. Then pour the lead.
 
 - The bead never stops, but it leaves no line while it runs round the frame.
 - With a mouse or a finger, hold on the frame to call the bead there. Drag or click on the glass to lead it across.
@@ -18,6 +18,15 @@ Read the town's story, which a screen of any size shows until the lead is poured
 - If you're stuck, chalk a winning route on the glass (C), or watch the glazier drive it.
 
 A win earns a star, and even panes and thrift with lead each earn another. Chalk costs nothing, and the glazier's wins earn you nothing. Stars are kept in the browser, and every round is open from the start.
+
+### Plans
+
+Before pouring, click or tap the window to add numbered pins, and drag a pin to move it. The window shows the line that the bead would lay from pin to pin, with its panes, and the panel forecasts the result at the bell.
+
+- "Undo" (Z) takes back the last change, and "Clear" removes every pin.
+- With keys, K or Tab puts a cursor on the window. The arrows move it, finely with Shift, and Enter or Space adds a pin there. N lifts each pin in turn, and Shift+N goes backward. The arrows then carry it, Enter puts it down and Escape puts it back.
+- "Pour the lead" leaves the plan on uncut glass as a green thread, for you to drive for up to three stars.
+- "Hand it to the apprentice" (A) has it driven for you, for one star at most. Steer to take over.
 
 ## The rules
 
@@ -33,7 +42,20 @@ Where the brief is silent, the game decides like this.
 - Anyone on lead or solder counts in the nearest pane, which may be a small one, but doesn't help a piece to be a pane.
 - The glass is a grid of cells, 200 across the window. A line is one cell wide and is drawn three wide. Wherever it's drawn touching a line or the rim, the lead runs across and makes a joint.
 - The label of a pane under 1,000 cells stands clear of that pane's glass, with its warning and a thread back. It goes a little further to avoid another small pane. Where there's no room, staying whole on the canvas and clear of other labels comes first.
+- A label fades while a resident or a band is under it. Pins are drawn over labels.
 - Mute silences everything at once, including a bell that's ringing and a fanfare that's due. Unmuting replays nothing.
+
+### The rules of plans
+
+- A plan has at most 40 pins. A pin goes on the frame wherever a press would call the bead there. A click adds one even on top of another, and a drag moves the nearest, or the latest of a stack. A drag from bare glass adds a pin where it ends.
+- Undo takes back each add, move or Clear since the player came to the round, through any number of tries. With none left, it removes the last pin. A refused pin, or a move that ends where it began, isn't a change.
+- The bead aims at each pin until it's reached, as the glazier does, and then carries on unsteered. Only lead that's laid by the bell counts, and the forecast names the first pin that's missed.
+- Glow and counts follow the rehearsal's time. Warnings, the checklist and the forecast are about the bell. Adding or moving a pin stops the rehearsal at the bell, for that try.
+- The forecast judges the aims of the other two stars each by itself, so a losing plan can meet them. Only a win earns them.
+- While a pin is being moved, the window shows just the line, and there's no forecast. Pouring, Undo, Clear or an interrupted touch puts that pin back first.
+- From the pour to the bell, the plan is a guide that cuts nothing and can't be edited. "Watch the glazier" hides it.
+- A press on the canvas or a steering key takes the bead from the apprentice for the rest of the try, unless the game is paused. That try still earns one star at most. Until then the advice is that the apprentice has the bead, unless it would end in "Start again?"
+- Each round's plan is kept in the browser, apart from the stars. One that's unreadable or breaks these rules is dropped by itself. If another tab changes the plan, this one takes it up, though not in the middle of a try, and forgets what it could undo.
 
 ### What's proved
 
