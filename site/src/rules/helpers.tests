@@ -50,3 +50,10 @@ pub const band_loop: List<Point> = [
 pub fn counts(play: Play) -> List<Text> {
   play.forecast().map(tally => "{tally.ruby}/{tally.amber}")
 }
+
+// These win the first round.
+pub const six_pins: List<Point> = fountain_cut + [Point(-64, -77), Point(-16, 1), Point(-63, 78)]
+
+// These go back and forth for longer than the first round lasts.
+pub const twelve_pins: List<Point> =
+  List.filled_by(12, i => Point(if i % 2 == 0 { -65 } else { 65 }, 12.0 * F64(i) - 65.0))
