@@ -88,6 +88,15 @@ h2, h3 { font-family: var(--font-heading); letter-spacing: 0; }
 .planning .actions { display: contents; }
 .planning .primary { position: sticky; bottom: 0; }
 
+.outlook { display: flex; flex-wrap: wrap; align-items: center; gap: 0 0.5rem; }
+.outlook .buttons { gap: 0.3rem; }
+.outlook .buttons button { min-height: 2rem; padding-inline: 0.6rem; }
+.aims { flex-basis: 100%; }
+.forecast { flex: 1 1 8rem; color: var(--dusk); line-height: 1.2; }
+.forecast .headline { font-weight: 600; color: var(--chalk); }
+.forecast .won { color: #5fe3b0; }
+.forecast .refusal { color: var(--gold); }
+
 .rehearsal { display: grid; grid-template-columns: auto 1fr auto; align-items: center; gap: 0.2rem 0.5rem; }
 .rehearsal p { grid-column: 1 / -1; color: var(--dusk); }
 .rehearsal strong { color: var(--chalk); }
@@ -140,8 +149,17 @@ dialog h2 { font-size: 1.6rem; }
   /* These make room for the story, until the lead is poured. */
   .planning, .planning .brief { gap: 0.3rem; margin: 0; }
   .planning .primary { bottom: -0.3rem; box-shadow: 0 0 0 0.3rem var(--night); }
-  .planning .checklist li { padding: 0.1rem 0; }
+  .planning button.primary { min-height: 2.5rem; }
+  .planning .checklist li, .planning .voters span { padding: 0.1rem 0; }
+  .planning .voters, .rehearsal > * { margin-block: 0; }
+  .rehearsal { row-gap: 0; }
+  .rehearsal p { grid-column: 2 / -1; }
+  .rehearsal button { grid-area: 1 / 1 / 3; }
   .planning .story { display: block; font-size: 0.95rem; line-height: 1.25; }
+
+  /* Once there's a pin, the forecast has the story's place. */
+  .pinned .brief { display: contents; }
+  .pinned :is(.story, .voters) { order: 1; }
 }
 
 @media (max-width: 32rem) {

@@ -3,6 +3,7 @@ import ./brief { Brief }
 import ./driving { Driving }
 import ./game
 import ./keys
+import ./pinboard
 import ./planning { Planning }
 import ./result { Result }
 import ./speaker { Speaker, WebAudio }
@@ -23,7 +24,7 @@ view Page() {
     </div>
     // Each has a panel of its own, so that it starts scrolled to the top.
     match game.phase {
-      :planning => <div class="panel planning" key={game.try_number}><Brief/><Planning/></div>
+      :planning => <div class="panel planning" class.pinned={pinboard.has_pins} key={game.try_number}><Brief/><Planning/></div>
       :driving | :paused => <div class="panel"><Brief/><Driving/></div>
       :rung => <div class="panel"><Result/></div>
     }

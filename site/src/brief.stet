@@ -1,6 +1,8 @@
 // What the round asks for, and how the window measures up so far.
 import icons { Icon }
 import ./game
+import ./pinboard
+import ./rules/play { Play }
 import ./rules/rounds
 import ./rules/tally { count_seats }
 import ./wording
@@ -24,24 +26,28 @@ pub view Brief() {
       <span class="ruby" style.flex-grow={@voters.ruby}>"◆ {@voters.ruby} vote ruby"</span>
       <span class="amber" style.flex-grow={@voters.amber}>"● {@voters.amber} vote amber"</span>
     </p>
-    <Checklist/>
+    match pinboard.outlook {
+      some(forecast) => <Checklist shown={forecast.play}/>
+      none => <Checklist shown={game.current}/>
+    }
   </div>
 }
 
-view Checklist() {
-  live order = game.current.commission
-  live panes = game.current.glass.panes.count
-  live cracks = game.current.crack_count()
-  live seats = count_seats(game.current.tallies())
+view Checklist(shown: Play) {
+  live order = shown.commission
+  live panes = shown.glass.panes.count
+  live cracks = shown.crack_count()
+  live seats = count_seats(shown.tallies())
+  live is_forecast = game.phase == :planning
 
   <ul class="checklist">
-    <Condition is_met={@panes == @order.panes} standing="{@panes} so far">
+    <Condition is_met={@panes == @order.panes} standing={if @is_forecast { "{@panes} planned" } else { "{@panes} so far" }}>
       "Cut the glass into {@order.panes} panes"
     </Condition>
     <Condition is_met={@cracks == 0} standing="{@cracks} will crack">
       "Put {@order.fewest()} to {@order.most()} people in each"
     </Condition>
-    <Condition is_met={@order.is_met_by(@seats)} standing="now {wording.score(@seats)}">
+    <Condition is_met={@order.is_met_by(@seats)} standing={if @is_forecast { wording.score(@seats) } else { "now {wording.score(@seats)}" }}>
       {wording.wanted_result(@order)}
     </Condition>
   </ul>
@@ -51,6 +57,6 @@ view Condition(is_met: Bool, standing: Str, children: view()) {
   <li class.met={is_met}>
     <Icon name={if is_met { icons.circle_check } else { icons.circle_dashed }}/>
     <span>children()</span>
-    if game.phase != :planning { <small>{standing}</small> }
+    if game.phase != :planning or pinboard.outlook is not none { <small>{standing}</small> }
   </li>
 }

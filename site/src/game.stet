@@ -1,5 +1,6 @@
 // The state of the game, and the ways that it changes.
 import ./camera
+import ./pinboard
 import ./progress
 import ./rehearsal
 import ./rules/bead { Steering, ticks_per_second }
@@ -48,12 +49,14 @@ pub live aim = @controls.aim
 pub live seconds_left = (@current.town.bell_tick() - @current.tick).ceil_div(ticks_per_second)
 
 pub fn open_round(number: Int) {
-  if number != @round_number { @shows_chalk = false }
+  is_new = number != @round_number
+  if is_new { @shows_chalk = false }
   @demonstrator = none
   @round_number = number
   @try_number += 1
   @current = Play(@round.town, @round.goal)
   @phase = :planning
+  pinboard.open_round(is_new)
   rehearsal.rewind()
   camera.cut_to_window()
   let_go()

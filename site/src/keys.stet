@@ -1,13 +1,15 @@
 // The keyboard. Keys that steer are held down, so they don't go through the list of shortcuts.
 import widgets/shortcuts { Command }
 import ./game
+import ./pinboard
 import ./rules/helm { Key }
 import ./sound
 import ./toolbar
 
-pub type Shortcut = pause | hurry | restart | chalk | mute | help
+pub type Shortcut = undo | pause | hurry | restart | chalk | mute | help
 
 pub const commands: List<Command<Shortcut>> = [
+  Command { id: Shortcut.undo, label: "Undo a change to the plan", keys: "z" },
   Command { id: Shortcut.pause, label: "Pause, or carry on", keys: "p" },
   Command { id: Shortcut.hurry, label: "Hurry to the bell", keys: "b" },
   Command { id: Shortcut.restart, label: "Start the round again", keys: "r" },
@@ -43,6 +45,7 @@ fn steering_key(event: KeyEvent) -> Key? {
 
 fn run(shortcut: Shortcut) {
   match shortcut {
+    :undo => pinboard.undo()
     :pause => game.toggle_pause()
     :hurry => game.toggle_hurry()
     :chalk => game.toggle_chalk()

@@ -2,10 +2,12 @@
 import icons { Icon }
 import ./game
 import ./hints { Hints }
+import ./outlook { Outlook }
 import ./rehearsal
 
 pub view Planning() {
   <div class="actions">
+    <Outlook/>
     <Rehearsal/>
     <button class="primary" autofocus on.click={game.drive()}>
       <Icon name={icons.flame}/>"Pour the lead"

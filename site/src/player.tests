@@ -79,3 +79,32 @@ pub fn win_first_round(tab: BrowserTab) {
   cut(tab, [Point(-66, 82), Point(-16, 1), Point(-67, -81)])
   hurry_to_bell(tab)
 }
+
+pub fn pin_out(tab: BrowserTab, points: [Point]) {
+  for point in points { click_at(tab, point) }
+  wait(200ms)
+}
+
+pub fn planned_game(points: [Point]) -> BrowserTab {
+  tab = open_game()
+  pin_out(tab, points)
+  tab
+}
+
+pub fn forecast_shown(tab: BrowserTab) -> List<Text> { tab.texts(css(".forecast p")) }
+
+pub const invitation = "Click or tap the window to place a pin."
+
+// Only the plan is this green.
+pub fn is_green(tab: BrowserTab, point: Point) -> Bool {
+  colour = colour_at(tab, point)
+  colour.g > colour.r + 50 and colour.g > colour.b + 20
+}
+
+// This looks just above the pin's number.
+pub fn shows_pin(tab: BrowserTab, point: Point) -> Bool { is_green(tab, point - Point(0, 2.9)) }
+
+pub fn pin_count(tab: BrowserTab) -> Int {
+  (_, some(pins)) = tab.name_of(css("canvas")).cut_text(", with ") else return 0
+  pins.cut(' ').0.to_int() else panic("the pins aren't counted")
+}

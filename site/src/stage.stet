@@ -3,19 +3,24 @@ import browser
 import ./camera
 import ./game
 import ./paint/picture { Picture, Scene, close_span }
+import ./pinboard
+import ./rules/play { Play }
 import ./rules/point { Point }
 
 // A longer gap between frames counts as this long, so that a stall doesn't run the bead away.
 const longest_frame_ms = 250.0
 
 pub view Stage() {
+  live pinned = if pinboard.has_pins { ", with {pinboard.pins.size.with_noun("pin", "pins")}" } else { "" }
+
   <canvas
     role="img"
-    aria-label="The rose window of {game.current.town.name}"
+    aria-label="The rose window of {game.current.town.name}{@pinned}"
     class.driving={game.phase == :driving}
     on.mount={await animate(element)}
     on.pointerdown={if event.button == 0 { game.press(event.id, point_of(event)) }}
     on.pointermove={game.drag(event.id, point_of(event))}
+    on.click={pinboard.add(point_of(event))}
     on.pointerup={game.release(event.id)}
     on.pointercancel={game.release(event.id)}
   ></canvas>
@@ -31,16 +36,23 @@ fn animate(canvas: HTMLCanvasElement) {
   var painting = Picture()
   var last_frame: F64? = none, seconds = 0.0
   loop {
-    scene = current_scene()
     fit_to_screen(canvas)
-    painting.update(game.current, game.try_number, scene, seconds)
-    painting.draw(pen, game.current, scene)
+    match pinboard.outlook {
+      some(forecast) => paint(edit painting, pen, forecast.play, seconds)
+      none => paint(edit painting, pen, game.current, seconds)
+    }
 
     now = await Window.next_frame()
     seconds = min(now - (last_frame else now), longest_frame_ms) / 1000.0
     last_frame = now
     game.pass_time(seconds)
   }
+}
+
+fn paint(edit painting: Picture, pen: CanvasRenderingContext2D, shown: Play, seconds: F64) {
+  scene = current_scene()
+  painting.update(shown, game.try_number, scene, seconds)
+  painting.draw(pen, shown, scene)
 }
 
 fn current_scene() -> Scene {
@@ -50,6 +62,8 @@ fn current_scene() -> Scene {
     aim: game.aim,
     shows_ghosts: game.shows_ghosts,
     chalked: if game.shows_chalk and game.phase != :rung { game.round.route } else { [] },
+    is_planning: game.phase == :planning,
+    pins: pinboard.pins,
   }
 }
 

@@ -133,7 +133,7 @@ test "a pane where nobody leads is blue" {
 }
 
 // Only a ruby count of two digits has ink this far to the right in its label.
-fn has_two_ruby_digits(tab: BrowserTab, heart: Point) -> Bool {
+pub fn has_two_ruby_digits(tab: BrowserTab, heart: Point) -> Bool {
   [-0.9, -0.3, 0.3, 0.6, 0.9].any(y => colour_at(tab, heart + Point(0.9, y)).b > 150)
 }
 

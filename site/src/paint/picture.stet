@@ -1,5 +1,6 @@
 // Puts the whole picture together, and keeps the parts of it that are slow to make.
 import browser
+import ../rules/bead { Bead }
 import ../rules/grid { window_radius }
 import ../rules/outing { ease }
 import ../rules/play { Play }
@@ -16,6 +17,7 @@ import ./frame { draw_frame, draw_rim }
 import ./glazing { PaneShape, cut_shapes, draw_panes }
 import ./labels { Label, Layout, draw_fractures, draw_labels, roomy_area }
 import ./lead { draw_aim, draw_bead, draw_heat, draw_lead, draw_lead_shadow }
+import ./pins { draw_pins, draw_thread }
 import ./roomiest { roomiest_points }
 import ./square { Square }
 import ./sunlight { draw_shafts, on_the_ground }
@@ -37,6 +39,9 @@ pub data Scene {
   shows_ghosts: Bool,
   // This is empty unless the player has asked for it.
   chalked: Route,
+  // Until the lead is poured, the play is either uncut or a forecast.
+  is_planning: Bool,
+  pins: List<Point>,
 }
 
 pub type Picture {
@@ -46,8 +51,8 @@ pub type Picture {
   crowd: List<Chip> = [],
   tallies: List<Tally> = [],
   shapes: List<PaneShape> = [],
-  // The try and the number of recuts that `shapes` was made for.
-  shapes_key: (Int, Int)? = none,
+  // The try, the number of recuts and the forecast's pins that `shapes` was made for.
+  shapes_key: (Int, Int, List<Point>)? = none,
   last_pour_tick: Int = 0,
   seconds: F64 = 0.0,
 }
@@ -60,10 +65,12 @@ pub fn Picture.new() -> Picture {
 pub fn Picture.update(edit self, play: Play, try_number: Int, scene: Scene, seconds: F64) {
   @crowd = play.town.crowd_at(scene.time)
   @tallies = count_votes(play.glass.panes, @crowd)
-  if @shapes_key != some((try_number, play.recuts)) {
-    @shapes_key = (try_number, play.recuts)
-    hearts = roomiest_points(play.glass.panes, play.town.crowd_at(1.0).map(chip => chip.at))
-    @shapes = cut_shapes(play.glass.panes, @tallies, hearts)
+  is_forecast = scene.is_planning and play.has_rung()
+  wanted = (try_number, play.recuts, if is_forecast { scene.pins } else { [] })
+  if @shapes_key != wanted {
+    @shapes_key = wanted
+    obstacles = play.town.crowd_at(1.0).map(chip => chip.at) + scene.pins
+    @shapes = cut_shapes(play.glass.panes, @tallies, roomiest_points(play.glass.panes, obstacles))
   }
 
   for pane, tally in @tallies { @shapes[pane].follow(tally, seconds) }
@@ -96,27 +103,33 @@ fn point_camera(pen: Pen, pull_back: F64) {
 
 fn Picture.draw_window(edit self, pen: Pen, play: Play, scene: Scene) {
   draw_frame(pen, scene.time)
-  @draw_glass(pen, play, 1.0 + 0.3 * scene.pull_back)
+  @draw_glass(pen, play, scene.time, 1.0 + 0.3 * scene.pull_back)
   for party in play.town.parties { draw_festivity(pen, party, scene.time, @seconds) }
   if scene.shows_ghosts { @draw_ghosts(pen, play) }
   draw_chalk_route(pen, scene.chalked)
   draw_lead(pen, play.lines)
+  if scene.is_planning { draw_thread(pen, play.lines) }
   draw_rim(pen)
   for chip in @crowd { draw_chip(pen, chip) }
   if play.tick > 0 and scene.pull_back < 0.2 { @draw_labels(pen, play) }
-  if play.has_rung() { return }
+  if scene.is_planning {
+    draw_bead(pen, Bead().at, @seconds)
+    draw_pins(pen, scene.pins, label_size(pen))
+    return
+  }
 
+  if play.has_rung() { return }
   if play.lines.last() is some(line) { draw_heat(pen, line, max(play.tick - @last_pour_tick, 0)) }
   if scene.aim is some(aim) { draw_aim(pen, aim) }
   draw_bead(pen, play.bead.at, @seconds)
 }
 
-fn Picture.draw_glass(self, pen: Pen, play: Play, brightness: F64) {
+fn Picture.draw_glass(self, pen: Pen, play: Play, time: F64, brightness: F64) {
   draw_panes(pen, @shapes, brightness)
   pen.draw_image(@pattern, -window_radius, -window_radius, 2.0 * window_radius, 2.0 * window_radius)
   if play.tick == 0 { return }
   for pane, warning in play.warnings() {
-    if warning is not none { draw_fractures(pen, @shapes[pane], play.time()) }
+    if warning is not none { draw_fractures(pen, @shapes[pane], time) }
   }
 }
 
@@ -126,10 +139,13 @@ fn Picture.draw_ghosts(self, pen: Pen, play: Play) {
   }
 }
 
-fn Picture.draw_labels(edit self, pen: Pen, play: Play) {
-  // Labels shrink with the window, but only as far as they can still be read.
+// Labels and pins shrink with the window, but only as far as they can still be read.
+fn label_size(pen: Pen) -> F64 {
   shorter_side = max(min(pen.canvas.client_width, pen.canvas.client_height), 1)
-  size = max(0.64 * close_span / F64(shorter_side), 0.29)
+  max(0.64 * close_span / F64(shorter_side), 0.29)
+}
+
+fn Picture.draw_labels(edit self, pen: Pen, play: Play) {
   (warnings, forecast) = (play.warnings(), play.forecast())
   pane_labels = List.filled_by(@shapes.size, pane => Label {
     heart: @shapes[pane].heart,
@@ -139,13 +155,13 @@ fn Picture.draw_labels(edit self, pen: Pen, play: Play) {
     warning: warnings[pane].map(flaw => wording.warning(flaw, forecast[pane])),
   })
 
-  draw_labels(pen, edit @layout, pane_labels, size, close_span / 2.0 - 2.0)
+  draw_labels(pen, edit @layout, pane_labels, label_size(pen), close_span / 2.0 - 2.0)
 }
 
 fn Picture.draw_celebration(self, pen: Pen, play: Play, pull_back: F64) {
   sunshine = ease((pull_back - 0.3) / 0.5)
   on_the_ground(pen, 0.85 * sunshine, () => {
-    @draw_glass(pen, play, 1.3)
+    @draw_glass(pen, play, play.time(), 1.3)
     draw_lead_shadow(pen, play.lines)
     for chip in @crowd { draw_chip(pen, chip) }
   })

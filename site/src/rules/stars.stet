@@ -22,13 +22,19 @@ pub fn award(finished: Play, route: Route) -> Stars {
   claim result.is_won or not (result.is_even or result.is_thrifty)
 
   is_won = finished.verdict() is some(:won)
-  (fewest, most) = even_range(finished.commission)
   Stars {
     is_won,
-    is_even: is_won and finished.tallies().all(tally => fewest <= tally.total() <= most),
-    is_thrifty: is_won and feet_used(finished) <= feet_allowed(route),
+    is_even: is_won and has_even_panes(finished),
+    is_thrifty: is_won and spares_lead(finished, route),
   }
 }
+
+pub fn has_even_panes(finished: Play) -> Bool {
+  (fewest, most) = even_range(finished.commission)
+  finished.tallies().all(tally => fewest <= tally.total() <= most)
+}
+
+pub fn spares_lead(finished: Play, route: Route) -> Bool { feet_used(finished) <= feet_allowed(route) }
 
 pub fn even_range(order: Commission) -> (Int, Int) {
   share = order.voters.total() / order.panes

@@ -1,0 +1,56 @@
+// What the panel says about the plan.
+import icons { Icon }
+import ./game
+import ./pinboard
+import ./rules/plan { most_pins }
+import ./rules/stars
+import ./wording
+
+pub view Outlook() {
+  <div class="outlook">
+    <div class="forecast" role="status">
+      if pinboard.outlook is some(forecast) {
+        <p class="headline" class.won={forecast.play.verdict() is some(:won)}>
+          "Forecast: {wording.outcome(forecast.play).0}"
+        </p>
+        if forecast.missed is some(pin) { <p>"The bell rings before pin {pin + 1}."</p> }
+      } else {
+        <p>"Click or tap the window to place a pin."</p>
+      }
+      if pinboard.has_refused {
+        <p class="refusal">"A plan has at most {most_pins} pins."</p>
+      }
+    </div>
+    <div class="buttons">
+      <button disabled={not pinboard.can_undo} on.click={pinboard.undo()}>"Undo"</button>
+      <button disabled={not pinboard.has_pins} on.click={pinboard.clear()}>"Clear"</button>
+    </div>
+    if pinboard.has_pins { <Aims/> }
+  </div>
+}
+
+// What the other two stars ask for.
+view Aims() {
+  live even = stars.even_range(game.current.commission)
+  live is_even = pinboard.outlook.map(it => stars.has_even_panes(it.play))
+  live is_thrifty = pinboard.outlook.map(it => stars.spares_lead(it.play, game.round.route))
+  live used = pinboard.outlook.map(it => "{stars.feet_used(it.play)} used, ") else ""
+
+  <ul class="checklist aims">
+    <Aim is_met={@is_even}>"{@even.0} to {@even.1} people in each pane"</Aim>
+    <Aim is_met={@is_thrifty} figure={@used}>
+      "At most {stars.feet_allowed(game.round.route)} feet of lead"
+    </Aim>
+  </ul>
+}
+
+view Aim(is_met: Bool?, figure: Str = "", children: view()) {
+  <li class.met={is_met is some(true)}>
+    <Icon name={icons.star}/><span>children()</span>" "
+    if is_met is some(meets) {
+      <small>
+        {figure} if meets { "met" } else { "not met" }
+      </small>
+    }
+  </li>
+}
