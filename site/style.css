@@ -41,6 +41,7 @@ h1 small { display: block; margin-top: 0.2rem; font: italic 400 1.05rem var(--fo
 .stage { grid-area: stage; position: relative; user-select: none; }
 .stage canvas { position: absolute; inset: 0; width: 100%; height: 100%; }
 .stage canvas.driving { cursor: crosshair; touch-action: none; }
+.stage canvas.pinning { cursor: crosshair; touch-action: pinch-zoom; }
 
 .notice {
   position: absolute;

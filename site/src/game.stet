@@ -66,6 +66,7 @@ pub fn restart() { open_round(@round_number) }
 
 pub fn drive() {
   sound.warm_up()
+  pinboard.let_go()
   if @phase is :planning | :paused { @phase = :driving }
 }
 
@@ -91,6 +92,7 @@ pub fn toggle_hurry() {
 }
 
 fn let_go() {
+  pinboard.let_go()
   @controls = Helm()
   @is_hurrying = false
 }

@@ -14,6 +14,8 @@ pub view Outlook() {
           "Forecast: {wording.outcome(forecast.play).0}"
         </p>
         if forecast.missed is some(pin) { <p>"The bell rings before pin {pin + 1}."</p> }
+      } else if pinboard.is_carrying {
+        <p>"Put the pin down for a forecast."</p>
       } else {
         <p>"Click or tap the window to place a pin."</p>
       }

@@ -1,11 +1,19 @@
 // The round's plan, and the ways that the player changes it before the lead is poured.
 import ./game
 import ./rehearsal
-import ./rules/forecast { Forecast, foresee }
+import ./rules/forecast { Forecast, foresee, sketch }
 import ./rules/plan { Plan }
 import ./rules/point { Point }
 
+// A pointer that's down. It's a click until it gets further than `slack` from where it started.
+data Press { pointer: Int, from: Point, slack: F64, pin: Int? }
+
+// A pin on its way to a new place. `pin` is none if it has yet to join the plan.
+data Carried { pin: Int?, at: Point }
+
 var draft = Plan([])
+var pressed: Press? = none
+var carried: Carried? = none
 
 // The last thing that the player tried was a pin too many.
 pub var has_refused = false
@@ -18,14 +26,36 @@ live can_edit = game.phase == :planning
 // This is slow, so it follows nothing but the round and its pins.
 live foreseen: Forecast? = if @has_pins { foresee(game.round, @pins) } else { none }
 
-pub live outlook: Forecast? = if @can_edit { @foreseen } else { none }
+pub live is_carrying = @carried is not none
+pub live outlook: Forecast? = if @can_edit and not @is_carrying { @foreseen } else { none }
+
+// The pins as they'd be if the one that's carried were put down.
+pub live shown_pins = if @carried is some(held) { with_pin_down(@pins, held) } else { @pins }
+pub live thread = sketch(game.round, @shown_pins)
+
+fn with_pin_down(placed: [Point], held: Carried) -> List<Point> {
+  var trial = Plan(placed)
+  _ = held.put_in(edit trial)
+  trial.pins
+}
+
+// Returns false if there's no room for it.
+fn Carried.put_in(self, edit target: Plan) -> Bool {
+  moved = @pin else return target.add(@at)
+  target.move(moved, @at)
+  true
+}
 
 pub fn open_round(is_new: Bool) {
-  let_go()
   if is_new { @draft = Plan([]) }
 }
 
-pub fn let_go() { @has_refused = false }
+// A pin that's being carried goes back where it was.
+pub fn let_go() {
+  @pressed = none
+  @carried = none
+  @has_refused = false
+}
 
 pub fn undo() { change(it => it.undo()) }
 pub fn clear() { change(it => it.clear()) }
@@ -37,9 +67,40 @@ fn change(make_change: fn(edit Plan)) {
   make_change(edit @draft)
 }
 
-pub fn add(at: Point) {
-  if not @can_edit { return }
-  var is_added = false
-  change(it => is_added = it.add(at))
-  if is_added { rehearsal.stop_for_pin() } else { @has_refused = true }
+fn carry(held: Carried) {
+  @carried = held
+  rehearsal.stop_for_pin()
+}
+
+fn put_down(held: Carried) {
+  var is_placed = false
+  change(it => is_placed = held.put_in(edit it))
+  if is_placed { rehearsal.stop_for_pin() } else { @has_refused = true }
+}
+
+// A drag from here would take a pin that's within `reach`.
+pub fn press(pointer: Int, at: Point, slack: F64, reach: F64) {
+  if not @can_edit or (@pressed is some(first) and first.pointer != pointer) { return }
+  @carried = none
+  @pressed = Press { pointer, from: at, slack, pin: @draft.pin_near(at, reach) }
+}
+
+fn press_by(pointer: Int) -> Press? {
+  if @pressed?.pointer == pointer { @pressed } else { none }
+}
+
+pub fn drag(pointer: Int, to: Point) {
+  start = press_by(pointer) else return
+  if @is_carrying or start.from.distance_to(to) > start.slack {
+    carry(Carried { pin: start.pin, at: to })
+  }
+}
+
+pub fn release(pointer: Int) {
+  start = press_by(pointer) else return
+  put_down(@carried else Carried { pin: none, at: start.from })
+}
+
+pub fn cancel(pointer: Int) {
+  if press_by(pointer) is not none { let_go() }
 }

@@ -1,7 +1,7 @@
-import test_tabs { css, wait }
+import test_tabs { BrowserTab, css, wait }
 import ./player {
-  forecast_shown, invitation, is_green, open_game, pin_count, pin_out, planned_game, seen_at,
-  shows_pin,
+  forecast_shown, invitation, is_green, open_game, pin_count, pin_out, pixel_of, planned_game,
+  point_to, seen_at, shows_pin,
 }
 import ./rules/helpers { six_pins, twelve_pins }
 import ./rules/rounds
@@ -65,4 +65,69 @@ test "Clear leaves uncut glass and no forecast, and Z takes it back, even after 
 
   tab.press("z")
   expect pin_count(tab) == 6 and forecast_shown(tab) == ["Forecast: Amber steals it!"]
+}
+
+fn start_drag(tab: BrowserTab, from: Point, to: Point) {
+  point_to(tab, from)
+  tab.pointer_down()
+  point_to(tab, to)
+  wait(200ms)
+}
+
+test "a dragged pin takes its line along, and Undo goes back through a Clear, a move and an add" {
+  set_time_limit(120s)
+  tab = planned_game(six_pins)
+  tab.type("Time of day", "0")
+  start_drag(tab, six_pins[4], Point(-85, 0))
+
+  // Nothing is left of the old forecast.
+  expect forecast_shown(tab) == ["Put the pin down for a forecast."]
+  expect tab.count(css(".checklist :is(.met, small)")) == 0
+    and seen_at(tab, Point(30, -80)) == :ruby
+  expect shows_pin(tab, Point(-85, 0)) and not shows_pin(tab, six_pins[4])
+  moved = six_pins[..4] + [Point(-85, 0), six_pins[5]]
+  expect is_green(tab, foresee(rounds.all[0], moved).play.lines[1][60])
+
+  tab.pointer_up()
+  expect pin_count(tab) == 6 and forecast_shown(tab) == ["Forecast: The glass cracked"]
+  expect tab.value("Time of day") == "100"
+  tab.click("Clear")
+  for (count, headline) in [
+    (6, "The glass cracked"), (6, "Amber steals it!"), (5, "No upset this year"),
+  ] {
+    tab.click("Undo")
+    expect pin_count(tab) == count and forecast_shown(tab) == ["Forecast: {headline}"]
+  }
+}
+
+test "a shaky tap on a pin adds another, and a second finger or an interrupted drag does nothing" {
+  set_time_limit(120s)
+  tab = planned_game([Point(0, 0)])
+  (middle, aside) = (pixel_of(tab, Point(0, 0)), pixel_of(tab, Point(-40, 40)))
+  tab.finger_down(css("canvas"), middle.x, middle.y)
+  tab.finger_move(css("canvas"), middle.x + 5.0, middle.y)
+  tab.finger_up()
+  expect pin_count(tab) == 2
+
+  is_interrupted = each(true, false)
+  tab.finger_down(css("canvas"), middle.x + 18.0, middle.y)
+  tab.finger_move(css("canvas"), aside.x, aside.y)
+  tab.finger_down(css("canvas"), 50, 50, finger: 2)
+  tab.finger_up(finger: 2)
+  if is_interrupted { tab.cancel_touch() } else { tab.finger_up() }
+  wait(200ms)
+  expect pin_count(tab) == 2 and forecast_shown(tab) == ["Forecast: Too few panes"]
+  expect shows_pin(tab, Point(-40, 40)) == not is_interrupted
+}
+
+test "a drag comes to nothing if its pin is undone, or the lead is poured" {
+  set_time_limit(120s)
+  tab = planned_game([Point(0, 0), Point(40, 40)])
+  start_drag(tab, Point(40, 40), Point(-40, 40))
+  is_undone = each(true, false)
+  if is_undone { tab.press("z") } else { tab.press_in("Pour the lead", "enter") }
+  tab.pointer_up()
+  tab.press("r")
+  wait(200ms)
+  expect pin_count(tab) == (if is_undone { 1 } else { 2 }) and not shows_pin(tab, Point(-40, 40))
 }

@@ -10,6 +10,9 @@ import ./rules/point { Point }
 // A longer gap between frames counts as this long, so that a stall doesn't run the bead away.
 const longest_frame_ms = 250.0
 
+// However large the screen draws a pin, it can be picked up by its edge.
+const least_reach = 4.5
+
 pub view Stage() {
   live pinned = if pinboard.has_pins { ", with {pinboard.pins.size.with_noun("pin", "pins")}" } else { "" }
 
@@ -17,18 +20,38 @@ pub view Stage() {
     role="img"
     aria-label="The rose window of {game.current.town.name}{@pinned}"
     class.driving={game.phase == :driving}
+    class.pinning={game.phase == :planning}
     on.mount={await animate(element)}
-    on.pointerdown={if event.button == 0 { game.press(event.id, point_of(event)) }}
-    on.pointermove={game.drag(event.id, point_of(event))}
-    on.click={pinboard.add(point_of(event))}
-    on.pointerup={game.release(event.id)}
-    on.pointercancel={game.release(event.id)}
+    on.pointerdown={if event.button == 0 { press(event) }}
+    on.pointermove={
+      game.drag(event.id, point_of(event))
+      pinboard.drag(event.id, point_of(event))
+    }
+    on.pointerup={
+      game.release(event.id)
+      pinboard.release(event.id)
+    }
+    on.pointercancel={
+      game.release(event.id)
+      pinboard.cancel(event.id)
+    }
   ></canvas>
 }
 
+fn press(event: PointerEvent) {
+  game.press(event.id, point_of(event))
+
+  // These are in pixels. A finger is less exact than a mouse.
+  (slack, reach) = if event.touch or event.pen { (8.0, 22.0) } else { (3.0, 14.0) }
+  pixel = pixel_size(event)
+  pinboard.press(event.id, point_of(event), slack * pixel, max(reach * pixel, least_reach))
+}
+
+fn pixel_size(event: PointerEvent) -> F64 { close_span / min(event.width, event.height) }
+
 fn point_of(event: PointerEvent) -> Point {
   from_centre = Point(event.x - event.width / 2.0, event.y - event.height / 2.0)
-  from_centre * (close_span / min(event.width, event.height))
+  from_centre * pixel_size(event)
 }
 
 fn animate(canvas: HTMLCanvasElement) {
@@ -63,7 +86,8 @@ fn current_scene() -> Scene {
     shows_ghosts: game.shows_ghosts,
     chalked: if game.shows_chalk and game.phase != :rung { game.round.route } else { [] },
     is_planning: game.phase == :planning,
-    pins: pinboard.pins,
+    pins: pinboard.shown_pins,
+    thread: pinboard.thread,
   }
 }
 

@@ -41,7 +41,9 @@ pub data Scene {
   chalked: Route,
   // Until the lead is poured, the play is either uncut or a forecast.
   is_planning: Bool,
+  // The player's plan, and the lines that it would make.
   pins: List<Point>,
+  thread: List<List<Point>>,
 }
 
 pub type Picture {
@@ -108,7 +110,7 @@ fn Picture.draw_window(edit self, pen: Pen, play: Play, scene: Scene) {
   if scene.shows_ghosts { @draw_ghosts(pen, play) }
   draw_chalk_route(pen, scene.chalked)
   draw_lead(pen, play.lines)
-  if scene.is_planning { draw_thread(pen, play.lines) }
+  if scene.is_planning { draw_thread(pen, scene.thread) }
   draw_rim(pen)
   for chip in @crowd { draw_chip(pen, chip) }
   if play.tick > 0 and scene.pull_back < 0.2 { @draw_labels(pen, play) }

@@ -1,4 +1,5 @@
 // What the bell would find, if a plan were driven. It's worked out by driving it.
+import ./bead { Bead }
 import ./glazier { Glazier, after, the_bell_ends_it, ticks_add_up }
 import ./play { Play }
 import ./point { Point }
@@ -17,6 +18,20 @@ pub fn foresee(round: Round, pins: [Point]) -> Forecast {
   var play = Play(round.town, round.goal), driver = apprentice(pins)
   driver.drive(edit play, round.town.bell_tick())
   Forecast { missed: driver.first_missed(play.bead), play }
+}
+
+// The forecast's lines alone. This cuts no glass, so it's quick enough for every frame of a drag.
+pub fn sketch(round: Round, pins: [Point]) -> List<List<Point>> {
+  var rolling = Bead(), driver = apprentice(pins), lines = List<List<Point>>()
+  for _ in 0..round.town.bell_tick() {
+    before = copy rolling
+    rolling.roll(driver.steer(before))
+    if before.is_on_frame() and rolling.is_on_frame() { continue }
+    if before.is_on_frame() { lines.push([before.at]) }
+    lines[lines.size - 1].push(rolling.at)
+  }
+
+  lines
 }
 
 // However many ticks each frame has, the apprentice ends with the very play that was forecast.

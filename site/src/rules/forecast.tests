@@ -59,6 +59,6 @@ test "in frames of any length, the apprentice makes the forecast, and everyone c
   }
 
   forecast = foresee(round, pins).play
-  expect play == forecast
+  expect play == forecast and sketch(round, pins) == forecast.lines
   expect forecast.tallies().sum(it => it.total()) == round.town.roll().size
 }
