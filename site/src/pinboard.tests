@@ -1,7 +1,7 @@
 import test_tabs { BrowserTab, css, wait }
 import ./player {
-  forecast_shown, invitation, is_green, open_game, pin_count, pin_out, pixel_of, planned_game,
-  point_to, seen_at, shows_pin,
+  click_at, forecast_shown, hurry_to_bell, invitation, is_green, open_game, pin_count, pin_out,
+  pixel_of, planned_game, point_to, seen_at, shows_pin,
 }
 import ./rules/helpers { six_pins, twelve_pins }
 import ./rules/rounds
@@ -130,4 +130,40 @@ test "a drag comes to nothing if its pin is undone, or the lead is poured" {
   tab.press("r")
   wait(200ms)
   expect pin_count(tab) == (if is_undone { 1 } else { 2 }) and not shows_pin(tab, Point(-40, 40))
+}
+
+test "once the lead is poured, the plan is a guide that cuts nothing and can't be changed" {
+  set_time_limit(120s)
+  tab = planned_game(six_pins)
+  on_the_line = foresee(rounds.all[0], six_pins).play.lines[0][60]
+  tab.click("Pour the lead")
+  tab.press("z")
+  click_at(tab, Point(0, 110))
+  tab.press("p")
+  start_drag(tab, six_pins[4], Point(-85, 0))
+  tab.pointer_up()
+  tab.press("p")
+  wait(200ms)
+  expect is_green(tab, on_the_line) and shows_pin(tab, six_pins[4])
+  expect seen_at(tab, Point(30, -80)) == :ruby
+    and tab.texts(css(".checklist small"))[0] == "1 so far"
+
+  hurry_to_bell(tab)
+  expect tab.texts(css(".returns tbody tr")) == ["A 16 11 Ruby, too many"]
+  expect not is_green(tab, on_the_line) and not shows_pin(tab, six_pins[4])
+  click_at(tab, Point(0, 0))
+  tab.click("Try again")
+  expect pin_count(tab) == 6 and forecast_shown(tab) == ["Forecast: Amber steals it!"]
+}
+
+test "watching the glazier hides the plan, and leaves it as it was" {
+  set_time_limit(120s)
+  tab = planned_game([Point(0, 50)])
+  tab.click("Watch the glazier")
+  tab.press("z")
+  wait(200ms)
+  expect not is_green(tab, Point(0, 70)) and not shows_pin(tab, Point(0, 50))
+  tab.click("Start again")
+  wait(200ms)
+  expect is_green(tab, Point(0, 70)) and shows_pin(tab, Point(0, 50))
 }

@@ -86,8 +86,8 @@ fn current_scene() -> Scene {
     shows_ghosts: game.shows_ghosts,
     chalked: if game.shows_chalk and game.phase != :rung { game.round.route } else { [] },
     is_planning: game.phase == :planning,
-    pins: pinboard.shown_pins,
-    thread: pinboard.thread,
+    pins: if game.is_watching { [] } else { pinboard.shown_pins },
+    thread: if game.is_watching { [] } else { pinboard.thread },
   }
 }
 

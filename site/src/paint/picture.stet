@@ -109,6 +109,9 @@ fn Picture.draw_window(edit self, pen: Pen, play: Play, scene: Scene) {
   for party in play.town.parties { draw_festivity(pen, party, scene.time, @seconds) }
   if scene.shows_ghosts { @draw_ghosts(pen, play) }
   draw_chalk_route(pen, scene.chalked)
+
+  // The thread runs along a forecast's lead, and real lead covers it.
+  if not scene.is_planning and not play.has_rung() { draw_thread(pen, scene.thread) }
   draw_lead(pen, play.lines)
   if scene.is_planning { draw_thread(pen, scene.thread) }
   draw_rim(pen)
@@ -122,6 +125,7 @@ fn Picture.draw_window(edit self, pen: Pen, play: Play, scene: Scene) {
 
   if play.has_rung() { return }
   if play.lines.last() is some(line) { draw_heat(pen, line, max(play.tick - @last_pour_tick, 0)) }
+  draw_pins(pen, scene.pins, label_size(pen))
   if scene.aim is some(aim) { draw_aim(pen, aim) }
   draw_bead(pen, play.bead.at, @seconds)
 }
