@@ -87,7 +87,8 @@ h2, h3 { font-family: var(--font-heading); letter-spacing: 0; }
 .planning { gap: 0.9rem; }
 .planning .brief { margin-bottom: 0.4rem; }
 .planning .actions { display: contents; }
-.planning .primary { position: sticky; bottom: 0; }
+.pouring { position: sticky; bottom: 0; background: var(--night); }
+.pouring button { padding-inline: 0.6rem; }
 
 .outlook { display: flex; flex-wrap: wrap; align-items: center; gap: 0 0.5rem; }
 .outlook .buttons { gap: 0.3rem; }
@@ -149,7 +150,7 @@ dialog h2 { font-size: 1.6rem; }
 
   /* These make room for the story, until the lead is poured. */
   .planning, .planning .brief { gap: 0.3rem; margin: 0; }
-  .planning .primary { bottom: -0.3rem; box-shadow: 0 0 0 0.3rem var(--night); }
+  .pouring { bottom: -0.3rem; box-shadow: 0 0 0 0.3rem var(--night); }
   .planning button.primary { min-height: 2.5rem; }
   .planning .checklist li, .planning .voters span { padding: 0.1rem 0; }
   .planning .voters, .rehearsal > * { margin-block: 0; }

@@ -29,6 +29,8 @@ pub view Driving() {
     <p class="advice" role="status">
       if game.is_watching {
         "The master glazier has the bead. Hurry skips ahead to the result."
+      } else if game.is_apprentice_driving {
+        {wording.advice_with_apprentice(game.current)}
       } else {
         {wording.advice(game.current)}
       }

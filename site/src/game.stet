@@ -5,6 +5,7 @@ import ./progress
 import ./rehearsal
 import ./rules/bead { Steering, ticks_per_second }
 import ./rules/cues { cues_since }
+import ./rules/forecast { apprentice }
 import ./rules/glazier { Glazier }
 import ./rules/helm { Helm, Key }
 import ./rules/play { Play }
@@ -16,6 +17,7 @@ import ./sound
 const hurry_factor = 8.0
 
 pub type Phase = planning | driving | paused | rung
+pub type Pourer = player | apprentice | glazier
 
 pub var round_number = progress.first_unwon_round()
 pub var try_number = 0
@@ -24,9 +26,12 @@ pub var phase = Phase.planning
 pub var is_hurrying = false
 pub var shows_chalk = false
 
+// Who began this try, whoever has the bead now.
+pub var pourer = Pourer.player
+
 var controls = Helm()
 
-// While the player watches, this steers in place of the controls.
+// While the glazier or the apprentice has the bead, this steers in place of the controls.
 var demonstrator: Glazier? = none
 
 // The part of a tick that has passed but not been played. It starts at a half, so that at 60 frames
@@ -41,9 +46,11 @@ pub live time = if @phase == :planning { rehearsal.time } else { @current.time()
 pub live shows_ghosts = @round_number < 2 or @shows_chalk or @is_watching
 
 pub live round = rounds.all[@round_number]
-pub live earned = stars.award(@current, @round.route)
+pub live deserved = stars.award(@current, @round.route)
+pub live earned = if @pourer == :apprentice { @deserved.for_apprentice() } else { @deserved }
 pub live has_next_round = @round_number + 1 < rounds.all.size
-pub live is_watching = @demonstrator is not none
+pub live is_watching = @pourer == :glazier
+pub live is_apprentice_driving = @pourer == :apprentice and @demonstrator is not none
 live can_steer = @phase == :driving and not @is_watching
 pub live aim = @controls.aim
 pub live seconds_left = (@current.town.bell_tick() - @current.tick).ceil_div(ticks_per_second)
@@ -51,6 +58,7 @@ pub live seconds_left = (@current.town.bell_tick() - @current.tick).ceil_div(tic
 pub fn open_round(number: Int) {
   is_new = number != @round_number
   if is_new { @shows_chalk = false }
+  @pourer = :player
   @demonstrator = none
   @round_number = number
   @try_number += 1
@@ -72,7 +80,15 @@ pub fn drive() {
 
 pub fn watch_glazier() {
   restart()
+  @pourer = :glazier
   @demonstrator = Glazier(@round.route)
+  drive()
+}
+
+pub fn hand_to_apprentice() {
+  if @phase != :planning or not pinboard.has_pins { return }
+  @pourer = :apprentice
+  @demonstrator = apprentice(pinboard.pins)
   drive()
 }
 
@@ -97,15 +113,20 @@ fn let_go() {
   @is_hurrying = false
 }
 
+fn take_the_bead() {
+  @demonstrator = none
+  @is_hurrying = false
+}
+
 pub fn press(pointer: Int, at: Point) {
   if not @can_steer { return }
-  @is_hurrying = false
+  take_the_bead()
   @controls.press(pointer, at)
 }
 
 pub fn key_down(key: Key) {
   if not @can_steer { return }
-  @is_hurrying = false
+  take_the_bead()
   @controls.key_down(key)
 }
 
@@ -125,19 +146,16 @@ pub fn pass_time(seconds: F64) {
 fn run_ticks(seconds: F64) {
   (last_tick, last_panes) = (@current.tick, @current.glass.panes.count)
   @spare_ticks += seconds * F64(ticks_per_second)
-  while @spare_ticks >= 1.0 {
-    @spare_ticks -= 1.0
-    steering = next_steering()
-    @current.advance(steering)
+  ticks = @spare_ticks.floor().to_int_clamped()
+  @spare_ticks -= F64(ticks)
+  if edit @demonstrator is some(driver) {
+    driver.drive(edit @current, ticks)
+  } else {
+    for _ in 0..ticks { @current.advance(@controls.steer(@current.bead)) }
   }
 
   for cue in cues_since(@current, last_tick, last_panes) { sound.make(cue) }
   if @current.has_rung() { ring() }
-}
-
-fn next_steering() -> Steering {
-  if edit @demonstrator is some(master) { return master.steer(@current.bead) }
-  @controls.steer(@current.bead)
 }
 
 fn ring() {

@@ -1,5 +1,6 @@
 import test_tabs { BrowserTab, css, role, wait }
-import ./player { open_game, seconds_shown, started_game }
+import ./player { open_game, pin_out, seconds_shown, started_game }
+import ./rules/helpers { six_pins, twelve_pins }
 import ./rules/rounds
 
 with test_tabs
@@ -98,4 +99,29 @@ test "where the panel has to scroll, it opens with the story in view" {
   // At 400% zoom, the panel is shorter than its heading and the story together.
   tab.resize(320, 256)
   expect tab.is_visible(css(".story"))
+}
+
+test "a phone shows the window, the forecast, Undo and both ways to pour, without scrolling" {
+  set_time_limit(120s)
+  (pins, headline) = each((six_pins, "Amber steals it!"), (twelve_pins, "Too few panes"))
+  tab = open_game()
+  tab.resize(390, 800)
+  pin_out(tab, pins)
+  glass = tab.bounding_box(css("canvas"))
+  expect glass.y >= 0.0 and glass.width == 390.0 and glass.height == 390.0
+  targets: List<Text> = [
+    css("p", text: "Forecast: {headline}"),
+    "Undo",
+    css(".aims"),
+    "Time of day",
+    "Pour the lead",
+    "Hand it to the apprentice",
+  ]
+
+  boxes = targets.map(target => tab.bounding_box(target))
+  for i, box in boxes {
+    expect is_in_view(tab, targets[i]) and not boxes[..i].any(other => other.overlaps(box))
+  }
+
+  expect not tab.overflows_horizontally(css(".panel")) and tab.is_visible(css(".story"))
 }

@@ -6,10 +6,11 @@ import ./rules/helm { Key }
 import ./sound
 import ./toolbar
 
-pub type Shortcut = undo | pause | hurry | restart | chalk | mute | help
+pub type Shortcut = undo | apprentice | pause | hurry | restart | chalk | mute | help
 
 pub const commands: List<Command<Shortcut>> = [
   Command { id: Shortcut.undo, label: "Undo a change to the plan", keys: "z" },
+  Command { id: Shortcut.apprentice, label: "Hand it to the apprentice", keys: "a" },
   Command { id: Shortcut.pause, label: "Pause, or carry on", keys: "p" },
   Command { id: Shortcut.hurry, label: "Hurry to the bell", keys: "b" },
   Command { id: Shortcut.restart, label: "Start the round again", keys: "r" },
@@ -46,6 +47,7 @@ fn steering_key(event: KeyEvent) -> Key? {
 fn run(shortcut: Shortcut) {
   match shortcut {
     :undo => pinboard.undo()
+    :apprentice => game.hand_to_apprentice()
     :pause => game.toggle_pause()
     :hurry => game.toggle_hurry()
     :chalk => game.toggle_chalk()

@@ -3,15 +3,21 @@ import icons { Icon }
 import ./game
 import ./hints { Hints }
 import ./outlook { Outlook }
+import ./pinboard
 import ./rehearsal
 
 pub view Planning() {
   <div class="actions">
     <Outlook/>
     <Rehearsal/>
-    <button class="primary" autofocus on.click={game.drive()}>
-      <Icon name={icons.flame}/>"Pour the lead"
-    </button>
+    <div class="buttons pouring">
+      <button class="primary" autofocus on.click={game.drive()}>
+        <Icon name={icons.flame}/>"Pour the lead"
+      </button>
+      if pinboard.has_pins {
+        <button on.click={game.hand_to_apprentice()}>"Hand it to the apprentice"</button>
+      }
+    </div>
     <Hints/>
     if game.round_number == 0 {
       <p class="advice">

@@ -36,19 +36,18 @@ pub view Result() {
 
 view Awards() {
   live even = stars.even_range(game.current.commission)
+  live evenness = if game.earned.is_even { "earned" } else if game.deserved.is_even { "not earned" } else { "missed" }
 
   <ul class="checklist awards">
     <Award is_earned={game.earned.is_won} standing="earned">"Win the round"</Award>
-    <Award
-      is_earned={game.earned.is_even}
-      standing={if game.earned.is_even { "earned" } else { "missed" }}
-    >
+    <Award is_earned={game.earned.is_even} standing={@evenness}>
       "With {@even.0} to {@even.1} people in each pane"
     </Award>
     <Award is_earned={game.earned.is_thrifty} standing="{stars.feet_used(game.current)} used">
       "With at most {stars.feet_allowed(game.round.route)} feet of lead"
     </Award>
   </ul>
+  if game.pourer == :apprentice { <p>"Drive it yourself for the other stars."</p> }
 }
 
 view Award(is_earned: Bool, standing: Str, children: view()) {

@@ -29,6 +29,13 @@ pub fn award(finished: Play, route: Route) -> Stars {
   }
 }
 
+// A try that the apprentice began earns only the star for winning.
+pub fn Stars.for_apprentice(self) -> Stars {
+  claim result.is_won == @is_won and result.count() == (if @is_won { 1 } else { 0 })
+
+  Stars { ..self, is_even: false, is_thrifty: false }
+}
+
 pub fn has_even_panes(finished: Play) -> Bool {
   (fewest, most) = even_range(finished.commission)
   finished.tallies().all(tally => fewest <= tally.total() <= most)

@@ -1,0 +1,114 @@
+import test_tabs { BrowserTab, css, wait }
+import ./player {
+  click_at, forecast_shown, hurry_to_bell, open_game, pin_count, planned_game, seen_at,
+  win_first_round,
+}
+import ./rules/forecast { foresee }
+import ./rules/helpers { bottom_cut, six_pins, twelve_pins }
+
+with test_tabs
+
+const hand_over = "Hand it to the apprentice"
+const has_the_bead = "The apprentice has the bead. Steer to take over."
+const drive_it = "Drive it yourself for the other stars."
+
+fn rows(tab: BrowserTab) -> List<Text> { tab.texts(css(".returns tbody tr")) }
+
+fn has_saved(tab: BrowserTab, count: Int) -> Bool {
+  tab.stored(:local, "progress") == `{"stars":{"Little Pewter: upset":` + "{count}" + `}}`
+}
+
+test "the apprentice wins one star through a pause and a hurry, and takes none away" {
+  set_time_limit(240s)
+  tab = planned_game(six_pins)
+  tab.click(hand_over)
+  wait(3s)
+  tab.click("Pause")
+  click_at(tab, Point(0, 60))
+  tab.press("left")
+  tab.press("a")
+  tab.click("Carry on")
+  expect tab.texts(css(".advice")) == [has_the_bead]
+  hurry_to_bell(tab)
+  expect tab.texts(css("h2")) == ["Amber steals it!"] and tab.is_visible(drive_it)
+  expect rows(tab) == ["A 11 0 Ruby", "B 2 6 Amber", "C 3 5 Amber"]
+  expect tab.texts(css(".awards small")) == ["earned", "not earned", "35 used"]
+  expect tab.count(css(".awards .met")) == 1 and has_saved(tab, 1)
+
+  tab.click("Try again")
+  tab.click("Pour the lead")
+  win_first_round(tab)
+  expect has_saved(tab, 3) and not tab.is_visible(drive_it)
+
+  // With no plan, the same clicks use the same lead.
+  expect tab.texts(css(".awards small")) == ["earned", "earned", "36 used"]
+
+  tab.click("Try again")
+  tab.press("a")
+  hurry_to_bell(tab)
+  expect tab.is_visible(drive_it) and has_saved(tab, 3)
+}
+
+test "at any frame rate, the apprentice is cut short by the bell just where the forecast was" {
+  set_time_limit(240s)
+  tab = planned_game(twelve_pins)
+  tab.click(hand_over)
+  tab.set_frame_rate(each(3, 13))
+  wait(1s)
+  hurry_to_bell(tab)
+  expect tab.texts(css("h2")) == ["Too few panes"] and rows(tab) == ["A 16 11 Ruby, too many"]
+  expect tab.stored(:local, "progress") is none and not tab.is_visible(drive_it)
+
+  line = foresee(rounds.all[0], twelve_pins).play.lines[0]
+  for back in 1..line.size by 250 { expect seen_at(tab, line[line.size - back]) == :grey }
+  expect seen_at(tab, line[line.size - 1] + Point(3, 0)) == :ruby
+}
+
+test "a press takes the bead for good, and a win after that still earns one star" {
+  set_time_limit(240s)
+  tab = planned_game(six_pins)
+  tab.click(hand_over)
+  wait(600ms)
+  click_at(tab, Point(100, 2))
+  expect tab.texts(css(".advice"))[0].starts_with("Press on the frame")
+  hurry_to_bell(tab)
+  expect tab.texts(css("h2")) == ["Too few panes"] and rows(tab) == ["A 16 11 Ruby, too many"]
+
+  tab.click("Try again")
+  expect pin_count(tab) == 6
+  tab.click(hand_over)
+  wait(15s)
+  click_at(tab, Point(100, 2))
+  hurry_to_bell(tab)
+  expect tab.texts(css("h2")) == ["Amber steals it!"] and tab.is_visible(drive_it)
+  expect has_saved(tab, 1)
+  tab.click("Try again")
+  expect pin_count(tab) == 6 and forecast_shown(tab) == ["Forecast: Amber steals it!"]
+}
+
+test "a steering key takes the bead too" {
+  set_time_limit(120s)
+  tab = planned_game(six_pins[..2])
+  for key in ["left", "right", "up"] {
+    tab.press("a")
+    expect tab.is_visible(has_the_bead)
+    tab.press(key)
+    expect not tab.is_visible(has_the_bead)
+    tab.press("r")
+  }
+}
+
+test "the advice names a pane that the apprentice has doomed" {
+  set_time_limit(120s)
+  tab = planned_game(bottom_cut)
+  tab.press("a")
+  tab.press("b")
+  wait(2s)
+  expect tab.texts(css(".advice")) == ["Pane B will crack, and lead can't be lifted. Start again?"]
+}
+
+test "with no pins, there's nothing to hand over" {
+  tab = open_game()
+  tab.press("a")
+  expect tab.is_visible("Pour the lead") and not tab.is_visible(hand_over)
+}
