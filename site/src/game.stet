@@ -64,7 +64,7 @@ pub fn open_round(number: Int) {
   @try_number += 1
   @current = Play(@round.town, @round.goal)
   @phase = :planning
-  pinboard.open_round(is_new)
+  if is_new { pinboard.load() }
   rehearsal.rewind()
   camera.cut_to_window()
   let_go()

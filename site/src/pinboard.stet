@@ -4,6 +4,7 @@ import ./rehearsal
 import ./rules/forecast { Forecast, foresee, sketch }
 import ./rules/plan { Plan }
 import ./rules/point { Point }
+import ./saved_plans
 
 // A pointer that's down. It's a click until it gets further than `slack` from where it started.
 data Press { pointer: Int, from: Point, slack: F64, pin: Int? }
@@ -21,6 +22,7 @@ pub var has_refused = false
 pub live pins = @draft.pins
 pub live has_pins = not @pins.is_empty()
 pub live can_undo = @draft.can_undo()
+live stored = saved_plans.load(game.round)
 live can_edit = game.phase == :planning
 
 // This is slow, so it follows nothing but the round and its pins.
@@ -46,8 +48,18 @@ fn Carried.put_in(self, edit target: Plan) -> Bool {
   true
 }
 
-pub fn open_round(is_new: Bool) {
-  if is_new { @draft = Plan([]) }
+// Takes up the round's saved plan, with no changes to undo.
+pub fn load() {
+  let_go()
+  @draft = @stored
+}
+
+// This finds a plan as the page opens, and any change that another tab makes to it.
+task follow_storage {
+  run while @can_edit
+  restart on @stored
+
+  if @stored.pins != @pins { load() }
 }
 
 // A pin that's being carried goes back where it was.
@@ -65,6 +77,7 @@ fn change(make_change: fn(edit Plan)) {
   if not @can_edit { return }
   let_go()
   make_change(edit @draft)
+  saved_plans.save(game.round, @pins)
 }
 
 fn carry(held: Carried) {

@@ -9,7 +9,7 @@ Saved is Json
 
 live saved = storage.slot("progress", Saved {})
 
-fn key_of(round: Round) -> Text { "{round.town.name}: {round.goal.name}" }
+pub fn key_of(round: Round) -> Text { "{round.town.name}: {round.goal.name}" }
 
 pub fn best_stars(round: Round) -> Int {
   (@saved.value.stars.get(key_of(round)) else 0).clamp(0, 3)

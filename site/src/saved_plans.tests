@@ -1,0 +1,105 @@
+import test_tabs { BrowserTab, css }
+import ./player {
+  forecast_shown, hurry_to_bell, invitation, open_game, pin_count, pin_out, planned_game,
+}
+import ./rules/helpers { six_pins }
+
+with test_tabs
+
+fn go_to(tab: BrowserTab, goal: Str, stars: Str = "0 stars") {
+  tab.click("Towns")
+  tab.click("Little Pewter: {goal}, {stars}")
+}
+
+const upset = "Make the minority win"
+const fair = "Make it fair"
+
+test "each round keeps its own plan through a reload" {
+  set_time_limit(120s)
+  tab = planned_game(six_pins)
+  go_to(tab, fair)
+  expect pin_count(tab) == 0 and tab.is_disabled("Undo")
+  pin_out(tab, six_pins)
+  expect forecast_shown(tab) == ["Forecast: That wasn't fair"]
+  tab.click("Clear")
+
+  tab.reload()
+  expect pin_count(tab) == 6 and forecast_shown(tab) == ["Forecast: Amber steals it!"]
+  tab.click("Undo")
+  expect pin_count(tab) == 5
+  go_to(tab, fair)
+  expect pin_count(tab) == 0 and forecast_shown(tab) == [invitation]
+  tab.reload()
+  expect pin_count(tab) == 5
+}
+
+test "a plan lasts through tries and rounds even with storage full, but leaving ends its history" {
+  set_time_limit(120s)
+  tab = open_game()
+  tab.set_storage_full(each(false, true))
+  pin_out(tab, six_pins[..2])
+  tab.press_in("Clear", "enter")
+  pin_out(tab, six_pins[..1])
+  tab.press("r")
+  go_to(tab, fair)
+  go_to(tab, upset)
+  expect pin_count(tab) == 1
+  tab.press("z")
+  expect pin_count(tab) == 0 and tab.is_disabled("Undo")
+}
+
+fn reload_with(tab: BrowserTab, plans: Str) {
+  tab.store(:local, "progress", `{"stars":{"Little Pewter: fair":2,"Bunbury: upset":3}}`)
+  tab.store(:local, "plans", plans)
+  tab.reload()
+}
+
+test "nonsense in place of the plans costs no stars" {
+  set_time_limit(120s)
+  tab = open_game()
+  reload_with(tab, "nonsense")
+  expect forecast_shown(tab) == [invitation]
+  pin_out(tab, six_pins[..1])
+  tab.reload()
+  expect pin_count(tab) == 1
+  tab.click("Towns")
+  expect tab.is_visible("5 of 36 stars")
+}
+
+test "a plan that's unreadable or breaks the rules is dropped, and the others are kept" {
+  set_time_limit(240s)
+  tab = open_game()
+  forty = "[1,2],".repeat(39) + "[1,2]"
+  samples: List<(Text, Int)> = [
+    (forty, 40),
+    (forty + ",[1,2]", 0),
+    ("[1,2],[0,97]", 0),
+    ("[1e999,0]", 0),
+    (`"pin"`, 0),
+  ]
+  for (pins, kept) in samples {
+    reload_with(
+      tab,
+      `{"plans":{"Little Pewter: fair":{"pins":[[1,2]]},"Little Pewter: upset":{"pins":[`
+        + pins
+        + "]}}}",
+    )
+    expect pin_count(tab) == kept
+    go_to(tab, fair, stars: "2 stars")
+    expect pin_count(tab) == 1
+  }
+}
+
+test "two tabs share a plan, but one can't change it under the other's apprentice" {
+  set_time_limit(240s)
+  first = planned_game(six_pins[..5])
+  second = planned_game(six_pins[5..])
+  expect pin_count(first) == 6 and pin_count(second) == 6
+  first.click("Hand it to the apprentice")
+  second.click("Clear")
+  expect pin_count(first) == 6
+  hurry_to_bell(first)
+  expect first.texts(css("h2")) == ["Amber steals it!"]
+  first.click("Try again")
+  expect pin_count(first) == 0 and first.is_disabled("Undo")
+}
