@@ -42,6 +42,8 @@ h1 small { display: block; margin-top: 0.2rem; font: italic 400 1.05rem var(--fo
 .stage canvas { position: absolute; inset: 0; width: 100%; height: 100%; }
 .stage canvas.driving { cursor: crosshair; touch-action: none; }
 .stage canvas.pinning { cursor: crosshair; touch-action: pinch-zoom; }
+#pin-keys { position: absolute; inset: 0; outline-offset: -3px; pointer-events: none; }
+.key-hint { position: absolute; inset: auto 3px 3px; text-align: center; font-size: 0.85rem; background: rgb(20 16 28 / 0.85); }
 
 .notice {
   position: absolute;

@@ -3,6 +3,7 @@ import ./brief { Brief }
 import ./driving { Driving }
 import ./game
 import ./keys
+import ./pin_keys { PinKeys }
 import ./pinboard
 import ./planning { Planning }
 import ./result { Result }
@@ -20,6 +21,7 @@ view Page() {
     </header>
     <div class="stage">
       <Stage/>
+      if game.phase == :planning { <PinKeys/> }
       if game.phase == :paused { <p class="notice">"Paused"</p> }
     </div>
     // Each has a panel of its own, so that it starts scrolled to the top.

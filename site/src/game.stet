@@ -75,6 +75,7 @@ pub fn restart() { open_round(@round_number) }
 pub fn drive() {
   sound.warm_up()
   pinboard.let_go()
+  pinboard.hide_cursor()
   if @phase is :planning | :paused { @phase = :driving }
 }
 

@@ -3,6 +3,7 @@ import widgets/dialog
 import widgets/shortcuts
 import ./game
 import ./keys
+import ./rules/plan { most_pins }
 
 pub view Help(on.close) {
   <dialog.Dialog aria-label="How to play" class="help" on.close={on.close()}>
@@ -26,6 +27,24 @@ pub view Help(on.close) {
       " and "
       <kbd>"→"</kbd>
       " turn."
+    </p>
+    <h3>"Plans"</h3>
+    <p>
+      "Before you pour, click or tap the window to place up to {most_pins} pins, and drag one to move it. "
+      "You'll see the line that the bead would lay from pin to pin, and a forecast of the result at the bell. "
+      "Each round keeps its own plan."
+    </p>
+    <p>
+      "Pour the lead, and the plan stays as a green guide for you to drive. "
+      "Or hand it to the apprentice, who drives it exactly, for one star at most. Steer to take over."
+    </p>
+    <p>
+      "With keys, "<kbd>"K"</kbd>" puts a cursor on the window. The arrows move it, finely with "
+      <kbd>"Shift"</kbd>", and "<kbd>"Enter"</kbd>" adds a pin. "
+      <kbd>"N"</kbd>
+      " lifts each pin in turn, for the arrows to carry and "
+      <kbd>"Enter"</kbd>
+      " to put down."
     </p>
     <h3>"Cracks"</h3>
     <p>

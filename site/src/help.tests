@@ -27,6 +27,14 @@ test "the help says how many people make a small pane in this round" {
   expect tab.has_text(role(:dialog), "people ({fewest} this time) will stand on it at the bell.")
 }
 
+test "the help explains plans, and lists their keys" {
+  tab = open_game()
+  tab.press("?")
+  for words in ["up to 40 pins", "one star at most", "Place pins with keys", "Undo a change"] {
+    expect tab.has_text(role(:dialog), words)
+  }
+}
+
 test "on a phone, the whole window and the button that starts it are on the first screen" {
   set_time_limit(120s)
   tab = open_game()

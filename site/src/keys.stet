@@ -1,14 +1,16 @@
 // The keyboard. Keys that steer are held down, so they don't go through the list of shortcuts.
 import widgets/shortcuts { Command }
 import ./game
+import ./pin_keys
 import ./pinboard
 import ./rules/helm { Key }
 import ./sound
 import ./toolbar
 
-pub type Shortcut = undo | apprentice | pause | hurry | restart | chalk | mute | help
+pub type Shortcut = pin | undo | apprentice | pause | hurry | restart | chalk | mute | help
 
 pub const commands: List<Command<Shortcut>> = [
+  Command { id: Shortcut.pin, label: "Place pins with keys", keys: "k" },
   Command { id: Shortcut.undo, label: "Undo a change to the plan", keys: "z" },
   Command { id: Shortcut.apprentice, label: "Hand it to the apprentice", keys: "a" },
   Command { id: Shortcut.pause, label: "Pause, or carry on", keys: "p" },
@@ -46,6 +48,7 @@ fn steering_key(event: KeyEvent) -> Key? {
 
 fn run(shortcut: Shortcut) {
   match shortcut {
+    :pin => if game.phase == :planning { pin_keys.focus() }
     :undo => pinboard.undo()
     :apprentice => game.hand_to_apprentice()
     :pause => game.toggle_pause()

@@ -2,6 +2,7 @@
 import ./game
 import ./rehearsal
 import ./rules/forecast { Forecast, foresee, sketch }
+import ./rules/grid { window_radius }
 import ./rules/plan { Plan }
 import ./rules/point { Point }
 import ./saved_plans
@@ -15,6 +16,10 @@ data Carried { pin: Int?, at: Point }
 var draft = Plan([])
 var pressed: Press? = none
 var carried: Carried? = none
+
+// Where the keys would put a pin.
+pub var cursor = Point {}
+pub var shows_cursor = false
 
 // The last thing that the player tried was a pin too many.
 pub var has_refused = false
@@ -116,4 +121,30 @@ pub fn release(pointer: Int) {
 
 pub fn cancel(pointer: Int) {
   if press_by(pointer) is not none { let_go() }
+}
+
+pub fn show_cursor() { @shows_cursor = true }
+
+// A press on the canvas takes the focus from the keys, and has to outlast that.
+pub fn hide_cursor() {
+  @shows_cursor = false
+  if @pressed is none { @carried = none }
+}
+
+pub fn move_cursor(step: Point) {
+  to = @cursor + step
+  @cursor = if to.length() > window_radius { to.direction() * window_radius } else { to }
+  if @carried is some(held) { carry(Carried { ..held, at: @cursor }) }
+}
+
+pub fn pin_at_cursor() { put_down(@carried else Carried { pin: none, at: @cursor }) }
+
+// Any pin that was being carried goes back.
+pub fn lift_next(is_backward: Bool) {
+  if not @has_pins { return }
+  latest = @carried?.pin
+  next = if is_backward { (latest else 0) - 1 } else { (latest else -1) + 1 }
+  lifted = next.floor_mod(@pins.size)
+  @cursor = @pins[lifted]
+  carry(Carried { pin: lifted, at: @cursor })
 }

@@ -21,7 +21,7 @@ pub view Planning() {
     <Hints/>
     if game.round_number == 0 {
       <p class="advice">
-        "Click or drag to steer the glowing bead, whose trail cuts the glass. "
+        "Once you pour, click or drag to steer the glowing bead, whose trail cuts the glass. "
         "Each pane goes to its majority at the bell, and the outlines show where the marchers will be by then."
       </p>
     }

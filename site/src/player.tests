@@ -93,7 +93,7 @@ pub fn planned_game(points: [Point]) -> BrowserTab {
 
 pub fn forecast_shown(tab: BrowserTab) -> List<Text> { tab.texts(css(".forecast p")) }
 
-pub const invitation = "Click or tap the window to place a pin."
+pub const invitation = "Click or tap the window to place a pin. Or press K."
 
 // Only the plan is this green.
 pub fn is_green(tab: BrowserTab, point: Point) -> Bool {

@@ -4,6 +4,7 @@ import ./camera
 import ./game
 import ./paint/picture { Picture, Scene, close_span }
 import ./pinboard
+import ./rules/plan { seat_for }
 import ./rules/play { Play }
 import ./rules/point { Point }
 
@@ -82,7 +83,7 @@ fn current_scene() -> Scene {
   Scene {
     time: game.time,
     pull_back: camera.pull_back,
-    aim: game.aim,
+    aim: if pinboard.shows_cursor { seat_for(pinboard.cursor) } else { game.aim },
     shows_ghosts: game.shows_ghosts,
     chalked: if game.shows_chalk and game.phase != :rung { game.round.route } else { [] },
     is_planning: game.phase == :planning,

@@ -17,7 +17,7 @@ import ./frame { draw_frame, draw_rim }
 import ./glazing { PaneShape, cut_shapes, draw_panes }
 import ./labels { Label, Layout, draw_fractures, draw_labels, roomy_area }
 import ./lead { draw_aim, draw_bead, draw_heat, draw_lead, draw_lead_shadow }
-import ./pins { draw_pins, draw_thread }
+import ./pins { draw_cursor, draw_pins, draw_thread }
 import ./roomiest { roomiest_points }
 import ./square { Square }
 import ./sunlight { draw_shafts, on_the_ground }
@@ -35,6 +35,7 @@ pub data Scene {
   time: F64,
   // How far the view has pulled back to the square, from 0 to 1.
   pull_back: F64,
+  // Where the bead has been sent, or where the keys would put a pin.
   aim: Point?,
   shows_ghosts: Bool,
   // This is empty unless the player has asked for it.
@@ -120,6 +121,7 @@ fn Picture.draw_window(edit self, pen: Pen, play: Play, scene: Scene) {
   if scene.is_planning {
     draw_bead(pen, Bead().at, @seconds)
     draw_pins(pen, scene.pins, label_size(pen))
+    if scene.aim is some(aim) { draw_cursor(pen, aim, label_size(pen)) }
     return
   }
 

@@ -1,7 +1,7 @@
 // The player's plan. It's green and unbroken, so that it's taken for neither lead nor chalk.
 import browser
 import ../rules/point { Point }
-import ./drawing { Pen, disc, ink, placed, stroke, trace_line }
+import ./drawing { Pen, chalk, disc, ink, placed, stroke, trace_circle, trace_line }
 import ./labels { write }
 
 const green = "#5fe3b0"
@@ -23,4 +23,13 @@ pub fn draw_pins(pen: Pen, pins: [Point], size: F64) {
       write(pen, "{i + 1}", Point {}, 14, ink)
     })
   }
+}
+
+// It's wide enough to go round a pin.
+pub fn draw_cursor(pen: Pen, at: Point, size: F64) {
+  placed(pen, at, size, () => {
+    trace_circle(pen, Point {}, 18.0)
+    stroke(pen, ink, 7.0)
+    stroke(pen, chalk, 4.0)
+  })
 }
