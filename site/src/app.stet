@@ -26,7 +26,13 @@ view Page() {
     </div>
     // Each has a panel of its own, so that it starts scrolled to the top.
     match game.phase {
-      :planning => <div class="panel planning" class.pinned={pinboard.has_pins} key={game.try_number}><Brief/><Planning/></div>
+      :planning => <div
+        class="panel planning"
+        class.pinned={pinboard.has_pins}
+        key={game.try_number}
+      >
+        <Brief/><Planning/>
+      </div>
       :driving | :paused => <div class="panel"><Brief/><Driving/></div>
       :rung => <div class="panel"><Result/></div>
     }

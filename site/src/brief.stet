@@ -41,13 +41,19 @@ view Checklist(shown: Play) {
   live is_forecast = game.phase == :planning
 
   <ul class="checklist">
-    <Condition is_met={@panes == @order.panes} standing={if @is_forecast { "{@panes} planned" } else { "{@panes} so far" }}>
+    <Condition
+      is_met={@panes == @order.panes}
+      standing={if @is_forecast { "{@panes} planned" } else { "{@panes} so far" }}
+    >
       "Cut the glass into {@order.panes} panes"
     </Condition>
     <Condition is_met={@cracks == 0} standing="{@cracks} will crack">
       "Put {@order.fewest()} to {@order.most()} people in each"
     </Condition>
-    <Condition is_met={@order.is_met_by(@seats)} standing={if @is_forecast { wording.score(@seats) } else { "now {wording.score(@seats)}" }}>
+    <Condition
+      is_met={@order.is_met_by(@seats)}
+      standing={if @is_forecast { wording.score(@seats) } else { "now {wording.score(@seats)}" }}
+    >
       {wording.wanted_result(@order)}
     </Condition>
   </ul>

@@ -17,7 +17,9 @@ pub view Outlook() {
       } else if pinboard.is_carrying {
         <p>"Put the pin down for a forecast."</p>
       } else {
-        <p>"Click or tap the window to place a pin."<span class="wide-only">" Or press K."</span></p>
+        <p>
+          "Click or tap the window to place a pin."<span class="wide-only">" Or press K."</span>
+        </p>
       }
       if pinboard.has_refused {
         <p class="refusal">"A plan has at most {most_pins} pins."</p>

@@ -46,7 +46,7 @@ test "a forecast's warning is about the bell, at any time of day" {
   wait(200ms)
 
   // The left half has 19 people now, and the right has 8. At the bell they'll have 11 and 16.
-  expect hearts_for(halves).map(heart => colour_at(tab, heart + Point(0, 11.6)).b > 200)
+  expect hearts_for(halves).map(heart => colour_at(tab, heart + Point(0, 10.4)).b > 200)
     == [false, true]
 }
 

@@ -36,7 +36,13 @@ pub view Result() {
 
 view Awards() {
   live even = stars.even_range(game.current.commission)
-  live evenness = if game.earned.is_even { "earned" } else if game.deserved.is_even { "not earned" } else { "missed" }
+  live evenness = if game.earned.is_even {
+    "earned"
+  } else if game.deserved.is_even {
+    "not earned"
+  } else {
+    "missed"
+  }
 
   <ul class="checklist awards">
     <Award is_earned={game.earned.is_won} standing="earned">"Win the round"</Award>

@@ -15,7 +15,11 @@ const longest_frame_ms = 250.0
 const least_reach = 4.5
 
 pub view Stage() {
-  live pinned = if pinboard.has_pins { ", with {pinboard.pins.size.with_noun("pin", "pins")}" } else { "" }
+  live pinned = if pinboard.has_pins {
+    ", with {pinboard.pins.size.with_noun("pin", "pins")}"
+  } else {
+    ""
+  }
 
   <canvas
     role="img"

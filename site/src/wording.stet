@@ -79,7 +79,11 @@ pub fn advice(current: Play) -> Text {
 // While the apprentice drives, the only advice worth giving is that the round is lost.
 pub fn advice_with_apprentice(current: Play) -> Text {
   usual = advice(current)
-  if usual.ends_with("Start again?") { usual } else { "The apprentice has the bead. Steer to take over." }
+  if usual.ends_with("Start again?") {
+    usual
+  } else {
+    "The apprentice has the bead. Steer to take over."
+  }
 }
 
 // With too many panes, the round is lost whatever cracks.

@@ -35,6 +35,12 @@ pub fn draw_festivity(pen: Pen, party: Party, time: F64, seconds: F64) {
   }
 }
 
+// Where a party's band is, if it follows one.
+pub fn band_at(party: Party, time: F64) -> Point? {
+  :band(street) = party.outing else return none
+  street.at(band_distance(street, party.votes.size, time))
+}
+
 // A bell stands at the end, which the head of the parade gets to as the real one rings.
 fn draw_parade_route(pen: Pen, street: Road, seconds: F64) {
   trace_line(pen, street.points)

@@ -2,6 +2,7 @@
 import browser
 import math { tau }
 import random { Rng }
+import ../rules/outing { ease }
 import ../rules/point { Point, polar }
 import ../rules/tally { Chip, Tally }
 import ./chips { draw_chip }
@@ -16,6 +17,12 @@ const warning_y = 25.0
 
 // A label would hide the people in a pane with fewer cells than this.
 pub const roomy_area = 1000
+
+// A label has faded fully by the time that someone is this near it, and starts a little sooner.
+const touching = 2.0
+const fading_distance = 2.0
+const faded_opacity = 0.35
+const faded_text_opacity = 0.85
 
 // `keep_clear` has the pane's glass if that's too small to stand on, and is otherwise empty.
 pub data Label { heart: Point, keep_clear: List<Plate>, letter: Text, votes: Tally, warning: Text? }
@@ -36,7 +43,14 @@ fn Layout.arrange(edit self, take wanted: List<Plate>, take glass: List<List<Pla
 }
 
 // `size` is how many of the window's units a label's pixel takes. No label goes past `edge`.
-pub fn draw_labels(pen: Pen, edit layout: Layout, labels: [Label], size: F64, edge: F64) {
+pub fn draw_labels(
+  pen: Pen,
+  edit layout: Layout,
+  labels: [Label],
+  people: [Point],
+  size: F64,
+  edge: F64,
+) {
   layout.arrange(labels.map(it => it.plate(pen, size)), labels.map(it => it.keep_clear), edge)
   places = layout.plates.map(it => it.centre - Point(0, it.height - pill_height * size) / 2.0)
   for i, label in labels {
@@ -49,9 +63,25 @@ pub fn draw_labels(pen: Pen, edit layout: Layout, labels: [Label], size: F64, ed
   }
 
   for i, label in labels {
+    pen.global_alpha = opacity(label.pills(pen, places[i], size), people)
     draw_count(pen, places[i], size, label.letter, label.votes)
     if label.warning is some(warning) { draw_warning(pen, places[i], size, warning) }
   }
+
+  pen.global_alpha = 1.0
+}
+
+fn opacity(pills: [Plate], people: [Point]) -> F64 {
+  nearest = pills.flat_map(pill => people.map(it => pill.distance_to(it))).min() else return 1.0
+  faded_opacity + (1.0 - faded_opacity) * ease((nearest - touching) / fading_distance)
+}
+
+// What the label covers, when it's drawn at `at`.
+fn Label.pills(self, pen: Pen, at: Point, size: F64) -> List<Plate> {
+  count = Plate { centre: at, width: count_width * size, height: pill_height * size }
+  words = @warning else return [count]
+  below = at + Point(0, warning_y * size)
+  [count, Plate { ..count, centre: below, width: warning_width(pen, words) * size }]
 }
 
 fn Label.plate(self, pen: Pen, size: F64) -> Plate {
@@ -75,18 +105,18 @@ fn warning_width(pen: Pen, warning: Str) -> F64 {
 fn draw_count(pen: Pen, at: Point, size: F64, letter: Str, votes: Tally) {
   placed(pen, at, size, () => {
     draw_pill(pen, 0, count_width, "rgb(20 16 28 / 0.82)")
-    write(pen, letter, Point(-42, 0), 13, "#b9b0d0")
+    write_on_pill(pen, letter, Point(-42, 0), 13, "#b9b0d0", ink)
     placed(pen, Point(-23, 0), 1.9, () => draw_chip(pen, Chip { vote: :ruby, at: Point {} }))
-    write(pen, "{votes.ruby}", Point(-4, 0), 15, chalk)
+    write_on_pill(pen, "{votes.ruby}", Point(-4, 0), 15, chalk, ink)
     placed(pen, Point(19, 0), 1.9, () => draw_chip(pen, Chip { vote: :amber, at: Point {} }))
-    write(pen, "{votes.amber}", Point(38, 0), 15, chalk)
+    write_on_pill(pen, "{votes.amber}", Point(38, 0), 15, chalk, ink)
   })
 }
 
 fn draw_warning(pen: Pen, at: Point, size: F64, warning: Str) {
   placed(pen, at, size, () => {
     draw_pill(pen, warning_y, warning_width(pen, warning), chalk)
-    write(pen, warning, Point(0, warning_y), 13, ink)
+    write_on_pill(pen, warning, Point(0, warning_y), 13, ink, chalk)
   })
 }
 
@@ -98,10 +128,27 @@ fn draw_pill(pen: Pen, y: F64, width: F64, colour: Str) {
 
 fn font_of(height: Int) -> Text { "600 {height}px system-ui, sans-serif" }
 
-pub fn write(pen: Pen, text: Str, at: Point, height: Int, colour: Str) {
+// As a pill fades, its words keep a thin edge of its colour, so that they can still be read.
+fn write_on_pill(pen: Pen, text: Str, at: Point, height: Int, colour: Str, pill_colour: Str) {
+  pill_opacity = pen.global_alpha
+  if pill_opacity == 1.0 { return write(pen, text, at, height, colour) }
+  pen.global_alpha = max(pill_opacity, faded_text_opacity)
+  set_type(pen, height)
+  pen.stroke_style = pill_colour
+  pen.line_width = 2.5
+  pen.stroke_text(text, at.x, at.y + 1.0)
+  write(pen, text, at, height, colour)
+  pen.global_alpha = pill_opacity
+}
+
+fn set_type(pen: Pen, height: Int) {
   pen.font = font_of(height)
   pen.text_align = :center
   pen.text_baseline = :middle
+}
+
+pub fn write(pen: Pen, text: Str, at: Point, height: Int, colour: Str) {
+  set_type(pen, height)
   pen.fill_style = colour
   pen.fill_text(text, at.x, at.y + 1.0)
 }

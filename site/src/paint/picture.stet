@@ -9,7 +9,7 @@ import ../rules/routes { Route }
 import ../rules/tally { Chip, Tally, count_seats, count_votes }
 import ../wording
 import ./banners { draw_banners, draw_onlookers }
-import ./carnival { draw_festivity }
+import ./carnival { band_at, draw_festivity }
 import ./chalk_route { draw_chalk_route }
 import ./chips { draw_chip, draw_ghost }
 import ./drawing { Pen }
@@ -117,7 +117,7 @@ fn Picture.draw_window(edit self, pen: Pen, play: Play, scene: Scene) {
   if scene.is_planning { draw_thread(pen, scene.thread) }
   draw_rim(pen)
   for chip in @crowd { draw_chip(pen, chip) }
-  if play.tick > 0 and scene.pull_back < 0.2 { @draw_labels(pen, play) }
+  if play.tick > 0 and scene.pull_back < 0.2 { @draw_labels(pen, play, scene.time) }
   if scene.is_planning {
     draw_bead(pen, Bead().at, @seconds)
     draw_pins(pen, scene.pins, label_size(pen))
@@ -153,7 +153,7 @@ fn label_size(pen: Pen) -> F64 {
   max(0.64 * close_span / F64(shorter_side), 0.29)
 }
 
-fn Picture.draw_labels(edit self, pen: Pen, play: Play) {
+fn Picture.draw_labels(edit self, pen: Pen, play: Play, time: F64) {
   (warnings, forecast) = (play.warnings(), play.forecast())
   pane_labels = List.filled_by(@shapes.size, pane => Label {
     heart: @shapes[pane].heart,
@@ -163,7 +163,8 @@ fn Picture.draw_labels(edit self, pen: Pen, play: Play) {
     warning: warnings[pane].map(flaw => wording.warning(flaw, forecast[pane])),
   })
 
-  draw_labels(pen, edit @layout, pane_labels, label_size(pen), close_span / 2.0 - 2.0)
+  people = @crowd.map(chip => chip.at) + play.town.parties.filter_map(party => band_at(party, time))
+  draw_labels(pen, edit @layout, pane_labels, people, label_size(pen), close_span / 2.0 - 2.0)
 }
 
 fn Picture.draw_celebration(self, pen: Pen, play: Play, pull_back: F64) {

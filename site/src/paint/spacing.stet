@@ -76,6 +76,12 @@ fn Plate.moved_off(
   nearest
 }
 
+// This is 0 for a point that the plate covers.
+pub fn Plate.distance_to(self, point: Point) -> F64 {
+  apart = point - @centre
+  Point(max(apart.x.abs() - @width / 2.0, 0.0), max(apart.y.abs() - @height / 2.0, 0.0)).length()
+}
+
 fn Plate.is_near(self, others: [Plate], margin: F64) -> Bool {
   others.any(other => {
     (@centre.x - other.centre.x).abs() < (@width + other.width) / 2.0 + margin

@@ -41,7 +41,9 @@ pub fn has_even_panes(finished: Play) -> Bool {
   finished.tallies().all(tally => fewest <= tally.total() <= most)
 }
 
-pub fn spares_lead(finished: Play, route: Route) -> Bool { feet_used(finished) <= feet_allowed(route) }
+pub fn spares_lead(finished: Play, route: Route) -> Bool {
+  feet_used(finished) <= feet_allowed(route)
+}
 
 pub fn even_range(order: Commission) -> (Int, Int) {
   share = order.voters.total() / order.panes

@@ -1,0 +1,52 @@
+import test_tabs { wait }
+import ../outlook { hearts_for }
+import ../player { colour_at, open_game, pin_out, planned_game, shows_pin }
+
+test "a label fades while anyone is under either of its pills, and not otherwise" {
+  pills = [
+    Plate { centre: Point(0, 0), width: 30.0, height: 8.0 },
+    Plate { centre: Point(0, 8), width: 60.0, height: 8.0 },
+  ]
+
+  for (at, expected) in [
+    (Point(0, 0), 0.35), (Point(31, 8), 0.35), (Point(25, -3), 1.0), (Point(0, 17), 1.0),
+  ] {
+    expect opacity(pills, [Point(90, 0), at]) == expected
+  }
+}
+
+test "the band shows through a warning as it passes, in a forecast and in a try" with test_tabs {
+  set_time_limit(120s)
+  pins = [Point(100, 0)]
+  tab = planned_game(pins)
+  heart = hearts_for(pins)[0]
+
+  // This is on the warning's pill, below its words.
+  margin = heart + Point(-22, 10.4)
+  expect colour_at(tab, margin).b > 220
+  if each(true, false) {
+    tab.type("Time of day", "30")
+    wait(200ms)
+  } else {
+    tab.click("Pour the lead")
+    wait(10500ms)
+  }
+
+  expect 90 < colour_at(tab, margin).b < 170
+  row = List.filled_by(24, i => colour_at(tab, heart + Point(F64(i) - 4.0, 7.7)))
+  expect row.any(it => it.r > 240 and it.g < 170) and row.any(it => it.r < 110)
+}
+
+test "no label hides a pin" with test_tabs {
+  set_time_limit(120s)
+
+  // The pins run all along the outside of a narrow pane, whose label is wider than it is.
+  on_the_rim = List.filled_by(7, i => polar(2.7 + 0.15 * F64(i), 100.0))
+  pins = on_the_rim + [Point(-75, -70), Point(-82, 0), Point(-75, 70)]
+  tab = open_game()
+  tab.resize(390, 800)
+  pin_out(tab, pins)
+  warning = Plate { centre: hearts_for(pins)[1] + Point(0, 10), width: 60.0, height: 10.0 }
+  expect on_the_rim.any(pin => warning.distance_to(pin - Point(0, 2.9)) == 0.0)
+  expect on_the_rim.all(pin => shows_pin(tab, pin))
+}
