@@ -89,7 +89,7 @@ h2, h3 { font-family: var(--font-heading); letter-spacing: 0; }
 .planning { gap: 0.9rem; }
 .planning .brief { margin-bottom: 0.4rem; }
 .planning .actions { display: contents; }
-.pouring { position: sticky; bottom: 0; background: var(--night); }
+.pouring { flex-wrap: nowrap; position: sticky; bottom: 0; background: var(--night); }
 .pouring button { padding-inline: 0.6rem; }
 
 .outlook { display: flex; flex-wrap: wrap; align-items: center; gap: 0 0.5rem; }
@@ -97,6 +97,7 @@ h2, h3 { font-family: var(--font-heading); letter-spacing: 0; }
 .outlook .buttons button { min-height: 2rem; padding-inline: 0.6rem; }
 .aims { flex-basis: 100%; }
 .forecast { flex: 1 1 8rem; color: var(--dusk); line-height: 1.2; }
+.forecast p { margin: 0; }
 .forecast .headline { font-weight: 600; color: var(--chalk); }
 .forecast .won { color: #5fe3b0; }
 .forecast .refusal { color: var(--gold); }
@@ -105,7 +106,7 @@ h2, h3 { font-family: var(--font-heading); letter-spacing: 0; }
 .rehearsal p { grid-column: 1 / -1; color: var(--dusk); }
 .rehearsal strong { color: var(--chalk); }
 .rehearsal input { width: 100%; }
-.rehearsal :is(button, input) { scroll-margin-bottom: 4rem; }
+:is(.rehearsal, .outlook) :is(button, input) { scroll-margin-bottom: 4rem; }
 
 .countdown { color: var(--dusk); }
 .countdown strong { font: 700 3.2rem/1 var(--font-heading); font-variant-numeric: lining-nums tabular-nums; color: var(--chalk); }
@@ -164,6 +165,11 @@ dialog h2 { font-size: 1.6rem; }
   /* Once there's a pin, the forecast has the story's place. */
   .pinned .brief { display: contents; }
   .pinned :is(.story, .voters) { order: 1; }
+}
+
+/* In a very narrow panel, as at 400% zoom, two ways to pour would cover too much. */
+@media (min-aspect-ratio: 1/1) and (max-width: 32rem) {
+  .pinned .pouring { flex-wrap: wrap; position: static; }
 }
 
 @media (max-width: 32rem) {

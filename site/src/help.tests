@@ -133,3 +133,15 @@ test "a phone shows the window, the forecast, Undo and both ways to pour, withou
 
   expect not tab.overflows_horizontally(css(".panel")) and tab.is_visible(css(".story"))
 }
+
+test "on a small screen, the ways to pour leave room to scroll to the forecast and Undo" {
+  set_time_limit(240s)
+  tab = open_game()
+  pin_out(tab, six_pins)
+  for (width, height) in [(320, 568), (360, 640), (568, 320), (420, 375), (320, 256)] {
+    tab.resize(width, height)
+    tab.click("Undo")
+    expect not tab.bounding_box("Undo").overlaps(tab.bounding_box(css(".pouring")))
+    expect is_in_view(tab, "Undo") and not tab.overflows_horizontally(css(".panel"))
+  }
+}
