@@ -1,10 +1,12 @@
 import test_tabs { BrowserTab, css, wait }
 import ./player {
-  click_at, forecast_shown, hurry_to_bell, open_game, pin_count, planned_game, seen_at,
+  click_at, forecast_shown, hurry_to_bell, open_game, pin_count, planned_game, point_to, seen_at,
   win_first_round,
 }
 import ./rules/forecast { foresee }
 import ./rules/helpers { bottom_cut, six_pins, twelve_pins }
+import ./rules/point { polar }
+import ./wording { outcome, pane_name }
 
 with test_tabs
 
@@ -111,4 +113,33 @@ test "with no pins, there's nothing to hand over" {
   tab = open_game()
   tab.press("a")
   expect tab.is_visible("Pour the lead") and not tab.is_visible(hand_over)
+}
+
+test "the largest town takes forty pins, a drag, and an apprentice who makes every pane foreseen" {
+  set_time_limit(240s)
+  pins = List.filled_by(40, i => polar(2.2 * F64(i), 94.0))
+  saved = pins.map(pin => "[{pin.x},{pin.y}]").join(",")
+  tab = open_game()
+  tab.store(:local, "plans", `{"plans":{"Great Tracery: upset":{"pins":[` + saved + "]}}}")
+  tab.click("Towns")
+  tab.click("Great Tracery: Make the minority win, 0 stars")
+
+  // The bead never gets to the last pin, so moving it leaves the line as it was.
+  point_to(tab, pins[39])
+  tab.pointer_down()
+  point_to(tab, Point(0, 0))
+  tab.pointer_up()
+  model = foresee(rounds.all[10], pins).play
+  expect pin_count(tab) == 40 and forecast_shown(tab)[0] == "Forecast: Too many panes"
+  expect tab.texts(css(".checklist small"))[..2]
+    == ["{model.tallies().size} planned", "{model.crack_count()} will crack"]
+
+  tab.press("a")
+  tab.press("b")
+  wait(10s)
+  expect tab.texts(css("h2")) == ["Too many panes"] and tab.is_visible(outcome(model).1)
+  shown = rows(tab)
+  for pane, votes in model.tallies() {
+    expect shown[pane].starts_with("{pane_name(pane)} {votes.ruby} {votes.amber} ")
+  }
 }

@@ -78,6 +78,9 @@ pub fn advice(current: Play) -> Text {
 
 // While the apprentice drives, the only advice worth giving is that the round is lost.
 pub fn advice_with_apprentice(current: Play) -> Text {
+  // A pane that's past saving is still named.
+  claim if advice(current) returns plain and plain.starts_with("Pane") { result == plain }
+
   usual = advice(current)
   if usual.ends_with("Start again?") {
     usual

@@ -24,6 +24,7 @@ test "a cross makes a pane too many, and an empty corner cracks" {
   crossed = driven(all[0], [down, [Point(-100, 0), Point(0, 0), Point(100, 0)]])
   expect outcome(crossed) == ("Too many panes", "The town asked for 3 panes, and got 4.")
   expect advice(crossed).starts_with("That's too many panes")
+  expect advice_with_apprentice(crossed) == advice(crossed)
 
   cornered = driven(all[0], [down, [Point(-95, -31), Point(-55, -55), Point(-31, -95)]])
   expect outcome(cornered)
@@ -65,4 +66,10 @@ test "a pane with too many people isn't given up while it can still be divided" 
   current = driven(all[0], [fountain_cut])
   expect counts(current) == ["14/5", "2/6"]
   expect advice(current).starts_with("Press on the frame")
+}
+
+test "nobody is told to wait while the apprentice has the bead" {
+  finished = driven(all[0], all[0].route)
+  expect advice(finished) == advice_to_wait
+  expect advice_with_apprentice(finished) == "The apprentice has the bead. Steer to take over."
 }
