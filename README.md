@@ -70,7 +70,10 @@ These are claims in site/src/rules/ and site/src/wording.stet. They hold for any
 - **A piece is solder just when it's both small and short of people.** At every tick, glass is solder only if lead fences it in with under 350 cells and under the round's fewest people, where they stand at the bell. Each pane has at least 350 cells, or that many people on its own glass, unless only scraps are left, and then the window is one district. A pane with some glass, but under 350 cells, is never warned of having too few.
 - **Cracks come with fair warning.** A pane cracks just when it's outside the limits above. At every tick, a pane's warning is about those who'll be in it at the bell. At the bell, the panes that crack are exactly those that have a warning, and the warnings change only when the bead lays lead.
 - **A round is won** just when it has the right number of panes, none cracks, and the result is the one asked for. Its limits and fair shares come from the town's roll. A winning window never has an empty pane, and a losing one earns no star.
-- **The reason given is the true one.** A warning says "too few" just when the pane is under its limit, and "too many" just when it's over. The headline at the bell names the first thing that's wrong: too few or too many panes, then a crack, then the result. The player is told to wait for the bell just when the window has the right number of panes, none has a warning and the bead is on the frame. The advice names a pane just when one is past saving, and it names the first.
+- **The reason given is the true one.** A warning says "too few" just when the pane is under its limit, and "too many" just when it's over. The headline at the bell names the first thing that's wrong: too few or too many panes, then a crack, then the result. A player who has the bead is told to wait for the bell just when the window has the right number of panes, none has a warning and the bead is on the frame. The advice names a pane just when one is past saving, and it names the first. That pane is named while the apprentice drives too.
+- **The forecast never lies.** For any pins, and however the ticks are shared out among frames, the apprentice ends with the very window that was forecast, so with its lines, counts, cracks, headline and feet. A forecast is a try that has run to the bell, so the rules above hold for it, and everyone counts once. Working it out never panics, and comes to an end. That the page gives both the same pins, and shows the latest forecast, is only tested.
+- **A plan keeps its rules.** It has at most 40 pins, each on the glass or the frame, and a pin is refused just when there are 40. Adding or moving a pin changes no other. Undo restores the pins from before each change in turn, and with none left it removes the last. Pins that have been read from storage are all kept if they keep these rules, and otherwise all dropped.
+- **The apprentice's award is one star for a win, and none for a loss.** Knowing who began a try is only tested.
 - **The bead never stops, jumps or leaves the window.** It moves from 0.59 to 2 cells at every tick, and never gets past the rim. Which way it goes is only tested, since the prover can't follow sines and cosines.
 - **No steering makes a round's rules panic,** from setting it up, through each tick and its warnings, to the verdict, its words and its stars. Each tick and the verdict also come to an end. The page's state, drawing and sound aren't covered.
 
@@ -84,8 +87,16 @@ These are claims in site/src/rules/ and site/src/wording.stet. They hold for any
 - No round's route would win if the crowd stayed where it started, or would win the town's other round.
 - The stars for evenness and thrift, and the figures in a warning or under a headline.
 - Labels stay on the canvas and clear of each other, and a small pane's is clear of its glass, for up to eight panes on a phone that's 360 pixels wide. One that has had to move has a thread back to its pane.
-- The story and "Pour the lead" are in view together, on phones down to 320 by 568, either way up. At 400% zoom, the story has to be scrolled to.
+- Which pin is the first that's missed, which one a drag takes, and where on the frame a pin lands.
+- The green thread is the forecast's own line, for random plans in any round. It's worked out apart from the glass, so that it can follow a drag.
+- A plan changes nothing in a try that the player pours, and earns nothing until it's driven. Taking over from the apprentice, and pinning by mouse, finger and keys.
+- Plans last through tries, rounds and reloads, and are shared between two tabs. A damaged one costs no stars and no other plan.
+- A label fades as the band passes, and pins show on top of one.
+- At 390 by 800, the window, the forecast, Undo and both ways to pour are in view together. Smaller screens may need a scroll.
+- With no pins, the story and "Pour the lead" are in view together, on phones down to 320 by 568, either way up. At 400% zoom, the story has to be scrolled to.
 - All that the page shows and hears: the controls, the figures, the panes' colours, the warnings, the banners and the saved stars. Labels on the canvas are checked by a few pixels, and aren't read digit by digit. The tests check when each sound is due, and that Mute tells the speaker to fall silent, but nobody has listened to them.
+
+Speed was measured by hand, and no test checks it. With 40 pins in round 11, a drag adds about 5 ms of script to a frame, and the forecast takes about 0.3 s after the release.
 
 One rule is checked as a town is made, which for these six is when the page is built: it has someone for each pane, and no more people than the grid has cells.
 
@@ -93,10 +104,10 @@ One rule is checked as a town is made, which for these six is when the page is b
 
 | In site/src/ | What's there |
 |-|-|
-| rules/ | The game, with no vars or views. Start at play.stet. The levels are in towns.stet and routes.stet, and a changed town may need a new route. The longer lemmas are in rules/proofs/. |
+| rules/ | The game, with no vars or views. Start at play.stet, or for plans at plan.stet and forecast.stet. The levels are in towns.stet and routes.stet, and a changed town may need a new route. The longer lemmas are in rules/proofs/. |
 | paint/ | What's drawn on the canvas. Start at picture.stet. |
-| game, rehearsal, camera, progress, sound | The state. |
-| stage, keys, speaker | The loop of frames, the input, and the browser's audio. |
+| game, pinboard, rehearsal, camera, progress, saved_plans, sound | The state. |
+| stage, keys, pin_keys, speaker | The loop of frames, the input, and the browser's audio. |
 | app, and the rest | The panel, the dialogs and their words. |
 
-It uses Stet's look, icons, dialog, tooltips, shortcuts and data_table. It leaves out tabs, since "The square" and "The window" move a camera and have no panels, and toasts, since advice has to stay in view beside the glass. The steering keys bypass shortcuts, which doesn't hear a key being let go.
+It uses Stet's look, icons, dialog, tooltips, shortcuts and data_table. It leaves out tabs, since "The square" and "The window" move a camera and have no panels, and toasts, since advice has to stay in view beside the glass. The steering keys bypass shortcuts, which doesn't hear a key being let go, and so do the cursor's, which apply only while the window has the focus.
