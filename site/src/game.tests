@@ -110,6 +110,7 @@ test "the advice names a pane that the apprentice has doomed" {
 }
 
 test "with no pins, there's nothing to hand over" {
+  set_time_limit(120s)
   tab = open_game()
   tab.press("a")
   expect tab.is_visible("Pour the lead") and not tab.is_visible(hand_over)

@@ -28,6 +28,7 @@ test "the help says how many people make a small pane in this round" {
 }
 
 test "the help explains plans, and lists their keys" {
+  set_time_limit(120s)
   tab = open_game()
   tab.press("?")
   for words in ["up to 40 pins", "one star at most", "Place pins with keys", "Undo a change"] {

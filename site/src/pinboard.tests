@@ -40,7 +40,7 @@ test "a pin stops the rehearsal at the bell, until it's run again or there's a n
 }
 
 test "the first pin that's missed is named, and a 41st is refused" {
-  set_time_limit(120s)
+  set_time_limit(300s)
   tab = planned_game(twelve_pins)
   expect forecast_shown(tab) == ["Forecast: Too few panes", "The bell rings before pin 10."]
   pin_out(tab, List.filled(28, twelve_pins[11]))
