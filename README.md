@@ -35,14 +35,16 @@ Where the brief is silent, the game decides like this.
 - A round asks for an exact number of panes. A pane goes to its majority, and a tied one goes to nobody.
 - The minority, which is always amber, wins if it has more panes than ruby. A result is fair if each colour has its share of the panes, to the nearest pane.
 - A pane cracks if at the bell it holds under half of an equal share of the town, or over one and a half shares. Its people still count, but the round is lost.
-- A warning shows from the moment that its pane closes. That's fair warning even just before the bell, since the player's own lead made the pane.
+- While the window has fewer panes than the round asks for, a pane with too many people is only waiting to be divided. It has no fractures or tag, and the checklist counts it as "to divide", and not as "will crack". That holds from the pour until the bell, whoever has the bead, and while paused. A pane that's still waiting when the bell rings cracks, so a plan's forecast shows it cracked.
+- Any other pane that will crack has a warning, which is fractures and a tag, from the moment that it closes. A pane that was waiting gets its warning as the last pane closes. That's fair warning even just before the bell, since the player's own lead made the pane.
+- The checklist's "will crack" counts just the panes that have a warning. Its line is ticked only when no pane has one, and none is waiting.
 - The advice names a pane that's past saving, wherever the bead is. With the right number of panes, that's the first that has a warning. With panes still to cut, it's the first that has too few people. With too many panes, or while the glazier drives, it names none.
 - A piece of glass is a pane if it has at least 350 cells, which is about a hundredth of the window, or if at least the round's fewest people (the 5 of "Put 5 to 13 people in each") will stand on its own glass at the bell. Any other piece is a scrap, and fills with solder.
 - So a small pane is one from the moment that it closes, even while it's empty, and a crowd that's passing through makes none. If later lead divides a pane, wears it down or covers the cell where someone will stand, each piece is judged again at once.
 - Anyone on lead or solder counts in the nearest pane, which may be a small one, but doesn't help a piece to be a pane.
 - The glass is a grid of cells, 200 across the window. A line is one cell wide and is drawn three wide. Wherever it's drawn touching a line or the rim, the lead runs across and makes a joint.
 - The label of a pane under 1,000 cells stands clear of that pane's glass, with its warning and a thread back. It goes a little further to avoid another small pane. Where there's no room, staying whole on the canvas and clear of other labels comes first.
-- A label fades while a resident or a band is under it. Pins are drawn over labels.
+- A label fades while a resident or a band is under it, but its letter and figures stay solid. Pins are drawn over labels.
 - Mute silences everything at once, including a bell that's ringing and a fanfare that's due. Unmuting replays nothing.
 
 ### The rules of plans
