@@ -55,14 +55,14 @@ test "the first round can be won without touching the pointer" {
   expect rows(tab) == ["A 11 0 Ruby", "B 2 6 Amber", "C 3 5 Amber"]
 }
 
-test "one cut is too few, and the pane that had a warning cracks" {
+test "one cut is too few, and the pane that was left to divide cracks" {
   set_time_limit(120s)
   tab = started_game()
   tab.press("up")
   wait(1s)
   expect tab.texts(css(".advice")) == ["Lead the bead on to the frame to close a pane."]
   wait(6s)
-  expect tab.texts(css(".checklist small")) == ["2 so far", "1 will crack", "now ruby 1, amber 1"]
+  expect tab.texts(css(".checklist small")) == ["2 so far", "1 to divide", "now ruby 1, amber 1"]
   expect tab.count(css(".checklist .met")) == 0
 
   hurry_to_bell(tab)

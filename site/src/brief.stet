@@ -37,6 +37,7 @@ view Checklist(shown: Play) {
   live order = shown.commission
   live panes = shown.glass.panes.count
   live cracks = shown.crack_count()
+  live waiting = shown.waiting_count()
   live seats = count_seats(shown.tallies())
   live is_forecast = game.phase == :planning
 
@@ -47,7 +48,10 @@ view Checklist(shown: Play) {
     >
       "Cut the glass into {@order.panes} panes"
     </Condition>
-    <Condition is_met={@cracks == 0} standing="{@cracks} will crack">
+    <Condition
+      is_met={@cracks == 0 and @waiting == 0}
+      standing={wording.crack_standing(@cracks, @waiting)}
+    >
       "Put {@order.fewest()} to {@order.most()} people in each"
     </Condition>
     <Condition

@@ -1,4 +1,5 @@
 import test_tabs { BrowserTab, css, wait }
+import ./outlook { hearts_for }
 import ./paint/roomiest { roomiest_points }
 import ./rules/glazier { Glazier }
 import ./rules/helpers { band_loop, fountain_cut }
@@ -6,8 +7,8 @@ import ./rules/play { Play, halved }
 import ./rules/point { polar }
 import ./rules/rounds
 import ./player {
-  click_at, colour_at, cut, hurry_to_bell, open_game, pixel_of, point_to, seconds_shown, seen_at,
-  started_game,
+  click_at, colour_at, cut, hurry_to_bell, open_game, pixel_of, planned_game, point_to,
+  seconds_shown, seen_at, started_game,
 }
 
 with test_tabs
@@ -114,14 +115,16 @@ test "starting again clears the glass" {
 
 test "only the pane that will be too full at the bell has a warning under its label" {
   set_time_limit(120s)
-  tab = started_game()
-  tab.press("up")
-  wait(7s)
+
+  // These halve the window, and then cut off an empty corner so that no pane is left to cut.
+  pins = [Point(0, 0), Point(0, 100), Point(-40, 92), Point(-50, 50), Point(-95, 31)]
+  tab = planned_game(pins)
+  tab.press("a")
+  wait(10s)
 
   // The left half has 19 people now, and the right has 8. At the bell they'll have 11 and 16.
-  model = halved()
-  hearts = roomiest_points(model.glass.panes, model.town.crowd_at(1.0).map(chip => chip.at))
-  expect hearts.map(heart => colour_at(tab, heart + Point(0, 10.4)).b > 200) == [false, true]
+  expect hearts_for(pins)[..2].map(heart => colour_at(tab, heart + Point(0, 10.4)).b > 200)
+    == [false, true]
 }
 
 test "a pane where nobody leads is blue" {
@@ -212,7 +215,7 @@ test "on a phone, the warning of a pane by the rim doesn't run off the canvas" {
   (end, x) = each((Point(-92, 46), -89.0), (Point(-75, 70), -82.0))
   cut(tab, [Point(end.x, -end.y), Point(x, 0), end])
   wait(1s)
-  expect tab.texts(css(".checklist small"))[..2] == ["2 so far", "2 will crack"]
+  expect tab.texts(css(".checklist small"))[..2] == ["2 so far", "1 will crack, 1 to divide"]
   expect has_chalk_in_column(tab, -100.0) and not has_chalk_in_column(tab, -124.9)
 }
 

@@ -14,6 +14,13 @@ pub fn warning(flaw: Flaw, at_bell: Tally) -> Text {
   "{at_bell.total()} at the bell: {flaw.words}"
 }
 
+// How the panes measure up to the round's limits, for the checklist.
+pub table crack_standing(cracks: Int, waiting: Int) -> Text {
+  _ | 0 => "{cracks} will crack"
+  0 | _ => "{waiting} to divide"
+  _ | _ => "{cracks} will crack, {waiting} to divide"
+}
+
 pub table goal_title(goal: Goal) -> Str {
   :upset => "Make the minority win"
   :fair  => "Make it fair"
@@ -40,17 +47,17 @@ pub fn advice(current: Play) -> Text {
   claim never panics
 
   // Nobody is told to wait while the bead is laying lead, the number of panes is wrong, or a pane
-  // has a warning.
-  spec warnings = current.warnings()
+  // would crack.
+  spec flaws = current.flaws()
   spec to_cut = current.commission.panes - current.glass.panes.count
   claim (result == advice_to_wait)
-    == (current.bead.is_on_frame() and to_cut == 0 and warnings.all(it => it is none))
+    == (current.bead.is_on_frame() and to_cut == 0 and flaws.all(it => it is none))
 
   // The first pane that's past saving is named, wherever the bead is, and there's no false alarm.
-  claim result.starts_with("Pane") == (any it in warnings { is_past_saving(it, to_cut) })
-  claim every pane, it in warnings {
+  claim result.starts_with("Pane") == (any it in flaws { is_past_saving(it, to_cut) })
+  claim every pane, it in flaws {
     if is_past_saving(it, to_cut)
-        and (every earlier in 0..pane { not is_past_saving(warnings[earlier], to_cut) }) {
+        and (every earlier in 0..pane { not is_past_saving(flaws[earlier], to_cut) }) {
       result == advice_of_crack(pane)
     }
   }

@@ -6,6 +6,10 @@ import ./rules/rounds { all, driven }
 expect [0, 25, 26].map(pane_name) == ["A", "Z", "27"]
 expect warning(:too_many, Tally { ruby: 10, amber: 6 }) == "16 at the bell: too many"
 expect warning(:too_few, Tally { ruby: 1, amber: 3 }) == "4 at the bell: too few"
+expect crack_standing(0, 0) == "0 will crack"
+expect crack_standing(2, 0) == "2 will crack"
+expect crack_standing(0, 2) == "2 to divide"
+expect crack_standing(1, 2) == "1 will crack, 2 to divide"
 
 test "each result is explained with its own figures" {
   (upset, fair) = (all[0], all[1])

@@ -17,7 +17,9 @@ test "a label fades while anyone is under either of its pills, and not otherwise
 
 test "the band shows through a warning as it passes, in a forecast and in a try" with test_tabs {
   set_time_limit(120s)
-  pins = [Point(100, 0)]
+
+  // These cut off two empty corners, so that the rest is too full and isn't waiting to be divided.
+  pins = [Point(10, -100), Point(35, -70), Point(64, -77), Point(70, -45), Point(98, -20)]
   tab = planned_game(pins)
   heart = hearts_for(pins)[0]
 
@@ -28,7 +30,7 @@ test "the band shows through a warning as it passes, in a forecast and in a try"
     tab.type("Time of day", "30")
     wait(200ms)
   } else {
-    tab.click("Pour the lead")
+    tab.click("Hand it to the apprentice")
     wait(10500ms)
   }
 

@@ -40,6 +40,9 @@ pub fn Gesture.steering(self) -> Steering {
 pub const fountain_cut: List<Point> = [Point(100, 2), Point(17, -19), Point(8, -100)]
 pub const bottom_cut: List<Point> = [Point(-60, 80), Point(-22, 40), Point(20, 98)]
 
+// This cuts off a strip at the left, where nobody stands.
+pub const edge_cut: List<Point> = [Point(-64, -77), Point(-85, 0), Point(-63, 78)]
+
 // This rings the eight who follow the band, where they'll be at the bell.
 pub const band_loop: List<Point> = [
   Point(85, 53), Point(70, 38), Point(52, 19), Point(42, 29), Point(60, 48), Point(77, 31),

@@ -67,24 +67,56 @@ pub fn Play.tallies(self) -> List<Tally> {
 // The tallies that the bell would find, if no more lead were laid.
 pub fn Play.forecast(self) -> List<Tally> { count_votes(@glass.panes, @town.crowd_at(1.0)) }
 
-// For each pane, why it's going to crack, if it is. A warning looks ahead to the bell, so a crowd
-// that's only passing through doesn't raise one, and a crowd that has yet to arrive does.
-pub fn Play.warnings(self) -> List<Flaw?> {
+// For each pane, why it would crack if no more lead were laid. This looks ahead to the bell, so a
+// crowd that's only passing through doesn't make a flaw, and a crowd that has yet to arrive does.
+pub fn Play.flaws(self) -> List<Flaw?> {
   claim result.size == @glass.panes.count
-  claim every pane, warning in result {
+  claim every pane, flaw in result {
     any tally: Tally {
       is_tally_of(tally, @glass.panes, pane, @town.crowd_at(1.0))
-        and warning == @commission.flaw(tally)
+        and flaw == @commission.flaw(tally)
     }
   }
 
   @forecast().map(tally => @commission.flaw(tally))
 }
 
+// While there are panes still to cut, one with too many people is only waiting to be divided. The
+// bell ends the wait, so nothing waits in a result or in a plan's forecast.
+fn Play.is_waiting(self, flaw: Flaw?) -> Bool {
+  flaw is some(:too_many) and @glass.panes.count < @commission.panes and not @has_rung()
+}
+
+// The flaws that the window shows as fractures and tags, and that the checklist says will crack.
+pub fn Play.warnings(self) -> List<Flaw?> {
+  spec is_unfinished = @glass.panes.count < @commission.panes and @tick < @town.bell_tick()
+  claim result.size == @glass.panes.count
+  claim every pane, flaw in @flaws() {
+    if is_unfinished and flaw == some(Flaw.too_many) {
+      result[pane] is none
+    } else {
+      result[pane] == flaw
+    }
+  }
+
+  @flaws().map(flaw => if @is_waiting(flaw) { none } else { flaw })
+}
+
 pub fn Play.crack_count(self) -> Int {
   claim never panics
 
   @warnings().count(warning => warning is not none)
+}
+
+pub fn Play.waiting_count(self) -> Int {
+  claim never panics
+  claim if @glass.panes.count < @commission.panes and @tick < @town.bell_tick() {
+    result == @flaws().count(flaw => flaw == some(Flaw.too_many))
+  } else {
+    result == 0
+  }
+
+  @flaws().count(flaw => @is_waiting(flaw))
 }
 
 pub fn Play.verdict(self) -> Verdict? {
@@ -101,8 +133,9 @@ pub fn Play.advance(edit self, steering: Steering) {
   claim if old @has_rung() { identical(self, old self) } else { @tick == old @tick + 1 }
   claim identical(@town, old @town) and identical(@commission, old @commission)
 
-  // Only the player's own lead can raise a warning or lift one.
-  claim if @glass.lead == old @glass.lead { @warnings() == old @warnings() }
+  // Only the player's own lead can make a flaw or mend one. Until the bell, that goes for warnings.
+  claim if @glass.lead == old @glass.lead { @flaws() == old @flaws() }
+  claim if @glass.lead == old @glass.lead and not @has_rung() { @warnings() == old @warnings() }
 
   // The picture keeps its panes until they're recut.
   claim @recuts > old @recuts or @glass.keeps_panes_of(old @glass)
@@ -185,6 +218,22 @@ pub proof fn warnings_come_true(play: Play) {
   claim if play.warnings() returns warnings and play.verdict() returns verdict {
     (if verdict == some(Verdict.cracked) { warnings.any(it => it is not none) })
       and (if verdict == some(Verdict.won) { warnings.all(it => it is none) })
+  }
+}
+
+// No crack comes as a surprise. The checklist counts each pane that would crack just once, and a
+// window with a waiting pane would lose anyway, for having too few panes.
+pub proof fn waiting_hides_no_crack(play: Play) {
+  claim if play.forecast() returns at_bell
+      and play.crack_count() returns cracks
+      and play.waiting_count() returns waiting {
+    cracks + waiting == at_bell.count(tally => play.commission.flaw(tally) is not none)
+  }
+
+  claim if play.forecast() returns at_bell
+      and play.waiting_count() returns waiting
+      and waiting > 0 {
+    play.commission.judge(at_bell) == :wrong_pane_count
   }
 }
 

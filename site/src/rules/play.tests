@@ -1,6 +1,6 @@
 import ./cues { cues_since }
 import ./glazier { Glazier }
-import ./helpers { Gesture, band_loop, counts, fountain_cut, pour_line }
+import ./helpers { Gesture, band_loop, bottom_cut, counts, edge_cut, fountain_cut, pour_line }
 import ./rounds { all, driven }
 import ./towns { conga_cross, little_pewter }
 
@@ -30,8 +30,44 @@ test "a pane changes colour when the band marches into it" {
   expect at_bell(play).tallies() == [Tally { ruby: 6, amber: 5 }, Tally { ruby: 10, amber: 6 }]
 }
 
-test "a warning is about the crowd at the bell, and not the crowd now" {
-  expect halved().warnings() == [none, some(Flaw.too_many)]
+test "a flaw is about the crowd at the bell, and not the crowd now" {
+  expect halved().flaws() == [none, some(Flaw.too_many)]
+}
+
+test "a pane that's too full waits to be divided until the very last tick, and then cracks" {
+  var play = halved()
+  while play.tick < 35 * 60 - 1 { play.advance(:ahead) }
+  expect play.warnings() == [none, none] and (play.crack_count(), play.waiting_count()) == (0, 1)
+  play.advance(:ahead)
+  expect play.warnings() == [none, some(Flaw.too_many)]
+  expect (play.crack_count(), play.waiting_count()) == (1, 0)
+}
+
+test "the glazier's routes raise no warning at any tick, and leave nothing to divide" {
+  set_time_limit(120s)
+  round = all[each(0..all.size)]
+  var play = Play(round.town, round.goal), glazier = Glazier(round.route)
+  while not play.has_rung() {
+    expect play.crack_count() == 0
+    if play.glass.panes.count == 1 { expect play.waiting_count() == 1 }
+    if play.glass.panes.count == round.town.panes { expect play.waiting_count() == 0 }
+    play.advance(glazier.steer(play.bead))
+  }
+}
+
+test "the wait ends on the tick that the last pane closes, and a pane too many doesn't renew it" {
+  var play = Play(little_pewter, :upset), glazier = Glazier([fountain_cut, edge_cut, bottom_cut])
+  (few, many) = (some(Flaw.too_few), some(Flaw.too_many))
+  while play.glass.panes.count < 3 {
+    expect (play.crack_count(), play.waiting_count()) == (0, 1)
+    play.advance(glazier.steer(play.bead))
+  }
+
+  expect counts(play) == ["14/5", "2/6", "0/0"]
+  expect play.warnings() == [many, none, few] and play.waiting_count() == 0
+  while play.glass.panes.count < 4 { play.advance(glazier.steer(play.bead)) }
+  expect counts(play) == ["11/5", "2/6", "0/0", "3/0"]
+  expect play.warnings() == [many, none, few, few] and play.waiting_count() == 0
 }
 
 test "whatever the bead does, the bell counts the whole town" (gestures: List<(Gesture, u8)>) {
