@@ -68,7 +68,7 @@ test "on a screen of any shape, the canvas has half the shorter side, and the pa
 }
 
 // None of it is scrolled out of the panel.
-fn is_in_view(tab: BrowserTab, target: Str) -> Bool {
+pub fn is_in_view(tab: BrowserTab, target: Str) -> Bool {
   (box, panel) = (tab.bounding_box(target), tab.bounding_box(css(".panel")))
   panel.y <= box.y and box.y + box.height <= panel.y + panel.height
 }
