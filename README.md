@@ -17,6 +17,8 @@ Read the town's story, which a screen of any size shows until the lead is poured
 - With keys, ↑ leaves the frame, and ← and → turn. P pauses, B hurries to the bell, R starts again, M mutes and ? explains.
 - If you're stuck, chalk a winning route on the glass (C), or watch the glazier drive it.
 
+While you still have panes to cut, the checklist counts any that has too many people as "to divide". That's no alarm: cut it again before the bell. "Will crack" counts the panes that show fractures and a tag.
+
 A win earns a star, and even panes and thrift with lead each earn another. Chalk costs nothing, and the glazier's wins earn you nothing. Stars are kept in the browser, and every round is open from the start.
 
 ### Plans

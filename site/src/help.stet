@@ -49,7 +49,13 @@ pub view Help(on.close) {
     <h3>"Cracks"</h3>
     <p>
       "A pane with too many or too few people cracks at the bell, and that loses the round. "
-      "It shows a warning from the moment that you close it."
+      "It shows a warning from the moment that you close it, unless it's waiting to be divided."
+    </p>
+    <p>
+      "While you still have panes to cut, one with too many people is only waiting. "
+      "It has no warning, and the checklist counts it as "
+      <strong>"“to divide”"</strong>
+      ". If it's still too full when you close the last pane, it gets its warning then."
     </p>
     <h3>"Small loops"</h3>
     <p>

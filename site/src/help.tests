@@ -27,6 +27,16 @@ test "the help says how many people make a small pane in this round" {
   expect tab.has_text(role(:dialog), "people ({fewest} this time) will stand on it at the bell.")
 }
 
+test "the help explains a pane that's left to divide" {
+  set_time_limit(120s)
+  tab = open_game()
+  tab.press("?")
+  expect tab.has_text(
+    role(:dialog),
+    "It has no warning, and the checklist counts it as “to divide”.",
+  )
+}
+
 test "the help explains plans, and lists their keys" {
   set_time_limit(120s)
   tab = open_game()
