@@ -2,7 +2,7 @@
 import test_tabs { BrowserTab, css, wait }
 import ./help { is_in_view }
 import ./paint/roomiest { roomiest_points }
-import ./player { colour_at, forecast_shown, hurry_to_bell, open_game, seen_at }
+import ./player { colour_at, forecast_shown, hurry_to_bell, open_game, seen_at, store_plan }
 import ./rules/forecast { apprentice }
 import ./rules/glazier { Glazier }
 import ./rules/helpers { bottom_cut, edge_cut, fountain_cut, six_pins }
@@ -76,13 +76,9 @@ fn has_tag(tab: BrowserTab, heart: Point) -> Bool {
     .all(it => { it.r > 90 and it.g > 80 and it.b > 80 })
 }
 
-// A click is only good to a pixel, which is enough to move a label, so these pins come from
-// storage.
 fn with_plan(points: [Point]) -> BrowserTab {
-  saved = pinned(points).pins.map(pin => "[{pin.x},{pin.y}]").join(",")
   tab = open_game()
-  tab.store(:local, "plans", `{"plans":{"Little Pewter: upset":{"pins":[` + saved + "]}}}")
-  wait(200ms)
+  store_plan(tab, "Little Pewter: upset", pinned(points).pins)
   tab
 }
 

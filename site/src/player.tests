@@ -91,6 +91,13 @@ pub fn planned_game(points: [Point]) -> BrowserTab {
   tab
 }
 
+// A click is only good to a pixel, which is enough to move a label, and these pins are exact.
+pub fn store_plan(tab: BrowserTab, round: Str, pins: [Point]) {
+  saved = pins.map(pin => "[{pin.x},{pin.y}]").join(",")
+  tab.store(:local, "plans", `{"plans":{"` + round + `":{"pins":[` + saved + "]}}}")
+  wait(200ms)
+}
+
 pub fn forecast_shown(tab: BrowserTab) -> List<Text> { tab.texts(css(".forecast p")) }
 
 pub const invitation = "Click or tap the window to place a pin. Or press K."

@@ -22,7 +22,14 @@ pub const roomy_area = 1000
 const touching = 2.0
 const fading_distance = 2.0
 const faded_opacity = 0.35
-const faded_text_opacity = 0.85
+
+// On a faded pill, the words have an edge of the pill's colour. Pale ones need a broad edge to
+// stand out on amber glass. A warning's dark words fill their pill, so a broad edge would hide the
+// people.
+data Lettering { colour: Str, edge_colour: Str, edge: F64 }
+const letter_style = Lettering { colour: "#b9b0d0", edge_colour: ink, edge: 2.5 }
+const figure_style = Lettering { colour: chalk, edge_colour: ink, edge: 2.5 }
+const warning_style = Lettering { colour: ink, edge_colour: chalk, edge: 1.25 }
 
 // `keep_clear` has the pane's glass if that's too small to stand on, and is otherwise empty.
 pub data Label { heart: Point, keep_clear: List<Plate>, letter: Text, votes: Tally, warning: Text? }
@@ -105,18 +112,18 @@ fn warning_width(pen: Pen, warning: Str) -> F64 {
 fn draw_count(pen: Pen, at: Point, size: F64, letter: Str, votes: Tally) {
   placed(pen, at, size, () => {
     draw_pill(pen, 0, count_width, "rgb(20 16 28 / 0.82)")
-    write_on_pill(pen, letter, Point(-42, 0), 13, "#b9b0d0", ink)
+    write_on_pill(pen, letter, Point(-42, 0), 13, letter_style)
     placed(pen, Point(-23, 0), 1.9, () => draw_chip(pen, Chip { vote: :ruby, at: Point {} }))
-    write_on_pill(pen, "{votes.ruby}", Point(-4, 0), 15, chalk, ink)
+    write_on_pill(pen, "{votes.ruby}", Point(-4, 0), 15, figure_style)
     placed(pen, Point(19, 0), 1.9, () => draw_chip(pen, Chip { vote: :amber, at: Point {} }))
-    write_on_pill(pen, "{votes.amber}", Point(38, 0), 15, chalk, ink)
+    write_on_pill(pen, "{votes.amber}", Point(38, 0), 15, figure_style)
   })
 }
 
 fn draw_warning(pen: Pen, at: Point, size: F64, warning: Str) {
   placed(pen, at, size, () => {
     draw_pill(pen, warning_y, warning_width(pen, warning), chalk)
-    write_on_pill(pen, warning, Point(0, warning_y), 13, ink, chalk)
+    write_on_pill(pen, warning, Point(0, warning_y), 13, warning_style)
   })
 }
 
@@ -128,16 +135,16 @@ fn draw_pill(pen: Pen, y: F64, width: F64, colour: Str) {
 
 fn font_of(height: Int) -> Text { "600 {height}px system-ui, sans-serif" }
 
-// As a pill fades, its words keep a thin edge of its colour, so that they can still be read.
-fn write_on_pill(pen: Pen, text: Str, at: Point, height: Int, colour: Str, pill_colour: Str) {
+// A pill may have faded, but its words are always solid.
+fn write_on_pill(pen: Pen, text: Str, at: Point, height: Int, style: Lettering) {
   pill_opacity = pen.global_alpha
-  if pill_opacity == 1.0 { return write(pen, text, at, height, colour) }
-  pen.global_alpha = max(pill_opacity, faded_text_opacity)
+  if pill_opacity == 1.0 { return write(pen, text, at, height, style.colour) }
+  pen.global_alpha = 1.0
   set_type(pen, height)
-  pen.stroke_style = pill_colour
-  pen.line_width = 2.5
+  pen.stroke_style = style.edge_colour
+  pen.line_width = 2.0 * style.edge
   pen.stroke_text(text, at.x, at.y + 1.0)
-  write(pen, text, at, height, colour)
+  write(pen, text, at, height, style.colour)
   pen.global_alpha = pill_opacity
 }
 

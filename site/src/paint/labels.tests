@@ -1,6 +1,10 @@
-import test_tabs { wait }
+import test_tabs { BrowserTab, wait }
 import ../outlook { hearts_for }
-import ../player { colour_at, open_game, pin_out, planned_game, shows_pin }
+import ../player { colour_at, open_game, pin_out, planned_game, seen_at, shows_pin, store_plan }
+import ../rules/forecast { foresee }
+import ../rules/plan { pinned }
+import ../rules/rounds
+import ./roomiest { roomiest_points }
 
 test "a label fades while anyone is under either of its pills, and not otherwise" {
   pills = [
@@ -37,6 +41,51 @@ test "the band shows through a warning as it passes, in a forecast and in a try"
   expect 90 < colour_at(tab, margin).b < 170
   row = List.filled_by(24, i => colour_at(tab, heart + Point(F64(i) - 4.0, 7.7)))
   expect row.any(it => it.r > 240 and it.g < 170) and row.any(it => it.r < 110)
+}
+
+// At 390 pixels wide, a label's pixel takes this many of the window's units.
+const on_a_phone = 0.41
+
+// How red it is across a letter or a figure, at every half of a label's pixel.
+fn reds_across(tab: BrowserTab, heart: Point, x: F64) -> List<Int> {
+  List.filled_by(37, i => colour_at(tab, heart + Point(x + F64(i - 18) / 2.0, 2.5) * on_a_phone).r)
+}
+
+test "on a phone, a label that has faded over amber has solid words, and people show"
+    with test_tabs {
+  set_time_limit(120s)
+  round = rounds.all[11]
+  pins = pinned(round.route.flat_map(cut => cut)).pins
+  tab = open_game()
+  tab.resize(390, 800, pixel_ratio: 2.0)
+  store_plan(tab, "Great Tracery: fair", pins)
+  tab.click("Towns")
+  tab.click("Great Tracery: Make it fair, 0 stars")
+  model = foresee(round, pins).play
+  hearts = roomiest_points(model.glass.panes, model.crowd().map(chip => chip.at) + pins)
+  tab.type("Time of day", "100")
+  wait(600ms)
+
+  // A and G are both amber, and only A's pill has faded.
+  (faded, solid) = (hearts[0], hearts[6])
+  margin = Point(-32, 8) * on_a_phone
+  expect colour_at(tab, faded + margin).r > 120 and colour_at(tab, solid + margin).r < 70
+
+  // Its letter and figures are as bright as G's, with at least three pixels as dark as G's pill.
+  for x in [-42.0, -4.0, 38.0] {
+    reds = reds_across(tab, faded, x)
+    expect reds.max() == reds_across(tab, solid, x).max() and reds.count(red => red < 55) >= 6
+  }
+
+  // Earlier in the day, the conga goes right through A's label.
+  tab.type("Time of day", "20")
+  wait(600ms)
+  pill = Plate { centre: faded, width: count_width * on_a_phone, height: pill_height * on_a_phone }
+  under = round.town.crowd_at(0.2).filter(chip => pill.distance_to(chip.at) == 0.0)
+  expect under.size >= 2 and under.all(chip => chip.vote == :ruby)
+  for chip in under {
+    expect [-1.2, 1.2].any(y => seen_at(tab, chip.at + Point(0, y)) == :ruby)
+  }
 }
 
 test "no label hides a pin" with test_tabs {
