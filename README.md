@@ -72,7 +72,8 @@ These are claims in site/src/rules/ and site/src/wording.stet. They hold for any
 - **What's seen to touch is joined.** Lead runs unbroken between any two points of the lines that are under three cells apart, and to the rim from any point that's drawn against it. That leaves out points that the rim hides.
 - **Lead divides the glass, and nothing else does.** At every tick, two cells of glass that lie side by side are never in different panes, and two that lead has cut apart are never in the same one.
 - **A piece is solder just when it's both small and short of people.** At every tick, glass is solder only if lead fences it in with under 350 cells and under the round's fewest people, where they stand at the bell. Each pane has at least 350 cells, or that many people on its own glass, unless only scraps are left, and then the window is one district. A pane with some glass, but under 350 cells, is never warned of having too few.
-- **Cracks come with fair warning.** A pane cracks just when it's outside the limits above. At every tick, a pane's warning is about those who'll be in it at the bell. At the bell, the panes that crack are exactly those that have a warning, and the warnings change only when the bead lays lead.
+- **Cracks come with fair warning.** A pane cracks just when it's outside the limits above. At every tick, each pane that would crack, given who'll be in it at the bell, either has a warning or is waiting to be divided, and no other pane does. At the bell, the panes that crack are exactly those that have a warning. Before it, the warnings change only when the bead lays lead.
+- **Waiting hides no crack.** A pane waits just when it has too many people, there are panes still to cut, and the bell hasn't rung. It then has no warning. The numbers that will crack and that are to divide add up to the panes that would crack, and a window with a waiting pane would lose anyway, for having too few panes. That the canvas and the checklist show these is only tested.
 - **A round is won** just when it has the right number of panes, none cracks, and the result is the one asked for. Its limits and fair shares come from the town's roll. A winning window never has an empty pane, and a losing one earns no star.
 - **The reason given is the true one.** A warning says "too few" just when the pane is under its limit, and "too many" just when it's over. The headline at the bell names the first thing that's wrong: too few or too many panes, then a crack, then the result. A player who has the bead is told to wait for the bell just when the window has the right number of panes, none has a warning and the bead is on the frame. The advice names a pane just when one is past saving, and it names the first. That pane is named while the apprentice drives too.
 - **The forecast never lies.** For any pins, and however the ticks are shared out among frames, the apprentice ends with the very window that was forecast, so with its lines, counts, cracks, headline and feet. A forecast is a try that has run to the bell, so the rules above hold for it, and everyone counts once. Working it out never panics, and comes to an end. That the page gives both the same pins, and shows the latest forecast, is only tested.
@@ -95,7 +96,9 @@ These are claims in site/src/rules/ and site/src/wording.stet. They hold for any
 - The green thread is the forecast's own line, for random plans in any round. It's worked out apart from the glass, so that it can follow a drag.
 - A plan changes nothing in a try that the player pours, and earns nothing until it's driven. Taking over from the apprentice, and pinning by mouse, finger and keys.
 - Plans last through tries, rounds and reloads, and are shared between two tabs. A damaged one costs no stars and no other plan.
-- A label fades as the band passes, and pins show on top of one.
+- The window and the checklist agree. Both take their warnings from one function, and the canvas is searched for each pane's fractures and tag in tries by the player, the apprentice and the glazier, and in a forecast. The checklist's words and its tick are read back, and its longest form fits a phone that's 360 by 800.
+- None of the glazier's twelve routes raises a warning at any tick.
+- A label fades as the band passes, and pins show on top of one. On amber glass on a phone, a faded label's letter and figures are as bright as a solid one's and have a dark edge, and the people under it still show.
 - At 390 by 800, the window, the forecast, Undo and both ways to pour are in view together. Smaller screens may need a scroll.
 - With no pins, the story and "Pour the lead" are in view together, on phones down to 320 by 568, either way up. At 400% zoom, the story has to be scrolled to.
 - All that the page shows and hears: the controls, the figures, the panes' colours, the warnings, the banners and the saved stars. Labels on the canvas are checked by a few pixels, and aren't read digit by digit. The tests check when each sound is due, and that Mute tells the speaker to fall silent, but nobody has listened to them.
