@@ -10,6 +10,7 @@ import ./rules/plan { pinned }
 import ./rules/point { Point }
 import ./rules/rounds { Round }
 import ./rules/tally { Chip }
+import ./stage { has_two_ruby_digits }
 
 with test_tabs
 
@@ -91,7 +92,13 @@ test "uncut glass is only waiting to be divided, whether the game is running or 
   if each(false, true) { tab.click("Pause") }
   expect tab.texts(css("{limits_line} span")) == ["Put 5 to 13 people in each"]
   expect standing(tab) == "1 to divide" and not is_ticked(tab)
-  expect looks(tab, first_round([], 1)) == [:plain] and seen_at(tab, Point(25, 62)) == :ruby
+  model = first_round([], 1)
+  expect looks(tab, model) == [:plain]
+
+  // It keeps its glow, and its label, which has 16 for ruby.
+  tab.resize(1280, 800)
+  wait(200ms)
+  expect seen_at(tab, Point(25, 62)) == :ruby and has_two_ruby_digits(tab, model.hearts[0])
 }
 
 test "the apprentice's winning plan raises no alarm, and its line is ticked at the last cut" {
