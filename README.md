@@ -63,24 +63,25 @@ Where the brief is silent, the game decides like this.
 
 ### What's proved
 
-These are claims in site/src/rules/ and site/src/wording.stet. They hold for any town and any steering.
+These are claims in site/src/rules/ and site/src/wording.stet. They hold for any town and any steering. They don't cover the page itself, so taking your input, showing the answers and saving stars and plans are only tested. A tick is a sixtieth of a second.
 
 - **Everyone counts exactly once.** At the bell, each pane's tally is the votes of those who are placed in it, and the tallies add up to the town's roll for each colour. Every point belongs to one pane, and a point on a pane's glass belongs to that one.
 - **On lead or solder, you count in the nearest pane,** measured to the centres of its cells. That's for anyone in the window, and a tie may go to either pane.
 - **Nobody changes their vote.** At every moment the crowd has the votes on the roll, in the same order.
-- **The lines are the lead.** There's lead in the frame and in the cells under the lines' points, and the only other lead is in joints. It's only ever added, and only under the bead or in a joint that the bead makes. Each line skips no cell, and runs from the frame to the frame, at any angle, or to the bead. The proof stops at the list of lines that the canvas is given.
+- **The lines are the lead.** There's lead in the frame and under the lines, and the only other lead is in joints. It's only ever added, and only under the bead or in a joint that the bead makes. Each line skips no cell, and runs from the frame either to the frame or to the bead.
 - **What's seen to touch is joined.** Lead runs unbroken between any two points of the lines that are under three cells apart, and to the rim from any point that's drawn against it. That leaves out points that the rim hides.
 - **Lead divides the glass, and nothing else does.** At every tick, two cells of glass that lie side by side are never in different panes, and two that lead has cut apart are never in the same one.
-- **A piece is solder just when it's both small and short of people.** At every tick, glass is solder only if lead fences it in with under 350 cells and under the round's fewest people, where they stand at the bell. Each pane has at least 350 cells, or that many people on its own glass, unless only scraps are left, and then the window is one district. A pane with some glass, but under 350 cells, is never warned of having too few.
-- **Cracks come with fair warning.** A pane cracks just when it's outside the limits above. At every tick, each pane that would crack, given who'll be in it at the bell, either has a warning or is waiting to be divided, and no other pane does. At the bell, the panes that crack are exactly those that have a warning. Before it, the warnings change only when the bead lays lead.
-- **Waiting hides no crack.** A pane waits just when it has too many people, there are panes still to cut, and the bell hasn't rung. It then has no warning. The numbers that will crack and that are to divide add up to the panes that would crack, and a window with a waiting pane would lose anyway, for having too few panes. That the canvas and the checklist show these is only tested.
+- **A piece is solder just when it's both small and short of people.** That means it has under 350 cells, and too few people for a pane will stand on it at the bell. At every tick, every other piece is a pane, so a pane under 350 cells is never warned of having too few. A window that's all solder counts as one pane.
+- **A pane that would crack has a warning, unless it's waiting to be divided.** A pane cracks just when it's outside the limits above. Warnings go by who'll be in it at the bell, and no sound pane has one. Until the bell, they change only when the bead lays lead. No length of notice is promised, and a pane that's still waiting gets its warning only as it cracks.
+- **Only an unfinished window has waiting panes.** A pane waits just when it has too many people, there are panes still to cut, and the bell hasn't rung. A window with a waiting pane would lose anyway, for having too few panes. "Will crack" and "to divide" add up to the panes that would crack if no more lead were laid.
 - **A round is won** just when it has the right number of panes, none cracks, and the result is the one asked for. Its limits and fair shares come from the town's roll. A winning window never has an empty pane, and a losing one earns no star.
-- **The reason given is the true one.** A warning says "too few" just when the pane is under its limit, and "too many" just when it's over. The headline at the bell names the first thing that's wrong: too few or too many panes, then a crack, then the result. A player who has the bead is told to wait for the bell just when the window has the right number of panes, none has a warning and the bead is on the frame. The advice names a pane just when one is past saving, and it names the first. That pane is named while the apprentice drives too.
-- **The forecast never lies.** For any pins, and however the ticks are shared out among frames, the apprentice ends with the very window that was forecast, so with its lines, counts, cracks, headline and feet. A forecast is a try that has run to the bell, so the rules above hold for it, and everyone counts once. Working it out never panics, and comes to an end. That the page gives both the same pins, and shows the latest forecast, is only tested.
-- **A plan keeps its rules.** It has at most 40 pins, each on the glass or the frame, and a pin is refused just when there are 40. Adding or moving a pin changes no other. Undo restores the pins from before each change in turn, and with none left it removes the last. Pins that have been read from storage are all kept if they keep these rules, and otherwise all dropped.
+- **The reason given is the true one.** A warning says "too few" for a pane that's under its limit, and "too many" for one that's over. The headline at the bell names the first thing that's wrong: too few or too many panes, then a crack, then the result.
+- **The advice follows its rules.** It names a pane just when the rules above say to, and that pane is named while the apprentice drives too. It isn't proved that the pane is really past saving: more lead can turn a small pane to solder, and a try that was told to start again can still win (see REVIEWS.md). You're told to wait for the bell just when the window has the right number of panes, none has a warning and the bead is on the frame. The vote may still go against you.
+- **The forecast is what the apprentice will make.** For any pins and at any frame rate, if you don't take over, the try ends with the forecast's lines, counts, cracks, headline and feet. The rules above hold for a forecast too, so everyone counts once. Working it out never panics, and comes to an end. That the apprentice steers for your pins is only tested.
+- **A plan keeps its rules.** It has at most 40 pins, each on the glass or the frame, and a pin is refused just when there are 40. Adding or moving a pin changes no other. Undo restores the pins from before each change that it remembers, and with none left it removes the last pin. Pins that have been read from storage are all kept if they keep these rules, and otherwise all dropped.
 - **The apprentice's award is one star for a win, and none for a loss.** Knowing who began a try is only tested.
 - **The bead never stops, jumps or leaves the window.** It moves from 0.59 to 2 cells at every tick, and never gets past the rim. Which way it goes is only tested, since the prover can't follow sines and cosines.
-- **No steering makes a round's rules panic,** from setting it up, through each tick and its warnings, to the verdict, its words and its stars. Each tick and the verdict also come to an end. The page's state, drawing and sound aren't covered.
+- **No steering makes a round's rules panic,** from setting it up, through each tick and its warnings, to the verdict, its words and its stars. Each tick and the verdict also come to an end.
 
 ### What's only tested
 
