@@ -1,18 +1,29 @@
 // What a pause does to the steering.
 import test_tabs { BrowserTab, css, wait }
-import ./player { click_at, hurry_to_bell, point_to, seen_at, started_game }
+import ./player {
+  click_at, colour_at, hurry_to_bell, open_game, pixel_of, point_to, seen_at, started_game,
+}
+import ./rules/bead { Bead, Steering }
 import ./rules/helpers { fountain_cut, six_pins }
 import ./rules/point { Point }
 
 with test_tabs
 
-type Pause = key | help
+// A pause disables Hurry, so `key_on_hurry` leaves nothing with the focus.
+type Pause = key | key_on_hurry | help | away | key_then_away
 
 fn pause(tab: BrowserTab, how: Pause) {
-  tab.press(match how {
-    :key => "p"
-    :help => "?"
-  })
+  match how {
+    :key | :key_then_away => tab.press("p")
+    :key_on_hurry => tab.press_in("Hurry", "p")
+    :help => tab.press("?")
+    :away => {}
+  }
+
+  if how is :away | :key_then_away {
+    tab.hide()
+    tab.show()
+  }
 }
 
 fn carry_on(tab: BrowserTab, how: Pause) {
@@ -74,4 +85,79 @@ test "a key that's let go in another window isn't held on coming back" {
   tab.press("p")
   wait(6s)
   expect seen_at(tab, Point(0, 20)) == :grey
+}
+
+type Grip = click | mouse | finger | key
+
+const first_aim = Point(-60, -20)
+const second_aim = Point(60, -20)
+
+fn take_hold(tab: BrowserTab, grip: Grip) {
+  pixel = pixel_of(tab, first_aim)
+  point_to(tab, first_aim)
+  match grip {
+    :click => click_at(tab, first_aim)
+    :mouse => tab.pointer_down()
+    :finger => tab.finger_down(css("canvas"), pixel.x, pixel.y)
+    :key => tab.key_down("left")
+  }
+}
+
+fn let_go(tab: BrowserTab, grip: Grip) {
+  match grip {
+    :click => {}
+    :mouse => tab.pointer_up()
+    :finger => tab.finger_up()
+    :key => tab.key_up("left")
+  }
+}
+
+// Where the bead ends up, if it's steered in each of these ways for 600 ms.
+fn bead_after(moves: [Steering]) -> Point {
+  var rolling = Bead()
+  for steering in moves {
+    for _ in 0..36 { rolling.roll(steering) }
+  }
+
+  rolling.at
+}
+
+test "however the game is paused, what's still down steers on, and what's let go leaves its aim" {
+  set_time_limit(240s)
+  how = Pause.all[each(0..Pause.all.size)]
+  tab = open_game()
+  tab.resize(568, 320)
+  for grip in Grip.all {
+    for lets_go in [false, true] {
+      tab.click("Pour the lead")
+      tab.press("up")
+      wait(600ms)
+      take_hold(tab, grip)
+      pause(tab, how)
+      if lets_go { let_go(tab, grip) }
+      wait(200ms)
+      carry_on(tab, how)
+      wait(600ms)
+
+      // Only a pointer that's still down takes the bead with it.
+      pixel = pixel_of(tab, second_aim)
+      point_to(tab, second_aim)
+      if grip == :finger and not lets_go { tab.finger_move(css("canvas"), pixel.x, pixel.y) }
+      wait(600ms)
+
+      is_held = not lets_go and how is not :away | :key_then_away
+      (first, second): (Steering, Steering) = match (grip, is_held) {
+        (:key, true) => (:left, :left)
+        (:key, false) => (:ahead, :ahead)
+        (:mouse | :finger, true) => (:toward(first_aim), :toward(second_aim))
+        else => (:toward(first_aim), :toward(first_aim))
+      }
+
+      // Only the bead is pure white.
+      colour = colour_at(tab, bead_after([:inward, first, second]))
+      expect (grip, lets_go, colour.g, colour.b) == (grip, lets_go, 255, 255)
+      if not lets_go { let_go(tab, grip) }
+      tab.press("r")
+    }
+  }
 }
