@@ -47,6 +47,7 @@ Where the brief is silent, the game decides like this.
 - The glass is a grid of cells, 200 across the window. A line is one cell wide and is drawn three wide. Wherever it's drawn touching a line or the rim, the lead runs across and makes a joint.
 - The label of a pane under 1,000 cells stands clear of that pane's glass, with its warning and a thread back. It goes a little further to avoid another small pane. Where there's no room, staying whole on the canvas and clear of other labels comes first.
 - A label fades while a resident or a band is under it, but its letter and figures stay solid. Pins are drawn over labels.
+- A pause alone never changes where the bead goes. A click's aim stands, and a pointer or key that's still down steers on, while one that's let go meanwhile doesn't. Leaving for another window pauses, and counts as letting go, but keeps the aim. A press that begins during a pause does nothing, and a pause ends a hurry.
 - Mute silences everything at once, including a bell that's ringing and a fanfare that's due. Unmuting replays nothing.
 
 ### The rules of plans
@@ -89,6 +90,7 @@ These are claims in site/src/rules/ and site/src/wording.stet. They hold for any
 - **People count on the side where they're seen.** The proofs are about cells, so the panes are also compared with the geometry of the lines, for every route, for loops, for shallow landings and for random steering. That leaves out anyone who is under a line or on solder. For one route, the canvas's pixels are checked along both lines.
 - A line that just clears another, or the rim, closes nothing.
 - The bead goes where it's steered, and gets to any aim within eight seconds.
+- A pause doesn't change where the bead goes. On the real page, a click, a held mouse, a finger and a key are each kept or let go through a pause by P, by the help and by leaving the tab.
 - Where everyone walks, and that they stay inside the window.
 - No round's route would win if the crowd stayed where it started, or would win the town's other round.
 - The stars for evenness and thrift, and the figures in a warning or under a headline.

@@ -95,9 +95,11 @@ pub fn hand_to_apprentice() {
 
 pub fn toggle_chalk() { @shows_chalk = not @shows_chalk }
 
+// This leaves the controls as they are, and they go on hearing what's moved or let go.
 pub fn pause() {
   if @phase == :driving { @phase = :paused }
-  let_go()
+  pinboard.let_go()
+  @is_hurrying = false
 }
 
 pub fn toggle_pause() {
@@ -166,10 +168,12 @@ fn ring() {
   let_go()
 }
 
-// Nobody should lose a round while they're looking at another window.
+// Nobody should lose a round while they're looking at another window. What they let go there is
+// never heard, so leaving counts as letting go.
 task pause_when_away {
   loop {
     await Window.wait_for(["blur", "visibilitychange"])
     pause()
+    @controls.let_go()
   }
 }

@@ -157,18 +157,6 @@ test "the labels count who is there now, and only the cracked pane clouds over a
   expect colour_at(tab, Point(-60, 55)).g < 55 < colour_at(tab, Point(20, 78)).g
 }
 
-test "a pause forgets a held key, whose release might never be heard" {
-  set_time_limit(120s)
-  tab = started_game()
-  tab.press("up")
-  wait(1s)
-  tab.key_down("left")
-  tab.press("p")
-  tab.press("p")
-  wait(6s)
-  expect seen_at(tab, Point(0, 20)) == :grey
-}
-
 // The two points that are this far to each side of the line's point `i`.
 fn beside(line: [Point], i: Int, offset: F64) -> List<Point> {
   forward = (line[i + 1] - line[i - 1]).direction()

@@ -34,6 +34,15 @@ pub fn Helm.key_up(edit self, key: Key) {
   if key != :inward { @keys.retain(held => held != key) }
 }
 
+// Lets go of the pointer and every key at once.
+pub fn Helm.let_go(edit self) {
+  claim identical(@aim, old @aim) and @pointer is none
+  claim not @keys.has(:left) and not @keys.has(:right)
+
+  @pointer = none
+  @keys.retain(held => held == :inward)
+}
+
 // The steering for the next tick. Of the keys that are down, the latest wins.
 pub fn Helm.steer(edit self, bead: Bead) -> Steering {
   claim never panics
