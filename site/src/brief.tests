@@ -5,7 +5,7 @@ import ./paint/roomiest { roomiest_points }
 import ./player { colour_at, forecast_shown, hurry_to_bell, open_game, seen_at, store_plan }
 import ./rules/forecast { apprentice }
 import ./rules/glazier { Glazier }
-import ./rules/helpers { bottom_cut, edge_cut, fountain_cut, six_pins }
+import ./rules/helpers { bottom_cut, edge_cut, fountain_cut, hairpin, six_pins, strip_pins }
 import ./rules/plan { pinned }
 import ./rules/point { Point }
 import ./rules/rounds { Round }
@@ -176,4 +176,25 @@ test "a forecast is about the bell, so its pane that's too full cracks, until th
 
   tab.click("Pour the lead")
   expect standing(tab) == "1 to divide" and looks(tab, first_round(fountain_cut, 0)) == [:plain]
+}
+
+test "a strip that the lead hides isn't in the checklist, and doesn't lose the round" {
+  set_time_limit(120s)
+  tab = with_plan(strip_pins)
+  expect forecast_shown(tab) == ["Forecast: Amber steals it!"]
+  tab.press("a")
+  wait(25s)
+  expect tab.texts(css(".checklist small"))[..2] == ["3 so far", "0 will crack"]
+  expect looks(tab, first_round(strip_pins, 25)) == [:plain, :plain, :plain]
+  hurry_to_bell(tab)
+  expect tab.texts(css("h2")) == ["Amber steals it!"]
+  expect tab.texts(css(".returns tbody tr")) == ["A 11 0 Ruby", "B 2 6 Amber", "C 3 5 Amber"]
+}
+
+test "nor does such a strip tick the number of panes" {
+  set_time_limit(120s)
+  tab = with_plan(hairpin)
+  expect tab.texts(css(".checklist small"))[..2] == ["2 planned", "1 will crack"]
+  expect tab.count(css(".checklist:not(.aims) .met")) == 0
+  expect forecast_shown(tab) == ["Forecast: Too few panes"]
 }

@@ -1,5 +1,5 @@
 import ../wording { outcome }
-import ./helpers { counts, six_pins, twelve_pins }
+import ./helpers { counts, hairpin, six_pins, strip_pins, twelve_pins }
 import ./plan { pinned }
 import ./rounds { all }
 import ./stars { feet_used }
@@ -28,6 +28,21 @@ test "moving the fifth pin out to the left cracks the glass" {
   plan.move(4, Point(-85, 0))
   play = foresee(all[0], plan.pins).play
   expect counts(play) == ["14/5", "2/6", "0/0"] and outcome(play).0 == "The glass cracked"
+}
+
+test "a strip that's hidden between two lines is solder, and one that can be seen is a pane" {
+  hidden = first_round(strip_pins).play
+  expect counts(hidden) == ["11/0", "2/6", "3/5"] and outcome(hidden).0 == "Amber steals it!"
+
+  seen = first_round(strip_pins[..6] + [Point(-30, 96), Point(-30, 0), Point(-30, -96)]).play
+  expect outcome(seen).0 == "Too many panes" and counts(seen)[2] == "0/0"
+  expect seen.warnings() is [none, none, some(:too_few), none]
+}
+
+test "a hidden strip doesn't make up the number of panes" {
+  play = first_round(hairpin).play
+  expect counts(play) == ["6/5", "10/6"] and play.crack_count() == 1
+  expect outcome(play).0 == "Too few panes"
 }
 
 test "the bell cuts a long plan short" {

@@ -57,6 +57,15 @@ pub fn counts(play: Play) -> List<Text> {
 // These win the first round.
 pub const six_pins: List<Point> = fountain_cut + [Point(-64, -77), Point(-16, 1), Point(-63, 78)]
 
+// The last three run back beside the three before, and leave a strip that's 3 cells wide.
+pub const strip_pins: List<Point> = fountain_cut
+  + [Point(-40, -92), Point(-40, 0), Point(-40, 92), Point(-45, 91), Point(-43, 0), Point(-43, -91)]
+
+// These halve the window, with such a strip between the halves.
+pub const hairpin: List<Point> = [
+  Point(0, 0), Point(0, 100), Point(-4, 100), Point(-3.2, 0), Point(-3.2, -100),
+]
+
 // These go back and forth for longer than the first round lasts.
 pub const twelve_pins: List<Point> =
   List.filled_by(12, i => Point(if i % 2 == 0 { -65 } else { 65 }, 12.0 * F64(i) - 65.0))
