@@ -1,4 +1,6 @@
+import math { pi }
 import ./helpers { nobody, pour_line, three_bands }
+import ./point { polar }
 
 test "an untouched window is one pane, and a line that stops short leaves it so" {
   var glass = Glass(nobody)
@@ -103,13 +105,25 @@ test "a pane that's worn down stays one if it has enough people, who may share a
   expect glass.panes.count == count
 }
 
-// Every piece of glass is solder just when it's both small and short of people.
+// A slow model, which tries a square of 5 by 5 round each of a piece's cells.
+fn has_room(lowest: [Int], piece: Int) -> Bool {
+  for middle in 0..cell_count {
+    if lowest[middle] != piece { continue }
+    square = List.filled_by(25, i => middle + (i / 5 - 2) * side + i % 5 - 2)
+    if square.all(cell => lowest[cell] == piece) { return true }
+  }
+
+  false
+}
+
+// Every piece of glass is solder just when it's small or thin, and is short of people too.
 fn check_solder(glass: Glass, quorum: Quorum) {
   lowest = lowest_reachable(glass.lead)
   for cell in 0..cell_count {
     if glass.lead[cell] or lowest[cell] != cell { continue }
     people = quorum.cells.count(it => lowest[it] == cell)
-    is_scrap = lowest.count(it => it == cell) < 350 and people < quorum.fewest
+    is_large = lowest.count(it => it == cell) >= 350 and has_room(lowest, cell)
+    is_scrap = not is_large and people < quorum.fewest
     expect (glass.panes.in_cell(cell) is none) == is_scrap
   }
 }
@@ -134,4 +148,26 @@ test "in a crowded ring, the same pieces are solder whatever order the lead is l
   for cell in 0..cell_count {
     expect (ring_last.panes.in_cell(cell) is none) == (ring_first.panes.in_cell(cell) is none)
   }
+}
+
+test "a long strip at any slant is solder just when it's thin and short of people, as it's worn" (
+  slant: u8,
+  width: u8,
+  offset: u8,
+  worn: u8,
+  people: u8,
+) {
+  set_time_limit(120s)
+  (along, across) = (polar(F64(slant) / 20.0, 1.0), polar(F64(slant) / 20.0 + pi / 2.0, 1.0))
+  (start, end, far_side) = (along * -80.0, along * 80.0, across * (4.0 + F64(width % 14) / 2.0))
+  crowd = List.filled_by(people % 3, i => cell_at(along * (9.0 * F64(i)) + far_side / 2.0))
+  quorum = Quorum { cells: crowd, fewest: 2 }
+  var glass = Glass(quorum)
+  pour_line(edit glass, [start, end, end + far_side, start + far_side, start])
+  check_solder(glass, quorum)
+
+  // A spur runs down the strip, and stops up to 9 units short of its end.
+  aside = far_side * (F64(1 + offset % 7) / 8.0)
+  pour_line(edit glass, [start + aside, end + aside - along * F64(worn % 10)])
+  check_solder(glass, quorum)
 }

@@ -4,6 +4,7 @@ import ./grid {
 }
 import ./pieces { changes_only_at, find_pieces, has_one_piece_each, is_joined }
 import ./point { Point }
+import ./squares { has_square }
 
 // A piece of glass this large, which is about a hundredth of the window, is a pane whoever is in
 // it. A smaller one needs a quorum, so a wobble or an empty loop doesn't make a district.
@@ -27,7 +28,7 @@ pub type Panes {
   // No scrap is a district, and there's no district without glass, unless it's the only one.
   claim @count == max(@areas.size, 1)
   claim every pane, area in @areas {
-    area == @numbers.count_of(pane) and not is_small_and_short(@numbers, pane, @quorum)
+    area == @numbers.count_of(pane) and not is_cramped_and_short(@numbers, pane, @quorum)
   }
 
 pub fn Panes.new(lead: [Bool], take quorum: Quorum) -> Panes {
@@ -43,7 +44,7 @@ pub fn Panes.new(lead: [Bool], take quorum: Quorum) -> Panes {
     invariant every pane in 0..areas.size { pane_of_piece.has(pane) }
     invariant every number in pane_of_piece { no_pane <= number < areas.size }
     invariant every piece, pane in pane_of_piece {
-      (pane == no_pane) == is_small_and_short(pieces.numbers, piece, quorum)
+      (pane == no_pane) == is_cramped_and_short(pieces.numbers, piece, quorum)
         and (pane == no_pane or areas[pane] == pieces.areas[piece])
         and (every earlier in 0..piece { pane == no_pane or pane_of_piece[earlier] < pane })
     }
@@ -99,7 +100,7 @@ pub spec fn Panes.leave_out(self, lead: [Bool]) -> Bool {
   every cell in 0..cell_count { not lead[cell] or @numbers[cell] == no_pane }
 }
 
-// All the glass is in a pane, unless the lead fences it in with too few cells and people.
+// All the glass is in a pane, unless the lead fences it in with too little room and too few people.
 pub spec fn Panes.solder_only_scraps(self, lead: [Bool]) -> Bool {
   every cell in 0..cell_count {
     lead[cell] or @numbers[cell] != no_pane or is_scrap(lead, cell, @quorum)
@@ -108,13 +109,15 @@ pub spec fn Panes.solder_only_scraps(self, lead: [Bool]) -> Bool {
 
 spec fn is_scrap(lead: [Bool], cell: Int, quorum: Quorum) -> Bool {
   any marks: List<Int> {
-    changes_only_at(lead, marks) and is_small_and_short(marks, marks[cell], quorum)
+    changes_only_at(lead, marks) and is_cramped_and_short(marks, marks[cell], quorum)
   }
 }
 
-// Under 350 cells have this mark, and too few people will stand on them at the bell.
-spec fn is_small_and_short(marks: [Int], mark: Int, quorum: Quorum) -> Bool {
-  marks.count_of(mark) < 350 and quorum.cells.count(cell => marks[cell] == mark) < quorum.fewest
+// The cells with this mark are under 350 or have no room for a square, and too few people will
+// stand on them at the bell.
+spec fn is_cramped_and_short(marks: [Int], mark: Int, quorum: Quorum) -> Bool {
+  (marks.count_of(mark) < 350 or not has_square(marks, mark))
+    and quorum.cells.count(cell => marks[cell] == mark) < quorum.fewest
 }
 
 // The pane whose glass is in this cell. Lead and solder have none.
