@@ -41,8 +41,8 @@ Where the brief is silent, the game decides like this.
 - Any other pane that will crack has a warning, which is fractures and a tag, from the moment that it closes. A pane that was waiting gets its warning as the last pane closes. That's fair warning even just before the bell, since the player's own lead made the pane.
 - The checklist's "will crack" counts just the panes that have a warning. Its line is ticked only when no pane has one, and none is waiting.
 - The advice names a pane that's past saving, wherever the bead is. With the right number of panes, that's the first that has a warning. With panes still to cut, it's the first that has too few people. With too many panes, or while the glazier drives, it names none.
-- A piece of glass is a pane if it has at least 350 cells, which is about a hundredth of the window, or if at least the round's fewest people (the 5 of "Put 5 to 13 people in each") will stand on its own glass at the bell. Any other piece is a scrap, and fills with solder.
-- So a small pane is one from the moment that it closes, even while it's empty, and a crowd that's passing through makes none. If later lead divides a pane, wears it down or covers the cell where someone will stand, each piece is judged again at once.
+- A piece of glass is a pane if it has at least 350 cells, which is about a hundredth of the window, and also room for an upright square of 5 by 5 of them. It's a pane too, however small or thin, if at least the round's fewest people (the 5 of "Put 5 to 13 people in each") will stand on its own glass at the bell. Any other piece is a scrap, and fills with solder.
+- So a small pane is one from the moment that it closes, even while it's empty, and a crowd that's passing through makes none. If later lead divides a pane, wears it too small or too thin, or covers the cell where someone will stand, each piece is judged again at once.
 - Anyone on lead or solder counts in the nearest pane, which may be a small one, but doesn't help a piece to be a pane.
 - The glass is a grid of cells, 200 across the window. A line is one cell wide and is drawn three wide. Wherever it's drawn touching a line or the rim, the lead runs across and makes a joint.
 - The label of a pane under 1,000 cells stands clear of that pane's glass, with its warning and a thread back. It goes a little further to avoid another small pane. Where there's no room, staying whole on the canvas and clear of other labels comes first.
@@ -72,7 +72,7 @@ These are claims in site/src/rules/ and site/src/wording.stet. They hold for any
 - **The lines are the lead.** There's lead in the frame and under the lines, and the only other lead is in joints. It's only ever added, and only under the bead or in a joint that the bead makes. Each line skips no cell, and runs from the frame either to the frame or to the bead.
 - **What's seen to touch is joined.** Lead runs unbroken between any two points of the lines that are under three cells apart, and to the rim from any point that's drawn against it. That leaves out points that the rim hides.
 - **Lead divides the glass, and nothing else does.** At every tick, two cells of glass that lie side by side are never in different panes, and two that lead has cut apart are never in the same one.
-- **A piece is solder just when it's both small and short of people.** That means it has under 350 cells, and too few people for a pane will stand on it at the bell. At every tick, every other piece is a pane, so a pane under 350 cells is never warned of having too few. A window that's all solder counts as one pane.
+- **A piece is solder just when it's small or thin, and is short of people too.** That means it has under 350 cells or no room for an upright square of 5 by 5, and too few people for a pane will stand on it at the bell. At every tick, every other piece is a pane, so a small or thin pane is never warned of having too few. A window that's all solder counts as one pane.
 - **A pane that would crack has a warning, unless it's waiting to be divided.** A pane cracks just when it's outside the limits above. Warnings go by who'll be in it at the bell, and no sound pane has one. Until the bell, they change only when the bead lays lead. No length of notice is promised, and a pane that's still waiting gets its warning only as it cracks.
 - **Only an unfinished window has waiting panes.** A pane waits just when it has too many people, there are panes still to cut, and the bell hasn't rung. A window with a waiting pane would lose anyway, for having too few panes. "Will crack" and "to divide" add up to the panes that would crack if no more lead were laid.
 - **A round is won** just when it has the right number of panes, none cracks, and the result is the one asked for. Its limits and fair shares come from the town's roll. A winning window never has an empty pane, and a losing one earns no star.

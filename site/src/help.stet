@@ -57,10 +57,10 @@ pub view Help(on.close) {
       <strong>"“to divide”"</strong>
       ". If it's still too full when you close the last pane, it gets its warning then."
     </p>
-    <h3>"Small loops"</h3>
+    <h3>"Small loops and thin strips"</h3>
     <p>
-      "A large piece of glass is always a pane. "
-      "A tiny one is too, if at least the round's fewest people ({game.current.commission.fewest()} this time) will stand on it at the bell. "
+      "A large piece of glass is a pane, unless it's only a thin strip. "
+      "A tiny or thin one is a pane too, if at least the round's fewest people ({game.current.commission.fewest()} this time) will stand on it at the bell. "
       "Otherwise it fills with solder. People on lead or solder don't help to make a pane, but they count in the nearest one."
     </p>
     <h3>"Shortcuts"</h3>

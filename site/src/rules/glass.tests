@@ -54,6 +54,32 @@ test "a pane that lead wears down to a scrap fills with solder at once" {
   expect glass.panes.count == count
 }
 
+fn strip(length: F64, width: F64) -> Glass {
+  var glass = Glass(nobody)
+  (left, right) = (-length / 2.0, length / 2.0)
+  pour_line(edit glass, [
+    Point(left, 0),
+    Point(right, 0),
+    Point(right, width),
+    Point(left, width),
+    Point(left, 0),
+  ])
+  glass
+}
+
+test "a long strip is a pane if it's five cells wide, and solder if it's four" {
+  expect strip(160, 6).panes.count == 2 and strip(160, 5).panes.count == 1
+}
+
+test "a pane turns to solder at the drop that spoils its last square, and isn't recut before" {
+  // It's 119 cells by 5, and a spur runs down its middle from either end.
+  (way, last_x) = each((1.0, 54.5), (-1.0, -53.5))
+  var glass = strip(120, 6)
+  for back in reverse 0..114 { expect not glass.pour(Point(last_x - way * F64(back), 3.5)) }
+  expect glass.panes.count == 2 and glass.panes.area(1) == 481
+  expect glass.pour(Point(last_x + way, 3.5)) and glass.panes.count == 1
+}
+
 // A slow model of the pieces. Each cell of glass ends up with the lowest cell that it can reach.
 fn lowest_reachable(lead: [Bool]) -> List<Int> {
   var lowest: List<Int> = List.filled_by(cell_count, cell => cell), is_settled = false

@@ -4,16 +4,17 @@ import ./grid {
 }
 import ./pieces { changes_only_at, find_pieces, has_one_piece_each, is_joined }
 import ./point { Point }
-import ./squares { has_square }
+import ./squares { finds_square, finds_square_without, has_square, keeps_square }
 
 // A piece of glass this large, which is about a hundredth of the window, is a pane whoever is in
-// it. A smaller one needs a quorum, so a wobble or an empty loop doesn't make a district.
+// it, if it's also wide enough to be seen. Any other needs a quorum, so a wobble, an empty loop or
+// a sliver doesn't make a district.
 const large_area = 350
 
 const no_pane = -1
 
-// `cells` has the cell where each resident will stand at the bell. A small piece of glass is a pane
-// if it has at least `fewest` of them.
+// `cells` has the cell where each resident will stand at the bell. Any piece of glass is a pane if
+// it has at least `fewest` of them.
 pub data Quorum { cells: List<Cell>, fewest: Int } where fewest >= 1
 
 // Panes are numbered from 0, from the top of the window down.
@@ -50,7 +51,7 @@ pub fn Panes.new(lead: [Bool], take quorum: Quorum) -> Panes {
     }
 
     people = quorum.cells.count(cell => pieces.numbers[cell] == done)
-    if area < large_area and people < quorum.fewest {
+    if people < quorum.fewest and (area < large_area or not finds_square(pieces.numbers, done)) {
       pane_of_piece.push(no_pane)
     } else {
       pane_of_piece.push(areas.size)
@@ -64,14 +65,20 @@ pub fn Panes.new(lead: [Bool], take quorum: Quorum) -> Panes {
     pane == no_pane or numbers.count_of(pane) == pieces.numbers.count_of(piece)
   }
 
+  prove every piece, pane in pane_of_piece {
+    if pane != no_pane and has_square(pieces.numbers, piece) { has_square(numbers, pane) }
+  } by {
+    keeps_square(pieces.numbers, piece, numbers, pane)
+  }
+
   Panes { count: max(areas.size, 1), numbers, areas, quorum }
 }
 
 // Without this cell, its pane would still be more than a scrap.
 pub fn Panes.can_spare(self, cell: Cell) -> Bool {
   pane = @in_cell(cell) else return true
-  @areas[pane] > large_area
-    or @quorum.cells.count(other => other != cell and @numbers[other] == pane) >= @quorum.fewest
+  @quorum.cells.count(other => other != cell and @numbers[other] == pane) >= @quorum.fewest
+    or (@areas[pane] > large_area and finds_square_without(@numbers, pane, cell))
 }
 
 // Takes a cell out of its pane, if it's in one.
@@ -118,6 +125,11 @@ spec fn is_scrap(lead: [Bool], cell: Int, quorum: Quorum) -> Bool {
 spec fn is_cramped_and_short(marks: [Int], mark: Int, quorum: Quorum) -> Bool {
   (marks.count_of(mark) < 350 or not has_square(marks, mark))
     and quorum.cells.count(cell => marks[cell] == mark) < quorum.fewest
+}
+
+// The pane has some glass, but no room for a square.
+pub spec fn Panes.is_thin(self, pane: Int) -> Bool {
+  @numbers.has(pane) and not has_square(@numbers, pane)
 }
 
 // The pane whose glass is in this cell. Lead and solder have none.

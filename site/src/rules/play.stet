@@ -24,7 +24,8 @@ pub type Play {
   pub readonly tick: Int = 0,
 }
   claim @town.asks_for(@commission)
-  // Small pieces are judged by where everyone stands at the bell, and by the round's own limit.
+  // Small or thin pieces are judged by where everyone stands at the bell, and by the round's own
+  // limit.
   claim if @town.crowd_at(1.0) returns crowd {
     @glass.panes.quorum.cells == crowd.map(chip => cell_at(chip.at))
   }
@@ -237,10 +238,14 @@ pub proof fn waiting_hides_no_crack(play: Play) {
   }
 }
 
-// A loop can't make a small pane that's bound to crack for want of people.
+// Neither a loop nor a sliver can make a pane that's bound to crack for want of people.
 pub proof fn no_small_pane_has_too_few(play: Play, pane: Int) {
   require 0 <= pane < play.glass.panes.count
   claim if play.warnings() returns warnings and 0 < play.glass.panes.area(pane) < 350 {
+    warnings[pane] != some(Flaw.too_few)
+  }
+
+  claim if play.warnings() returns warnings and play.glass.panes.is_thin(pane) {
     warnings[pane] != some(Flaw.too_few)
   }
 
