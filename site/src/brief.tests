@@ -1,8 +1,10 @@
 // The checklist's line about cracks, and what the window shows at the same moment.
-import test_tabs { BrowserTab, css, wait }
+import test_tabs { BrowserTab, becomes_true, css, wait }
 import ./help { is_in_view }
 import ./paint/roomiest { roomiest_points }
-import ./player { colour_at, forecast_shown, hurry_to_bell, open_game, seen_at, store_plan }
+import ./player {
+  colour_at, forecast_shown, hurry_to_bell, open_game, seconds_shown, seen_at, store_plan,
+}
 import ./rules/forecast { apprentice }
 import ./rules/glazier { Glazier }
 import ./rules/helpers { bottom_cut, edge_cut, fountain_cut, hairpin, six_pins, strip_pins }
@@ -197,4 +199,43 @@ test "nor does such a strip tick the number of panes" {
   expect tab.texts(css(".checklist small"))[..2] == ["2 planned", "1 will crack"]
   expect tab.count(css(".checklist:not(.aims) .met")) == 0
   expect forecast_shown(tab) == ["Forecast: Too few panes"]
+}
+
+test "a pane that's still too full has its warning from when the countdown shows 10" {
+  set_time_limit(240s)
+  (pins, will_hold): (List<Point>, List<Int>) = each((fountain_cut, [19, 8]), ([], [27]))
+  tab = with_plan(pins)
+  tab.click(if pins.is_empty() { "Pour the lead" } else { "Hand it to the apprentice" })
+  model = first_round(pins, 25)
+  wait(24400ms)
+  expect model.will_hold == will_hold and looks(tab, model).all(it => it == :plain)
+  expect seconds_shown(tab) == 11 and standing(tab) == "1 to divide"
+  advice = tab.texts(css(".advice"))
+
+  expect becomes_true(1s, () => seconds_shown(tab) == 10)
+  expect standing(tab) == "1 will crack" and looks(tab, model)[0] == :warned
+  expect tab.texts(css(".advice")) == advice
+  hurry_to_bell(tab)
+  expect tab.texts(css("h2")) == ["Too few panes"]
+}
+
+test "a hurry and a pause show that warning too, and dividing the pane in time still wins" {
+  set_time_limit(240s)
+  lap: List<Point> = [Point(100, 0), Point(0, 100), Point(-100, 0), Point(0, -100)]
+  pins = fountain_cut + lap + lap + six_pins[3..]
+  tab = with_plan(pins)
+  tab.press("a")
+  tab.press("b")
+  wait(3s)
+  expect seconds_shown(tab) == 11 and standing(tab) == "1 to divide"
+  wait(200ms)
+  expect seconds_shown(tab) == 10 and standing(tab) == "1 will crack"
+
+  tab.press("p")
+  expect standing(tab) == "1 will crack" and looks(tab, first_round(pins, 26)) == [:warned, :plain]
+  tab.press("p")
+  wait(4400ms)
+  expect seconds_shown(tab) == 5 and standing(tab) == "0 will crack" and is_ticked(tab)
+  hurry_to_bell(tab)
+  expect tab.texts(css("h2")) == ["Amber steals it!"]
 }

@@ -34,13 +34,15 @@ test "a flaw is about the crowd at the bell, and not the crowd now" {
   expect halved().flaws() == [none, some(Flaw.too_many)]
 }
 
-test "a pane that's too full waits to be divided until the very last tick, and then cracks" {
+test "a pane that's too full waits to be divided until there are ten seconds left" {
   var play = halved()
-  while play.tick < 35 * 60 - 1 { play.advance(:ahead) }
+  while play.tick < 25 * 60 - 1 { play.advance(:ahead) }
   expect play.warnings() == [none, none] and (play.crack_count(), play.waiting_count()) == (0, 1)
-  play.advance(:ahead)
-  expect play.warnings() == [none, some(Flaw.too_many)]
-  expect (play.crack_count(), play.waiting_count()) == (1, 0)
+  while not play.has_rung() {
+    play.advance(:ahead)
+    expect play.warnings() == [none, some(Flaw.too_many)]
+    expect (play.crack_count(), play.waiting_count()) == (1, 0)
+  }
 }
 
 test "the glazier's routes raise no warning at any tick, and leave nothing to divide" {
