@@ -53,7 +53,7 @@ pub live is_watching = @pourer == :glazier
 pub live is_apprentice_driving = @pourer == :apprentice and @demonstrator is not none
 live can_steer = @phase == :driving and not @is_watching
 pub live aim = @controls.aim
-pub live seconds_left = (@current.town.bell_tick() - @current.tick).ceil_div(ticks_per_second)
+pub live seconds_left = @current.seconds_left()
 
 pub fn open_round(number: Int) {
   is_new = number != @round_number

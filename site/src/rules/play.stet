@@ -1,5 +1,5 @@
 // One try at a round, from the first tick to the bell.
-import ./bead { Bead, Steering }
+import ./bead { Bead, Steering, ticks_per_second }
 import ./commission { Commission, Flaw, Goal, Verdict }
 import ./glass { Glass }
 import ./grid { cell_at, cell_count, rim_is_frame, short_step_skips_no_cell }
@@ -51,6 +51,13 @@ pub fn Play.new(town: Town, goal: Goal) -> Play {
 }
 
 pub fn Play.has_rung(self) -> Bool { @tick >= @town.bell_tick() }
+
+// What the countdown shows.
+pub fn Play.seconds_left(self) -> Int {
+  claim 60 * (result - 1) < @town.bell_tick() - @tick <= 60 * result
+
+  (@town.bell_tick() - @tick).ceil_div(ticks_per_second)
+}
 
 // How much of the day has gone, from 0 to 1.
 pub fn Play.time(self) -> F64 {
@@ -137,6 +144,12 @@ pub fn Play.advance(edit self, steering: Steering) {
   // Only the player's own lead can make a flaw or mend one. Until the bell, that goes for warnings.
   claim if @glass.lead == old @glass.lead { @flaws() == old @flaws() }
   claim if @glass.lead == old @glass.lead and not @has_rung() { @warnings() == old @warnings() }
+
+  // Fair warning: once the countdown shows 10, only lead changes a warning, right up to the bell.
+  // There, the warnings are the cracks, as `warnings_come_true` says.
+  claim if @glass.lead == old @glass.lead and old @seconds_left() <= 10 {
+    @warnings() == old @warnings()
+  }
 
   // The picture keeps its panes until they're recut.
   claim @recuts > old @recuts or @glass.keeps_panes_of(old @glass)
