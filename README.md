@@ -17,7 +17,7 @@ Read the town's story, which a screen of any size shows until the lead is poured
 - With keys, ↑ leaves the frame, and ← and → turn. P pauses, B hurries to the bell, R starts again, M mutes and ? explains.
 - If you're stuck, chalk a winning route on the glass (C), or watch the glazier drive it.
 
-While you still have panes to cut, the checklist counts any that has too many people as "to divide". That's no alarm: cut it again before the bell. "Will crack" counts the panes that show fractures and a tag.
+While you still have panes to cut, the checklist counts any that has too many people as "to divide". That's no alarm: cut it again before the bell. When the countdown shows 10, it gets its warning, though you can still save it. "Will crack" counts the panes that show fractures and a tag.
 
 A win earns a star, and even panes and thrift with lead each earn another. Chalk costs nothing, and the glazier's wins earn you nothing. Stars are kept in the browser, and every round is open from the start.
 
@@ -37,8 +37,8 @@ Where the brief is silent, the game decides like this.
 - A round asks for an exact number of panes. A pane goes to its majority, and a tied one goes to nobody.
 - The minority, which is always amber, wins if it has more panes than ruby. A result is fair if each colour has its share of the panes, to the nearest pane.
 - A pane cracks if at the bell it holds under half of an equal share of the town, or over one and a half shares. Its people still count, but the round is lost.
-- While the window has fewer panes than the round asks for, a pane with too many people is only waiting to be divided. It has no fractures or tag, and the checklist counts it as "to divide", and not as "will crack". That holds from the pour until the bell, whoever has the bead, and while paused. A pane that's still waiting when the bell rings cracks, so a plan's forecast shows it cracked.
-- Any other pane that will crack has a warning, which is fractures and a tag, from the moment that it closes. A pane that was waiting gets its warning as the last pane closes. That's fair warning even just before the bell, since the player's own lead made the pane.
+- While the window has fewer panes than the round asks for, a pane with too many people is only waiting to be divided. It has no fractures or tag, and the checklist counts it as "to divide", and not as "will crack". That holds from the pour until the countdown shows 10, whoever has the bead, and while hurrying or paused. From then on nothing waits, so a plan's forecast shows such a pane cracked. Dividing it before the bell still saves it.
+- Any other pane that will crack has a warning, which is fractures and a tag, from the moment that it closes. A pane that was waiting gets its warning as the last pane closes, or as the countdown shows 10 if that's sooner. A later warning is fair even just before the bell, since the player's own lead made the pane.
 - The checklist's "will crack" counts just the panes that have a warning. Its line is ticked only when no pane has one, and none is waiting.
 - The advice names a pane that's past saving, wherever the bead is. With the right number of panes, that's the first that has a warning. With panes still to cut, it's the first that has too few people. With too many panes, or while the glazier drives, it names none.
 - A piece of glass is a pane if it has at least 350 cells, which is about a hundredth of the window, and also room for an upright square of 5 by 5 of them. It's a pane too, however small or thin, if at least the round's fewest people (the 5 of "Put 5 to 13 people in each") will stand on its own glass at the bell. Any other piece is a scrap, and fills with solder.
@@ -73,8 +73,9 @@ These are claims in site/src/rules/ and site/src/wording.stet. They hold for any
 - **What's seen to touch is joined.** Lead runs unbroken between any two points of the lines that are under three cells apart, and to the rim from any point that's drawn against it. That leaves out points that the rim hides.
 - **Lead divides the glass, and nothing else does.** At every tick, two cells of glass that lie side by side are never in different panes, and two that lead has cut apart are never in the same one.
 - **A piece is solder just when it's small or thin, and is short of people too.** That means it has under 350 cells or no room for an upright square of 5 by 5, and too few people for a pane will stand on it at the bell. At every tick, every other piece is a pane, so a small or thin pane is never warned of having too few. A window that's all solder counts as one pane.
-- **A pane that would crack has a warning, unless it's waiting to be divided.** A pane cracks just when it's outside the limits above. Warnings go by who'll be in it at the bell, and no sound pane has one. Until the bell, they change only when the bead lays lead. No length of notice is promised, and a pane that's still waiting gets its warning only as it cracks.
-- **Only an unfinished window has waiting panes.** A pane waits just when it has too many people, there are panes still to cut, and the bell hasn't rung. A window with a waiting pane would lose anyway, for having too few panes. "Will crack" and "to divide" add up to the panes that would crack if no more lead were laid.
+- **A pane that would crack has a warning, unless it's waiting to be divided.** A pane cracks just when it's outside the limits above. Warnings go by who'll be in it at the bell, and no sound pane has one. They change only when the bead lays lead, or as the countdown turns to 10.
+- **Every pane that cracks has had its warning** since the countdown showed 10, or since the last lead was laid. Drawing the warning is only tested.
+- **Only an unfinished window has waiting panes.** A pane waits just when it has too many people, there are panes still to cut, and the countdown shows more than 10. A window with a waiting pane would lose anyway, for having too few panes. "Will crack" and "to divide" add up to the panes that would crack if no more lead were laid.
 - **A round is won** just when it has the right number of panes, none cracks, and the result is the one asked for. Its limits and fair shares come from the town's roll. A winning window never has an empty pane, and a losing one earns no star.
 - **The reason given is the true one.** A warning says "too few" for a pane that's under its limit, and "too many" for one that's over. The headline at the bell names the first thing that's wrong: too few or too many panes, then a crack, then the result.
 - **The advice follows its rules.** It names a pane just when the rules above say to, and that pane is named while the apprentice drives too. It isn't proved that the pane is really past saving: more lead can turn a small pane to solder, and a try that was told to start again can still win (see REVIEWS.md). You're told to wait for the bell just when the window has the right number of panes, none has a warning and the bead is on the frame. The vote may still go against you.

@@ -4,6 +4,7 @@ import widgets/shortcuts
 import ./game
 import ./keys
 import ./rules/plan { most_pins }
+import ./rules/play { notice_seconds }
 
 pub view Help(on.close) {
   <dialog.Dialog aria-label="How to play" class="help" on.close={on.close()}>
@@ -55,7 +56,8 @@ pub view Help(on.close) {
       "While you still have panes to cut, one with too many people is only waiting. "
       "It has no warning, and the checklist counts it as "
       <strong>"“to divide”"</strong>
-      ". If it's still too full when you close the last pane, it gets its warning then."
+      ". If it's still too full when you close the last pane, or when the countdown shows {notice_seconds}, it gets its warning then. "
+      "Dividing it before the bell still saves it."
     </p>
     <h3>"Small loops and thin strips"</h3>
     <p>

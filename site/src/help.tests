@@ -35,6 +35,7 @@ test "the help explains a pane that's left to divide" {
     role(:dialog),
     "It has no warning, and the checklist counts it as “to divide”.",
   )
+  expect tab.has_text(role(:dialog), "when the countdown shows 10, it gets its warning then.")
 }
 
 test "the help explains plans, and lists their keys" {

@@ -68,7 +68,7 @@ test "with panes still to cut, the advice names the first that has too few peopl
 
 test "a pane with too many people isn't given up while it can still be divided" {
   current = driven(all[0], [fountain_cut])
-  expect counts(current) == ["14/5", "2/6"]
+  expect counts(current) == ["14/5", "2/6"] and current.warnings() is [some(:too_many), none]
   expect advice(current).starts_with("Press on the frame")
 }
 

@@ -12,6 +12,9 @@ import ./point { Point }
 import ./tally { Chip, Tally, Vote, count_votes, counts_its_own, is_tally_of }
 import ./town { Town }
 
+// From when the countdown shows this, every pane that would crack has its warning.
+pub const notice_seconds = 10
+
 pub type Play {
   pub readonly town: Town,
   pub readonly commission: Commission,
@@ -90,17 +93,19 @@ pub fn Play.flaws(self) -> List<Flaw?> {
 }
 
 // While there are panes still to cut, one with too many people is only waiting to be divided. The
-// bell ends the wait, so nothing waits in a result or in a plan's forecast.
+// wait ends before the bell, so nothing waits in a result or in a plan's forecast.
 fn Play.is_waiting(self, flaw: Flaw?) -> Bool {
-  flaw is some(:too_many) and @glass.panes.count < @commission.panes and not @has_rung()
+  flaw is some(:too_many)
+    and @glass.panes.count < @commission.panes
+    and @seconds_left() > notice_seconds
 }
 
 // The flaws that the window shows as fractures and tags, and that the checklist says will crack.
 pub fn Play.warnings(self) -> List<Flaw?> {
-  spec is_unfinished = @glass.panes.count < @commission.panes and @tick < @town.bell_tick()
+  spec can_wait = @glass.panes.count < @commission.panes and @seconds_left() > 10
   claim result.size == @glass.panes.count
   claim every pane, flaw in @flaws() {
-    if is_unfinished and flaw == some(Flaw.too_many) {
+    if can_wait and flaw == some(Flaw.too_many) {
       result[pane] is none
     } else {
       result[pane] == flaw
@@ -118,7 +123,7 @@ pub fn Play.crack_count(self) -> Int {
 
 pub fn Play.waiting_count(self) -> Int {
   claim never panics
-  claim if @glass.panes.count < @commission.panes and @tick < @town.bell_tick() {
+  claim if @glass.panes.count < @commission.panes and @seconds_left() > 10 {
     result == @flaws().count(flaw => flaw == some(Flaw.too_many))
   } else {
     result == 0
@@ -141,9 +146,12 @@ pub fn Play.advance(edit self, steering: Steering) {
   claim if old @has_rung() { identical(self, old self) } else { @tick == old @tick + 1 }
   claim identical(@town, old @town) and identical(@commission, old @commission)
 
-  // Only the player's own lead can make a flaw or mend one. Until the bell, that goes for warnings.
+  // Only the player's own lead can make a flaw or mend one. While panes may wait, that goes for
+  // warnings too.
   claim if @glass.lead == old @glass.lead { @flaws() == old @flaws() }
-  claim if @glass.lead == old @glass.lead and not @has_rung() { @warnings() == old @warnings() }
+  claim if @glass.lead == old @glass.lead and @seconds_left() > 10 {
+    @warnings() == old @warnings()
+  }
 
   // Fair warning: once the countdown shows 10, only lead changes a warning, right up to the bell.
   // There, the warnings are the cracks, as `warnings_come_true` says.
