@@ -1,10 +1,11 @@
 import test_tabs { BrowserTab, css, wait }
 import ./player {
   click_at, forecast_shown, hurry_to_bell, open_game, pin_count, planned_game, point_to, seen_at,
-  win_first_round,
+  store_plan, win_first_round,
 }
 import ./rules/forecast { foresee }
 import ./rules/helpers { bottom_cut, six_pins, twelve_pins }
+import ./rules/plan { pinned }
 import ./rules/point { polar }
 import ./wording { outcome, pane_name }
 
@@ -107,6 +108,41 @@ test "the advice names a pane that the apprentice has doomed" {
   tab.press("b")
   wait(2s)
   expect tab.texts(css(".advice")) == ["Pane B will crack, and lead can't be lifted. Start again?"]
+}
+
+// Each of these wins, after closing a pane that its next line turns to solder.
+const corner_detour: List<Point> =
+  six_pins[..3] + [Point(-42, -91), Point(-50, -60), Point(-82, -57)] + six_pins[3..]
+
+const late_detour: List<Point> = six_pins
+  + [Point(10, 99), Point(30, 68), Point(60, 80), Point(35, 94), Point(27, 60), Point(0, 100)]
+
+test "the apprentice never gives up a plan that wins, and whoever takes over hears how it stands" {
+  set_time_limit(240s)
+  (pins, moment, standing, usual) = each(
+    (corner_detour, 9200ms, "2 will crack", "As things stand, pane A will crack. Start again?"),
+    (late_detour, 15800ms, "4 so far", "As things stand, that's too many panes. Start again?"),
+  )
+
+  tab = open_game()
+  store_plan(tab, "Little Pewter: upset", pinned(pins).pins)
+  tab.press("a")
+  always(
+    () => tab.texts(css(".advice")).all(it => it == has_the_bead),
+    () => {
+      wait(moment)
+      expect tab.texts(css(".checklist small")).has(standing) and tab.is_visible(has_the_bead)
+      wait(2s)
+      hurry_to_bell(tab)
+    },
+  )
+
+  expect tab.texts(css("h2")) == ["Amber steals it!"]
+  tab.click("Try again")
+  tab.press("a")
+  wait(moment)
+  tab.press("left")
+  expect tab.texts(css(".advice")) == [usual]
 }
 
 test "with no pins, there's nothing to hand over" {
