@@ -1,6 +1,7 @@
 // What the panel offers while the bead is running.
 import icons { Icon }
 import ./game
+import ./pinboard
 import ./wording
 
 pub view Driving() {
@@ -30,7 +31,7 @@ pub view Driving() {
       if game.is_watching {
         "The master glazier has the bead. Hurry skips ahead to the result."
       } else if game.is_apprentice_driving {
-        {wording.advice_with_apprentice(game.current)}
+        {wording.advice_with_apprentice(game.current, pinboard.foreseen_verdict)}
       } else {
         {wording.advice(game.current)}
       }

@@ -1,6 +1,7 @@
 // The round's plan, and the ways that the player changes it before the lead is poured.
 import ./game
 import ./rehearsal
+import ./rules/commission { Verdict }
 import ./rules/forecast { Forecast, foresee, sketch }
 import ./rules/grid { window_radius }
 import ./rules/plan { Plan }
@@ -32,6 +33,7 @@ live can_edit = game.phase == :planning
 
 // This is slow, so it follows nothing but the round and its pins.
 live foreseen: Forecast? = if @has_pins { foresee(game.round, @pins) } else { none }
+pub live foreseen_verdict: Verdict? = @foreseen?.play.verdict()
 
 pub live is_carrying = @carried is not none
 pub live outlook: Forecast? = if @can_edit and not @is_carrying { @foreseen } else { none }

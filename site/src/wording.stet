@@ -1,5 +1,5 @@
 // The game's sentences.
-import ./rules/commission { Commission, Flaw, Goal }
+import ./rules/commission { Commission, Flaw, Goal, Verdict }
 import ./rules/play { Play }
 import ./rules/tally { Tally, count_seats }
 
@@ -38,6 +38,8 @@ pub fn wanted_result(order: Commission) -> Text {
 const advice_to_wait =
   "That's every pane. Leave the bead on the frame, and wait or hurry to the bell."
 
+const advice_to_watch = "The apprentice has the bead. Steer to take over."
+
 fn advice_of_crack(pane: Int) -> Text {
   "Pane {pane_name(pane)} will crack, and lead can't be lifted. Start again?"
 }
@@ -62,6 +64,9 @@ pub fn advice(current: Play) -> Text {
     }
   }
 
+  // More lead can turn a pane to solder, so nobody is told that a try is lost for certain.
+  claim if result.ends_with("Start again?") { result.starts_with("As things stand, ") }
+
   (made, wanted) = (current.glass.panes.count, current.commission.panes)
   if made > wanted {
     return "That's too many panes, and lead can't be lifted. Start again?"
@@ -83,17 +88,17 @@ pub fn advice(current: Play) -> Text {
   }
 }
 
-// While the apprentice drives, the only advice worth giving is that the round is lost.
-pub fn advice_with_apprentice(current: Play) -> Text {
+// While the apprentice drives, the only advice worth giving is that the round is lost. `foreseen`
+// is the plan's forecast.
+pub fn advice_with_apprentice(current: Play, foreseen: Verdict?) -> Text {
+  // The apprentice never suggests giving up a plan that's forecast to win.
+  claim if foreseen is some(:won) { result == advice_to_watch }
+
   // A pane that's past saving is still named.
   claim if advice(current) returns plain and plain.starts_with("Pane") { result == plain }
 
   usual = advice(current)
-  if usual.ends_with("Start again?") {
-    usual
-  } else {
-    "The apprentice has the bead. Steer to take over."
-  }
+  if usual.ends_with("Start again?") { usual } else { advice_to_watch }
 }
 
 // With too many panes, the round is lost whatever cracks.

@@ -28,7 +28,7 @@ test "a cross makes a pane too many, and an empty corner cracks" {
   crossed = driven(all[0], [down, [Point(-100, 0), Point(0, 0), Point(100, 0)]])
   expect outcome(crossed) == ("Too many panes", "The town asked for 3 panes, and got 4.")
   expect advice(crossed).starts_with("That's too many panes")
-  expect advice_with_apprentice(crossed) == advice(crossed)
+  expect advice_with_apprentice(crossed, crossed.verdict()) == advice(crossed)
 
   cornered = driven(all[0], [down, [Point(-95, -31), Point(-55, -55), Point(-31, -95)]])
   expect outcome(cornered)
@@ -75,5 +75,6 @@ test "a pane with too many people isn't given up while it can still be divided" 
 test "nobody is told to wait while the apprentice has the bead" {
   finished = driven(all[0], all[0].route)
   expect advice(finished) == advice_to_wait
-  expect advice_with_apprentice(finished) == "The apprentice has the bead. Steer to take over."
+  expect advice_with_apprentice(finished, finished.verdict())
+    == "The apprentice has the bead. Steer to take over."
 }
