@@ -19,6 +19,8 @@ Read the town's story, which a screen of any size shows until the lead is poured
 
 While you still have panes to cut, the checklist counts any that has too many people as "to divide". That's no alarm: cut it again before the bell. When the countdown shows 10, it gets its warning, though you can still save it. "Will crack" counts the panes that show fractures and a tag.
 
+Lead can't be lifted, but cutting an unwanted pane down to scraps turns it to solder.
+
 A win earns a star, and even panes and thrift with lead each earn another. Chalk costs nothing, and the glazier's wins earn you nothing. Stars are kept in the browser, and every round is open from the start.
 
 ### Plans
@@ -40,7 +42,7 @@ Where the brief is silent, the game decides like this.
 - While the window has fewer panes than the round asks for, a pane with too many people is only waiting to be divided. It has no fractures or tag, and the checklist counts it as "to divide", and not as "will crack". That holds from the pour until the countdown shows 10, whoever has the bead, and while hurrying or paused. From then on nothing waits, so a plan's forecast shows such a pane cracked. Dividing it before the bell still saves it.
 - Any other pane that will crack has a warning, which is fractures and a tag, from the moment that it closes. A pane that was waiting gets its warning as the last pane closes, or as the countdown shows 10 if that's sooner. A later warning is fair even just before the bell, since the player's own lead made the pane.
 - The checklist's "will crack" counts just the panes that have a warning. Its line is ticked only when no pane has one, and none is waiting.
-- The advice names a pane that's past saving, wherever the bead is. With the right number of panes, that's the first that has a warning. With panes still to cut, it's the first that has too few people. With too many panes, or while the glazier drives, it names none.
+- The advice names a pane that will crack as things stand, wherever the bead is. With the right number of panes, that's the first that has a warning. With panes still to cut, it's the first that has too few people. With too many panes, or while the glazier drives, it names none. It can't know what you'll cut next, so any advice to start again begins "As things stand".
 - A piece of glass is a pane if it has at least 350 cells, which is about a hundredth of the window, and also room for an upright square of 5 by 5 of them. It's a pane too, however small or thin, if at least the round's fewest people (the 5 of "Put 5 to 13 people in each") will stand on its own glass at the bell. Any other piece is a scrap, and fills with solder.
 - So a small pane is one from the moment that it closes, even while it's empty, and a crowd that's passing through makes none. If later lead divides a pane, wears it too small or too thin, or covers the cell where someone will stand, each piece is judged again at once.
 - Anyone on lead or solder counts in the nearest pane, which may be a small one, but doesn't help a piece to be a pane.
@@ -59,7 +61,7 @@ Where the brief is silent, the game decides like this.
 - The forecast judges the aims of the other two stars each by itself, so a losing plan can meet them. Only a win earns them.
 - While a pin is being moved, the window shows just the line, and there's no forecast. Pouring, Undo, Clear or an interrupted touch puts that pin back first.
 - From the pour to the bell, the plan is a guide that cuts nothing and can't be edited. "Watch the glazier" hides it.
-- A press on the canvas or a steering key takes the bead from the apprentice for the rest of the try, unless the game is paused. That try still earns one star at most. Until then the advice is that the apprentice has the bead, unless it would end in "Start again?"
+- A press on the canvas or a steering key takes the bead from the apprentice for the rest of the try, unless the game is paused. That try still earns one star at most. Until then the advice is that the apprentice has the bead, unless the plan is forecast to lose and the usual advice would end in "Start again?"
 - Each round's plan is kept in the browser, apart from the stars. One that's unreadable or breaks these rules is dropped by itself. If another tab changes the plan, this one takes it up, though not in the middle of a try, and forgets what it could undo.
 
 ### What's proved
@@ -78,7 +80,8 @@ These are claims in site/src/rules/ and site/src/wording.stet. They hold for any
 - **Only an unfinished window has waiting panes.** A pane waits just when it has too many people, there are panes still to cut, and the countdown shows more than 10. A window with a waiting pane would lose anyway, for having too few panes. "Will crack" and "to divide" add up to the panes that would crack if no more lead were laid.
 - **A round is won** just when it has the right number of panes, none cracks, and the result is the one asked for. Its limits and fair shares come from the town's roll. A winning window never has an empty pane, and a losing one earns no star.
 - **The reason given is the true one.** A warning says "too few" for a pane that's under its limit, and "too many" for one that's over. The headline at the bell names the first thing that's wrong: too few or too many panes, then a crack, then the result.
-- **The advice follows its rules.** It names a pane just when the rules above say to, and that pane is named while the apprentice drives too. It isn't proved that the pane is really past saving: more lead can turn a small pane to solder, and a try that was told to start again can still win (see REVIEWS.md). You're told to wait for the bell just when the window has the right number of panes, none has a warning and the bead is on the frame. The vote may still go against you.
+- **The advice follows its rules.** It names a pane just when the rules above say to, and that pane is named while the apprentice drives a losing plan too. Any advice to start again begins "As things stand", since more lead may still win the try. You're told to wait for the bell just when the window has the right number of panes, none has a warning and the bead is on the frame. The vote may still go against you.
+- **The apprentice never suggests giving up a plan that's forecast to win.** That the advice is given the right forecast is only tested.
 - **The forecast is what the apprentice will make.** For any pins and at any frame rate, if you don't take over, the try ends with the forecast's lines, counts, cracks, headline and feet. The rules above hold for a forecast too, so everyone counts once. Working it out never panics, and comes to an end. That the apprentice steers for your pins is only tested.
 - **A plan keeps its rules.** It has at most 40 pins, each on the glass or the frame, and a pin is refused just when there are 40. Adding or moving a pin changes no other. Undo restores the pins from before each change that it remembers, and with none left it removes the last pin. Pins that have been read from storage are all kept if they keep these rules, and otherwise all dropped.
 - **The apprentice's award is one star for a win, and none for a loss.** Knowing who began a try is only tested.

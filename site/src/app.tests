@@ -79,7 +79,7 @@ test "the count says which pane cracked with too few people, and which with too 
   wait(6s)
   cut(tab, [Point(-100, -33), Point(-55, -55), Point(-33, -100)])
   wait(1s)
-  expect tab.texts(css(".advice")) == ["Pane B will crack, and lead can't be lifted. Start again?"]
+  expect tab.texts(css(".advice")) == ["As things stand, pane B will crack. Start again?"]
   hurry_to_bell(tab)
   expect tab.texts(css("h2")) == ["The glass cracked"]
   expect tab.is_visible("Each pane had to hold 5 to 13 people, and 2 didn't.")

@@ -125,7 +125,7 @@ test "a pane with too few people has its warning while another waits, and a phon
   model = first_round(bottom_cut, 8)
   expect model.will_hold == [24, 3] and looks(tab, model) == [:plain, :warned]
   expect standing(tab) == "1 will crack, 1 to divide" and not is_ticked(tab)
-  expect tab.texts(css(".advice")) == ["Pane B will crack, and lead can't be lifted. Start again?"]
+  expect tab.texts(css(".advice")) == ["As things stand, pane B will crack. Start again?"]
 
   tab.resize(360, 800)
   expect is_in_view(tab, css("{limits_line} small")) and is_in_view(tab, css(".advice"))

@@ -107,7 +107,7 @@ test "the advice names a pane that the apprentice has doomed" {
   tab.press("a")
   tab.press("b")
   wait(2s)
-  expect tab.texts(css(".advice")) == ["Pane B will crack, and lead can't be lifted. Start again?"]
+  expect tab.texts(css(".advice")) == ["As things stand, pane B will crack. Start again?"]
 }
 
 // Each of these wins, after closing a pane that its next line turns to solder.
@@ -143,6 +143,17 @@ test "the apprentice never gives up a plan that wins, and whoever takes over hea
   wait(moment)
   tab.press("left")
   expect tab.texts(css(".advice")) == [usual]
+}
+
+test "a plan that's handed over with a pin lifted still counts as forecast to win" {
+  set_time_limit(120s)
+  tab = open_game()
+  store_plan(tab, "Little Pewter: upset", pinned(corner_detour).pins)
+  for key in ["k", "n", "down"] { tab.press(key) }
+  expect forecast_shown(tab) == ["Put the pin down for a forecast."]
+  tab.press("a")
+  wait(9200ms)
+  expect tab.is_visible("2 will crack") and tab.texts(css(".advice")) == [has_the_bead]
 }
 
 test "with no pins, there's nothing to hand over" {

@@ -65,6 +65,7 @@ pub view Help(on.close) {
       "A tiny or thin one is a pane too, if at least the round's fewest people ({game.current.commission.fewest()} this time) will stand on it at the bell. "
       "Otherwise it fills with solder. People on lead or solder don't help to make a pane, but they count in the nearest one."
     </p>
+    <p>"Lead can't be lifted, but cutting an unwanted pane down to scraps turns it to solder."</p>
     <h3>"Shortcuts"</h3>
     <shortcuts.Sheet commands={keys.commands}/>
     <footer><button on.click={on.close()}>"Close"</button></footer>

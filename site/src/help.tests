@@ -38,6 +38,13 @@ test "the help explains a pane that's left to divide" {
   expect tab.has_text(role(:dialog), "when the countdown shows 10, it gets its warning then.")
 }
 
+test "the help says how to be rid of a pane" {
+  set_time_limit(120s)
+  tab = open_game()
+  tab.press("?")
+  expect tab.has_text(role(:dialog), "cutting an unwanted pane down to scraps turns it to solder.")
+}
+
 test "the help explains plans, and lists their keys" {
   set_time_limit(120s)
   tab = open_game()

@@ -243,7 +243,7 @@ test "a small pane's warning stands clear of its glass too" {
   tab.resize(390, 800)
   cut(tab, [Point(-30, 98), Point(0, 75), Point(30, 98)])
   wait(1s)
-  expect tab.texts(css(".advice")) == ["Pane B will crack, and lead can't be lifted. Start again?"]
+  expect tab.texts(css(".advice")) == ["As things stand, pane B will crack. Start again?"]
   for x in [-9.0, 9.0] {
     for y in [85.0, 88.0] { expect seen_at(tab, Point(x, y)) == :blue }
   }

@@ -41,7 +41,7 @@ const advice_to_wait =
 const advice_to_watch = "The apprentice has the bead. Steer to take over."
 
 fn advice_of_crack(pane: Int) -> Text {
-  "Pane {pane_name(pane)} will crack, and lead can't be lifted. Start again?"
+  "As things stand, pane {pane_name(pane)} will crack. Start again?"
 }
 
 // What to do next, while the bead is running.
@@ -55,11 +55,12 @@ pub fn advice(current: Play) -> Text {
   claim (result == advice_to_wait)
     == (current.bead.is_on_frame() and to_cut == 0 and flaws.all(it => it is none))
 
-  // The first pane that's past saving is named, wherever the bead is, and there's no false alarm.
-  claim result.starts_with("Pane") == (any it in flaws { is_past_saving(it, to_cut) })
+  // The first pane that dividing can't mend is named, wherever the bead is, and no other.
+  claim result.starts_with("As things stand, pane")
+    == (any it in flaws { is_past_dividing(it, to_cut) })
   claim every pane, it in flaws {
-    if is_past_saving(it, to_cut)
-        and (every earlier in 0..pane { not is_past_saving(flaws[earlier], to_cut) }) {
+    if is_past_dividing(it, to_cut)
+        and (every earlier in 0..pane { not is_past_dividing(flaws[earlier], to_cut) }) {
       result == advice_of_crack(pane)
     }
   }
@@ -69,15 +70,15 @@ pub fn advice(current: Play) -> Text {
 
   (made, wanted) = (current.glass.panes.count, current.commission.panes)
   if made > wanted {
-    return "That's too many panes, and lead can't be lifted. Start again?"
+    return "As things stand, that's too many panes. Start again?"
   }
 
   // A pane with too many people can still be divided, as long as there are panes to cut.
-  lost = current.warnings().find_where(flaw => {
+  failing = current.warnings().find_where(flaw => {
     if made == wanted { flaw is not none } else { flaw is some(:too_few) }
   })
 
-  if lost is some(pane) { return advice_of_crack(pane) }
+  if failing is some(pane) { return advice_of_crack(pane) }
   if made == wanted and current.bead.is_on_frame() { return advice_to_wait }
   if made == wanted { return "That's every pane, so don't close another." }
 
@@ -88,21 +89,26 @@ pub fn advice(current: Play) -> Text {
   }
 }
 
-// While the apprentice drives, the only advice worth giving is that the round is lost. `foreseen`
-// is the plan's forecast.
+// While the apprentice drives, the only advice worth giving is that the plan is going wrong.
+// `foreseen` is the plan's forecast.
 pub fn advice_with_apprentice(current: Play, foreseen: Verdict?) -> Text {
   // The apprentice never suggests giving up a plan that's forecast to win.
   claim if foreseen is some(:won) { result == advice_to_watch }
 
-  // A pane that's past saving is still named.
-  claim if advice(current) returns plain and plain.starts_with("Pane") { result == plain }
+  // On any other plan, a pane that will crack is still named.
+  claim if foreseen is not some(:won)
+      and advice(current) returns plain
+      and plain.starts_with("As things stand, pane") {
+    result == plain
+  }
 
+  if foreseen is some(:won) { return advice_to_watch }
   usual = advice(current)
   if usual.ends_with("Start again?") { usual } else { advice_to_watch }
 }
 
-// With too many panes, the round is lost whatever cracks.
-spec fn is_past_saving(flaw: Flaw?, to_cut: Int) -> Bool {
+// With too many panes, the advice is about those, whatever cracks.
+spec fn is_past_dividing(flaw: Flaw?, to_cut: Int) -> Bool {
   match flaw {
     some(:too_few) => to_cut >= 0
     some(:too_many) => to_cut == 0

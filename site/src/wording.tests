@@ -27,7 +27,7 @@ test "a cross makes a pane too many, and an empty corner cracks" {
   down: List<Point> = [Point(0, -100), Point(0, 0), Point(0, 100)]
   crossed = driven(all[0], [down, [Point(-100, 0), Point(0, 0), Point(100, 0)]])
   expect outcome(crossed) == ("Too many panes", "The town asked for 3 panes, and got 4.")
-  expect advice(crossed).starts_with("That's too many panes")
+  expect advice(crossed) == "As things stand, that's too many panes. Start again?"
   expect advice_with_apprentice(crossed, crossed.verdict()) == advice(crossed)
 
   cornered = driven(all[0], [down, [Point(-95, -31), Point(-55, -55), Point(-31, -95)]])
@@ -50,20 +50,19 @@ test "a bead that has closed the last pane in mid-glass isn't said to be on the 
 }
 
 test "a crack is named while the bead is still on the glass" {
-  expect advice(crossed_from(Point(-100, 0)))
-    == "Pane A will crack, and lead can't be lifted. Start again?"
+  expect advice(crossed_from(Point(-100, 0))) == "As things stand, pane A will crack. Start again?"
 }
 
 test "with every pane cut, the advice names the first that will crack" {
   current = driven(all[0], [bottom_cut, fountain_cut])
   expect counts(current) == ["11/5", "2/6", "3/0"]
-  expect advice(current) == "Pane A will crack, and lead can't be lifted. Start again?"
+  expect advice(current) == "As things stand, pane A will crack. Start again?"
 }
 
 test "with panes still to cut, the advice names the first that has too few people" {
   current = driven(all[0], [bottom_cut])
   expect counts(current) == ["13/11", "3/0"]
-  expect advice(current) == "Pane B will crack, and lead can't be lifted. Start again?"
+  expect advice(current) == "As things stand, pane B will crack. Start again?"
 }
 
 test "a pane with too many people isn't given up while it can still be divided" {
