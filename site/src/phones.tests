@@ -1,0 +1,81 @@
+// What a phone shows without being scrolled, from the pour to the result.
+import test_tabs { BrowserTab, becomes_true, css, open_blank_tab, wait }
+import ./help { is_in_view }
+import ./player { store_plan }
+import ./rules/helpers { bottom_cut, six_pins }
+import ./rules/plan { pinned }
+
+with test_tabs
+
+data Screen { width: Int, height: Int }
+
+const short_phones: List<Screen> = [
+  (320, 568), (568, 320), (375, 553), (360, 640), (375, 667), (667, 375), (360, 740),
+].map(((width, height)) => Screen { width, height })
+
+// With a touch screen, the buttons and their words are larger.
+fn open_phone() -> BrowserTab {
+  tab = open_blank_tab()
+  tab.add_touch_screen()
+  tab.visit("/")
+  tab.set_frame_rate(4)
+  tab
+}
+
+fn hurry(tab: BrowserTab) {
+  tab.press("b")
+  expect becomes_true(12s, () => tab.count(css(".returns")) == 1)
+}
+
+// Each target is wholly in view, and clear of the others and of the window.
+fn check_in_view(tab: BrowserTab, screen: Screen, targets: [Text]) {
+  boxes = (targets + [css("canvas")]).map(target => tab.bounding_box(target))
+  for i, box in boxes {
+    expect box.x >= 0.0 and box.x + box.width <= F64(screen.width)
+    expect box.y >= 0.0 and box.y + box.height <= F64(screen.height)
+    expect not boxes[..i].any(other => other.overlaps(box))
+  }
+
+  expect (screen, targets.filter(target => not is_in_view(tab, target))) == (screen, [])
+}
+
+fn check_driving(tab: BrowserTab, screen: Screen, pause: Text) {
+  check_in_view(tab, screen, [css(".checklist"), css(".countdown"), pause, css(".advice")])
+  expect not tab.overflows_horizontally(css(".panel"))
+}
+
+// The button has the focus, for Enter to press.
+fn check_result(tab: BrowserTab, screen: Screen, button: Text) {
+  check_in_view(tab, screen, [css("h2"), css("#reason"), button])
+  expect tab.is_focused(button)
+}
+
+test "on a short phone, a win opens with its headline and reason in view" {
+  set_time_limit(120s)
+  screen = short_phones[each(0..short_phones.size)]
+  tab = open_phone()
+  tab.resize(screen.width, screen.height)
+  store_plan(tab, "Little Pewter: upset", pinned(six_pins).pins)
+  tab.click("Hand it to the apprentice")
+  hurry(tab)
+  expect tab.texts(css("h2")) == ["Amber steals it!"]
+  check_result(tab, screen, "Next round")
+}
+
+test "on a short phone, a doomed try shows its checklist and advice, and then why it lost" {
+  set_time_limit(120s)
+  screen = short_phones[each(0..short_phones.size)]
+  tab = open_phone()
+  tab.resize(screen.width, screen.height)
+  store_plan(tab, "Little Pewter: upset", pinned(bottom_cut).pins)
+  tab.click("Hand it to the apprentice")
+  tab.press("b")
+  wait(1250ms)
+  expect tab.is_visible("1 will crack, 1 to divide") and tab.is_focused("Pause")
+  expect tab.texts(css(".advice")) == ["As things stand, pane B will crack. Start again?"]
+  check_driving(tab, screen, "Pause")
+
+  wait(4s)
+  expect tab.texts(css("h2")) == ["Too few panes"]
+  check_result(tab, screen, "Try again")
+}
