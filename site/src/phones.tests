@@ -4,6 +4,7 @@ import ./help { is_in_view }
 import ./player { store_plan }
 import ./rules/helpers { bottom_cut, six_pins }
 import ./rules/plan { pinned }
+import ./rules/rounds
 
 with test_tabs
 
@@ -12,6 +13,13 @@ data Screen { width: Int, height: Int }
 const short_phones: List<Screen> = [
   (320, 568), (568, 320), (375, 553), (360, 640), (375, 667), (667, 375), (360, 740),
 ].map(((width, height)) => Screen { width, height })
+
+// These go up to the largest phones, either way up, with and without a browser's bars.
+const all_phones: List<Screen> = short_phones
+  + [
+    (320, 640), (360, 568), (390, 664), (390, 760), (360, 800), (390, 844), (412, 915), (430, 932),
+    (640, 320), (640, 360), (740, 360), (844, 340), (844, 390), (932, 430),
+  ].map(((width, height)) => Screen { width, height })
 
 // With a touch screen, the buttons and their words are larger.
 fn open_phone() -> BrowserTab {
@@ -78,4 +86,46 @@ test "on a short phone, a doomed try shows its checklist and advice, and then wh
   wait(4s)
   expect tab.texts(css("h2")) == ["Too few panes"]
   check_result(tab, screen, "Try again")
+}
+
+// Nothing here scrolls the panel, so each phone shows it as it would have opened.
+fn on_every_phone(tab: BrowserTab, check: fn(Screen)) {
+  for screen in all_phones {
+    tab.resize(screen.width, screen.height)
+    check(screen)
+  }
+}
+
+type Driver = nobody | apprentice | glazier
+
+test "every phone has room for the longest checklists, advice and results, whoever drives" {
+  set_time_limit(240s)
+  (driver, seconds, advice, button) = each(
+    (Driver.nobody, 0s, "Press on the frame to call the bead round.", "Try again"),
+    (Driver.apprentice, 6s, "That's every pane. Leave the bead", "See all your stars"),
+    (Driver.glazier, 1s, "The master glazier has the bead.", "Your turn"),
+  )
+
+  // The last round has the largest figures and the longest name.
+  tab = open_phone()
+  tab.resize(430, 932)
+  store_plan(tab, "Great Tracery: fair", pinned(rounds.all[11].route.flat_map(cut => cut)).pins)
+  tab.click("Towns")
+  tab.click("Great Tracery: Make it fair, 0 stars")
+  tab.click(match driver {
+    :nobody => "Pour the lead"
+    :apprentice => "Hand it to the apprentice"
+    :glazier => "Watch the glazier"
+  })
+
+  tab.press("b")
+  wait(seconds)
+  if driver == :apprentice { tab.press("left") }
+  tab.press("p")
+  expect tab.texts(css(".advice"))[0].starts_with(advice)
+  on_every_phone(tab, screen => check_driving(tab, screen, "Carry on"))
+
+  tab.press("p")
+  hurry(tab)
+  on_every_phone(tab, screen => check_result(tab, screen, button))
 }
