@@ -50,6 +50,7 @@ Where the brief is silent, the game decides like this.
 - The label of a pane under 1,000 cells stands clear of that pane's glass, with its warning and a thread back. It goes a little further to avoid another small pane. Where there's no room, staying whole on the canvas and clear of other labels comes first.
 - A label fades while a resident or a band is under it, but its letter and figures stay solid. Pins are drawn over labels.
 - A pause alone never changes where the bead goes. A click's aim stands, and a pointer or key that's still down steers on, while one that's let go meanwhile doesn't. Leaving for another window pauses, and counts as letting go, but keeps the aim. A press that begins during a pause does nothing, and a pause ends a hurry.
+- On phones down to 320 by 568, either way up, and at 375 by 553, the window, the checklist, the countdown, Pause and the advice are in view together from the pour to the bell. On the shortest, the round's name and voters go below them. A result opens on its headline and reason, and its buttons stay at the foot of the panel until you scroll past them.
 - Mute silences everything at once, including a bell that's ringing and a fanfare that's due. Unmuting replays nothing.
 
 ### The rules of plans
@@ -107,6 +108,7 @@ These are claims in site/src/rules/ and site/src/wording.stet. They hold for any
 - None of the glazier's twelve routes raises a warning at any tick.
 - A label fades as the band passes, and pins show on top of one. On amber glass on a phone, a faded label's letter and figures are as bright as a solid one's and have a dark edge, and the people under it still show.
 - At 390 by 800, the window, the forecast, Undo and both ways to pour are in view together. Smaller screens may need a scroll.
+- What's in view from the pour to the result, on 21 emulated phones from 320 by 568 to 430 by 932. A real phone's fonts may differ.
 - With no pins, the story and "Pour the lead" are in view together, on phones down to 320 by 568, either way up. At 400% zoom, the story has to be scrolled to.
 - All that the page shows and hears: the controls, the figures, the panes' colours, the warnings, the banners and the saved stars. Labels on the canvas are checked by a few pixels, and aren't read digit by digit. The tests check when each sound is due, and that Mute tells the speaker to fall silent, but nobody has listened to them.
 

@@ -85,12 +85,13 @@ h2, h3 { font-family: var(--font-heading); letter-spacing: 0; }
 .buttons button { flex: auto; height: auto; min-height: 2.6rem; white-space: normal; }
 .panel button.primary { min-height: 2.9rem; font-size: 1.05rem; font-weight: 600; }
 
-/* "Pour the lead" stays in view, since giving it the focus would otherwise scroll the story away. */
+/* These stay in view, since giving one the focus would otherwise scroll the story or the result away. */
+.pouring, .next-steps { flex-wrap: nowrap; position: sticky; bottom: 0; background: var(--night); }
+:is(.pouring, .next-steps) button { padding-inline: 0.6rem; }
+
 .planning { gap: 0.9rem; }
 .planning .brief { margin-bottom: 0.4rem; }
 .planning .actions { display: contents; }
-.pouring { flex-wrap: nowrap; position: sticky; bottom: 0; background: var(--night); }
-.pouring button { padding-inline: 0.6rem; }
 
 .outlook { display: flex; flex-wrap: wrap; align-items: center; gap: 0 0.5rem; }
 .outlook .buttons { gap: 0.3rem; }
@@ -150,10 +151,10 @@ dialog h2 { font-size: 1.6rem; }
   .story { display: none; }
   .checklist li { padding: 0.2rem 0; }
   .countdown strong { font-size: 1.6rem; }
+  .pouring, .next-steps { bottom: -0.3rem; box-shadow: 0 0 0 0.3rem var(--night); }
 
   /* These make room for the story, until the lead is poured. */
   .planning, .planning .brief { gap: 0.3rem; margin: 0; }
-  .pouring { bottom: -0.3rem; box-shadow: 0 0 0 0.3rem var(--night); }
   .planning button.primary { min-height: 2.5rem; }
   .planning .checklist li, .planning .voters span { padding: 0.1rem 0; }
   .planning .voters, .rehearsal > * { margin-block: 0; }
@@ -165,11 +166,34 @@ dialog h2 { font-size: 1.6rem; }
   /* Once there's a pin, the forecast has the story's place. */
   .pinned .brief { display: contents; }
   .pinned :is(.story, .voters) { order: 1; }
+
+  .running { container-type: size; gap: 0.3rem; padding: 0.4rem 0.75rem; }
 }
 
-/* In a very narrow panel, as at 400% zoom, two ways to pour would cover too much. */
+/* Nobody can scroll while steering. So in a short panel, the countdown and its buttons share a row. */
+@container (max-height: 27rem) {
+  .running .brief { display: contents; }
+  .running .voters { margin: 0; }
+  .running :is(.checklist, .actions) { font-size: clamp(0.78rem, 3.9cqw, 0.88rem); line-height: 1.25; }
+  .running .checklist { margin: 0; }
+  .running .checklist li { column-gap: 0.35rem; padding: 0.15rem 0; }
+  .running :is(.checklist small, button) { font-size: inherit; }
+  .running .actions { flex-flow: row wrap; align-items: center; gap: 0.4rem 0.3rem; }
+  .running .buttons { flex: 3 1 9.5rem; flex-wrap: nowrap; gap: 0.3rem; }
+  .running button { flex: 1; padding: 0 0.2rem; line-height: 1.1; }
+  .running button svg { display: none; }
+  .running .advice { flex-basis: 100%; }
+  .countdown { flex: 1 1 5rem; display: flex; align-items: center; gap: 0.25rem; line-height: 1.1; }
+}
+
+/* In a shorter one, the round's name and voters go last. */
+@container (max-height: 17.5rem) {
+  .running :is(hgroup, .voters) { order: 1; }
+}
+
+/* In a very narrow panel, as at 400% zoom, two buttons would cover too much. */
 @media (min-aspect-ratio: 1/1) and (max-width: 32rem) {
-  .pinned .pouring { flex-wrap: wrap; position: static; }
+  .pinned .pouring, .next-steps { flex-wrap: wrap; position: static; }
 }
 
 @media (max-width: 32rem) {

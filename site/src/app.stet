@@ -33,7 +33,7 @@ view Page() {
       >
         <Brief/><Planning/>
       </div>
-      :driving | :paused => <div class="panel"><Brief/><Driving/></div>
+      :driving | :paused => <div class="panel running"><Brief/><Driving/></div>
       :rung => <div class="panel"><Result/></div>
     }
   </main>

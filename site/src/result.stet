@@ -69,7 +69,7 @@ fn go_on() {
 view NextSteps() {
   live can_go_on = game.earned.is_won and not game.is_watching
 
-  <div class="buttons">
+  <div class="buttons next-steps">
     if @can_go_on {
       <button class="primary" autofocus aria-describedby="reason" on.click={go_on()}>
         if game.has_next_round { "Next round" } else { "See all your stars" }
