@@ -72,8 +72,4 @@ pub proof fn keeps_square(before: [Int], old_mark: Int, after: [Int], new_mark: 
   }
 
   claim if has_square(before, old_mark) { has_square(after, new_mark) }
-
-  prove every corner in 0..cell_count {
-    if is_square(before, old_mark, corner) { is_square(after, new_mark, corner) }
-  }
 }
