@@ -1,7 +1,7 @@
 import ../rules/glass { Glass }
-import ../rules/grid { cell_count, centre_of }
-import ../rules/helpers { band_loop, fountain_cut, nobody, pour_line }
-import ../rules/panes { Panes }
+import ../rules/grid { cell_at, cell_count, centre_of }
+import ../rules/helpers { band_loop, fountain_cut, pour_line }
+import ../rules/panes { Panes, Quorum }
 import ../rules/rounds { all, driven }
 import ./glazing { strips_of }
 import ./roomiest { roomiest_points }
@@ -96,8 +96,12 @@ test "a label stands clear of a pane that's long and thin, or that runs right ro
   set_time_limit(120s)
   sliver: List<Point> = [Point(-80, -78), Point(78, 80), Point(80, 77), Point(-77, -80)]
   ring = List.filled_by(41, i => polar(tau * F64(i) / 40.0, 60.0))
-  var window = Glass(nobody)
-  if each(true, false) {
+
+  // Glass this thin is only a pane if it has its people.
+  is_sliver = each(true, false)
+  resident = if is_sliver { Point(0, 0) } else { Point(61.8, 0) }
+  var window = Glass(Quorum { cells: [cell_at(resident)], fewest: 1 })
+  if is_sliver {
     pour_line(edit window, sliver)
   } else {
     for scale in [1.0, 1.06] { pour_line(edit window, ring.map(point => point * scale)) }
