@@ -7,8 +7,7 @@ import ./player {
 }
 import ./rules/forecast { apprentice }
 import ./rules/glazier { Glazier }
-import ./rules/helpers { bottom_cut, edge_cut, fountain_cut, hairpin, six_pins, strip_pins }
-import ./rules/plan { pinned }
+import ./rules/helpers { bottom_cut, edge_cut, fountain_cut, hairpin, pinned, six_pins, strip_pins }
 import ./rules/point { Point }
 import ./rules/rounds { Round }
 import ./rules/tally { Chip }

@@ -4,8 +4,7 @@ import ./player {
   store_plan, win_first_round,
 }
 import ./rules/forecast { foresee }
-import ./rules/helpers { bottom_cut, six_pins, twelve_pins }
-import ./rules/plan { pinned }
+import ./rules/helpers { bottom_cut, pinned, six_pins, twelve_pins }
 import ./rules/point { polar }
 import ./wording { outcome, pane_name }
 

@@ -2,8 +2,7 @@ import test_tabs { BrowserTab, css, wait }
 import ./paint/roomiest { roomiest_points }
 import ./player { colour_at, forecast_shown, pin_out, planned_game, seen_at }
 import ./rules/forecast { foresee }
-import ./rules/helpers { six_pins, twelve_pins }
-import ./rules/plan { pinned }
+import ./rules/helpers { pinned, six_pins, twelve_pins }
 import ./rules/point { Point }
 import ./rules/rounds
 import ./stage { has_two_ruby_digits }

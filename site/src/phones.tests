@@ -2,8 +2,7 @@
 import test_tabs { BrowserTab, becomes_true, css, open_blank_tab, wait }
 import ./help { is_in_view }
 import ./player { store_plan }
-import ./rules/helpers { bottom_cut, six_pins }
-import ./rules/plan { pinned }
+import ./rules/helpers { bottom_cut, pinned, six_pins }
 import ./rules/rounds
 
 with test_tabs

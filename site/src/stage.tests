@@ -1,15 +1,15 @@
 import test_tabs { BrowserTab, css, wait }
 import ./outlook { hearts_for }
 import ./paint/roomiest { roomiest_points }
-import ./rules/glazier { Glazier }
-import ./rules/helpers { band_loop, fountain_cut }
-import ./rules/play { Play, halved }
-import ./rules/point { polar }
-import ./rules/rounds
 import ./player {
   click_at, colour_at, cut, hurry_to_bell, open_game, pixel_of, planned_game, point_to,
   seconds_shown, seen_at, started_game,
 }
+import ./rules/glazier { Glazier }
+import ./rules/helpers { band_loop, fountain_cut, halved }
+import ./rules/play { Play }
+import ./rules/point { polar }
+import ./rules/rounds
 
 with test_tabs
 

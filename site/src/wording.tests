@@ -1,7 +1,6 @@
-import ./rules/helpers { band_loop, bottom_cut, counts, fountain_cut }
-import ./rules/play { halved }
+import ./rules/helpers { band_loop, bottom_cut, counts, driven, fountain_cut, halved }
 import ./rules/point { Point }
-import ./rules/rounds { all, driven }
+import ./rules/rounds { all }
 
 expect [0, 25, 26].map(pane_name) == ["A", "Z", "27"]
 expect warning(:too_many, Tally { ruby: 10, amber: 6 }) == "16 at the bell: too many"

@@ -2,7 +2,7 @@ import test_tabs { BrowserTab, wait }
 import ../outlook { hearts_for }
 import ../player { colour_at, open_game, pin_out, planned_game, seen_at, shows_pin, store_plan }
 import ../rules/forecast { foresee }
-import ../rules/plan { pinned }
+import ../rules/helpers { pinned }
 import ../rules/rounds
 import ./roomiest { roomiest_points }
 

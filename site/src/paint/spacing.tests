@@ -1,8 +1,8 @@
 import ../rules/glass { Glass }
 import ../rules/grid { cell_at, cell_count, centre_of }
-import ../rules/helpers { band_loop, fountain_cut, pour_line }
+import ../rules/helpers { band_loop, driven, fountain_cut, pour_line }
 import ../rules/panes { Panes, Quorum }
-import ../rules/rounds { all, driven }
+import ../rules/rounds { all }
 import ./glazing { strips_of }
 import ./roomiest { roomiest_points }
 

@@ -1,4 +1,5 @@
-import ./rounds { all, driven }
+import ./helpers { driven }
+import ./rounds { all }
 
 test "a day with one cut has a chime, the band, the clock, and then a bell and a crack" {
   var current = Play(all[0].town, :upset), heard = List<Cue>()

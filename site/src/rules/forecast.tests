@@ -1,9 +1,8 @@
 import ../wording { outcome }
-import ./helpers { counts, hairpin, six_pins, strip_pins, twelve_pins }
-import ./plan { pinned }
+import ./helpers { counts, hairpin, pinned, six_pins, strip_pins, twelve_pins }
 import ./rounds { all }
 import ./stars { feet_used }
-import ./tally { Tally, count_votes }
+import ./tally { count_votes }
 
 fn first_round(points: [Point]) -> Forecast { foresee(all[0], pinned(points).pins) }
 

@@ -1,8 +1,14 @@
+// What the tests share that needs no page: ways to cut glass, and cuts and pins for the first town.
 import ./bead { Steering }
 import ./glass { Glass }
+import ./glazier { Glazier }
 import ./panes { Quorum }
+import ./plan { Plan }
 import ./play { Play }
 import ./point { Point }
+import ./rounds { Round }
+import ./routes { Route }
+import ./towns { little_pewter }
 
 // With nobody in town, a piece goes by its size alone.
 pub const nobody = Quorum { cells: [], fewest: 1 }
@@ -48,6 +54,28 @@ pub const band_loop: List<Point> = [
   Point(85, 53), Point(70, 38), Point(52, 19), Point(42, 29), Point(60, 48), Point(77, 31),
   Point(93, 37),
 ]
+
+// Cuts from the top of the window to the bottom, which takes about six seconds.
+pub fn halved() -> Play {
+  var play = Play(little_pewter, :upset)
+  play.advance(:inward)
+  while not play.bead.is_on_frame() { play.advance(:ahead) }
+  play
+}
+
+// The try at the bell, once the glazier has driven this route.
+pub fn driven(round: Round, route: Route) -> Play {
+  var play = Play(round.town, round.goal), glazier = Glazier(route)
+  while not play.has_rung() { play.advance(glazier.steer(play.bead)) }
+  play
+}
+
+// A plan with a pin put down at each point in turn.
+pub fn pinned(points: [Point]) -> Plan {
+  var plan = Plan([])
+  for point in points { expect plan.add(point) }
+  plan
+}
 
 // Each pane's ruby and amber votes at the bell, as in "13/11".
 pub fn counts(play: Play) -> List<Text> {

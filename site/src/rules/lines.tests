@@ -1,10 +1,10 @@
 // Judges the panes by the geometry of the lines that are drawn, without looking at the lead.
 import random
 import ./bead { Steering }
-import ./helpers { Gesture }
+import ./helpers { Gesture, driven }
 import ./play { Play }
 import ./point { polar }
-import ./rounds { all, driven }
+import ./rounds { all }
 import ./towns { conga_cross }
 
 // This is positive on one side of the straight line through `from` and `to`, and negative on the

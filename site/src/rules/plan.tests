@@ -1,10 +1,4 @@
-import ./helpers { six_pins, twelve_pins }
-
-pub fn pinned(points: [Point]) -> Plan {
-  var plan = Plan([])
-  for point in points { expect plan.add(point) }
-  plan
-}
+import ./helpers { pinned, six_pins, twelve_pins }
 
 test "a pin sits on the frame just where a press would call the bead there" {
   expect pinned([Point(0, 95), Point(0, 95.5), Point(-300, 0), Point(90, 120)]).pins

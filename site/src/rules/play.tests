@@ -1,16 +1,10 @@
 import ./cues { cues_since }
 import ./glazier { Glazier }
-import ./helpers { Gesture, band_loop, bottom_cut, counts, edge_cut, fountain_cut, pour_line }
-import ./rounds { all, driven }
-import ./towns { conga_cross, little_pewter }
-
-// Cuts from the top of the window to the bottom, which takes about six seconds.
-pub fn halved() -> Play {
-  var play = Play(little_pewter, :upset)
-  play.advance(:inward)
-  while not play.bead.is_on_frame() { play.advance(:ahead) }
-  play
+import ./helpers {
+  Gesture, band_loop, bottom_cut, counts, driven, edge_cut, fountain_cut, halved, pour_line,
 }
+import ./rounds { all }
+import ./towns { conga_cross, little_pewter }
 
 fn at_bell(take play: Play) -> Play {
   while not play.has_rung() { play.advance(:ahead) }

@@ -1,15 +1,9 @@
 import random
 import ./commission { Verdict }
-import ./glazier { Glazier }
+import ./helpers { driven }
 import ./play { Play }
-import ./point { Point, polar }
+import ./point { polar }
 import ./tally { count_votes }
-
-pub fn driven(round: Round, route: Route) -> Play {
-  var play = Play(round.town, round.goal), glazier = Glazier(route)
-  while not play.has_rung() { play.advance(glazier.steer(play.bead)) }
-  play
-}
 
 test "every round is won by driving its route" {
   round = all[each(0..all.size)]

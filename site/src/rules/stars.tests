@@ -1,5 +1,6 @@
+import ./helpers { driven }
 import ./point { Point }
-import ./rounds { all, driven }
+import ./rounds { all }
 
 test "all three stars can be earned in every round" {
   round = all[each(0..all.size)]
