@@ -1,11 +1,10 @@
 import test_tabs { BrowserTab, css, role, wait }
-import ./rules/rounds
-import ./player { cut, hurry_to_bell, open_game, started_game, win_first_round }
+import ./helpers/panel { rows, standings }
+import ./helpers/player { cut, hurry_to_bell, open_game, started_game, win_first_round }
 import ./rules/point { Point }
+import ./rules/rounds
 
 with test_tabs
-
-fn rows(tab: BrowserTab) -> List<Text> { tab.texts(css(".returns tbody tr")) }
 
 test "the first screen says who votes, and what the round asks for" {
   tab = open_game()
@@ -62,7 +61,7 @@ test "one cut is too few, and the pane that was left to divide cracks" {
   wait(1s)
   expect tab.texts(css(".advice")) == ["Lead the bead on to the frame to close a pane."]
   wait(6s)
-  expect tab.texts(css(".checklist small")) == ["2 so far", "1 to divide", "now ruby 1, amber 1"]
+  expect standings(tab) == ["2 so far", "1 to divide", "now ruby 1, amber 1"]
   expect tab.count(css(".checklist .met")) == 0
 
   hurry_to_bell(tab)

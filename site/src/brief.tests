@@ -1,17 +1,14 @@
 // The checklist's line about cracks, and what the window shows at the same moment.
 import test_tabs { BrowserTab, becomes_true, css, wait }
-import ./help { is_in_view }
-import ./paint/roomiest { roomiest_points }
-import ./player {
-  colour_at, forecast_shown, hurry_to_bell, open_game, seconds_shown, seen_at, store_plan,
-}
+import ./helpers/canvas { colour_at, has_two_ruby_digits, hearts_of, seen_at }
+import ./helpers/panel { forecast_shown, is_in_view, rows, seconds_shown, standings }
+import ./helpers/player { hurry_to_bell, open_game, store_plan }
 import ./rules/forecast { apprentice }
 import ./rules/glazier { Glazier }
 import ./rules/helpers { bottom_cut, edge_cut, fountain_cut, hairpin, pinned, six_pins, strip_pins }
 import ./rules/point { Point }
 import ./rules/rounds { Round }
 import ./rules/tally { Chip }
-import ./stage { has_two_ruby_digits }
 
 with test_tabs
 
@@ -30,10 +27,9 @@ fn model_of(round: Round, driver: Glazier, pins: [Point], seconds: Int) -> Model
     if play.recuts > at_last_cut.recuts { at_last_cut = play }
   }
 
-  obstacles = round.town.crowd_at(1.0).map(chip => chip.at) + pins
   Model {
     will_hold: play.forecast().map(tally => tally.total()),
-    hearts: roomiest_points(at_last_cut.glass.panes, obstacles),
+    hearts: hearts_of(at_last_cut, pins),
     crowd: play.crowd(),
   }
 }
@@ -185,17 +181,17 @@ test "a strip that the lead hides isn't in the checklist, and doesn't lose the r
   expect forecast_shown(tab) == ["Forecast: Amber steals it!"]
   tab.press("a")
   wait(25s)
-  expect tab.texts(css(".checklist small"))[..2] == ["3 so far", "0 will crack"]
+  expect standings(tab)[..2] == ["3 so far", "0 will crack"]
   expect looks(tab, first_round(strip_pins, 25)) == [:plain, :plain, :plain]
   hurry_to_bell(tab)
   expect tab.texts(css("h2")) == ["Amber steals it!"]
-  expect tab.texts(css(".returns tbody tr")) == ["A 11 0 Ruby", "B 2 6 Amber", "C 3 5 Amber"]
+  expect rows(tab) == ["A 11 0 Ruby", "B 2 6 Amber", "C 3 5 Amber"]
 }
 
 test "nor does such a strip tick the number of panes" {
   set_time_limit(120s)
   tab = with_plan(hairpin)
-  expect tab.texts(css(".checklist small"))[..2] == ["2 planned", "1 will crack"]
+  expect standings(tab)[..2] == ["2 planned", "1 will crack"]
   expect tab.count(css(".checklist:not(.aims) .met")) == 0
   expect forecast_shown(tab) == ["Forecast: Too few panes"]
 }

@@ -1,5 +1,6 @@
 import test_tabs { BrowserTab, wait }
-import ./player { Seen, hurry_to_bell, seen_at, started_game, win_first_round }
+import ./helpers/canvas { Seen, seen_at }
+import ./helpers/player { hurry_to_bell, started_game, win_first_round }
 import ./rules/point { Point }
 
 with test_tabs

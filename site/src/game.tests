@@ -1,7 +1,8 @@
 import test_tabs { BrowserTab, css, wait }
-import ./player {
-  click_at, forecast_shown, hurry_to_bell, open_game, pin_count, planned_game, point_to, seen_at,
-  store_plan, win_first_round,
+import ./helpers/canvas { pin_count, seen_at }
+import ./helpers/panel { forecast_shown, rows, standings }
+import ./helpers/player {
+  click_at, hurry_to_bell, open_game, planned_game, point_to, store_plan, win_first_round,
 }
 import ./rules/forecast { foresee }
 import ./rules/helpers { bottom_cut, pinned, six_pins, twelve_pins }
@@ -13,8 +14,6 @@ with test_tabs
 const hand_over = "Hand it to the apprentice"
 const has_the_bead = "The apprentice has the bead. Steer to take over."
 const drive_it = "Drive it yourself for the other stars."
-
-fn rows(tab: BrowserTab) -> List<Text> { tab.texts(css(".returns tbody tr")) }
 
 fn has_saved(tab: BrowserTab, count: Int) -> Bool {
   tab.stored(:local, "progress") == `{"stars":{"Little Pewter: upset":` + "{count}" + `}}`
@@ -130,7 +129,7 @@ test "the apprentice never gives up a plan that wins, and whoever takes over hea
     () => tab.texts(css(".advice")).all(it => it == has_the_bead),
     () => {
       wait(moment)
-      expect tab.texts(css(".checklist small")).has(standing) and tab.is_visible(has_the_bead)
+      expect standings(tab).has(standing) and tab.is_visible(has_the_bead)
       wait(2s)
       hurry_to_bell(tab)
     },
@@ -178,7 +177,7 @@ test "the largest town takes forty pins, a drag, and an apprentice who makes eve
   tab.pointer_up()
   model = foresee(rounds.all[10], pins).play
   expect pin_count(tab) == 40 and forecast_shown(tab)[0] == "Forecast: Too many panes"
-  expect tab.texts(css(".checklist small"))[..2]
+  expect standings(tab)[..2]
     == ["{model.tallies().size} planned", "{model.crack_count()} will crack"]
 
   tab.press("a")

@@ -1,5 +1,6 @@
 import test_tabs { BrowserTab, css, role, wait }
-import ./player { open_game, pin_out, seconds_shown, started_game }
+import ./helpers/panel { is_in_view, seconds_shown }
+import ./helpers/player { open_game, pin_out, started_game }
 import ./rules/helpers { six_pins, twelve_pins }
 import ./rules/rounds
 
@@ -83,12 +84,6 @@ test "on a screen of any shape, the canvas has half the shorter side, and the pa
       expect ["html", "main > header", ".panel"].all(it => not tab.overflows_horizontally(css(it)))
     }
   }
-}
-
-// None of it is scrolled out of the panel.
-pub fn is_in_view(tab: BrowserTab, target: Str) -> Bool {
-  (box, panel) = (tab.bounding_box(target), tab.bounding_box(css(".panel")))
-  panel.y <= box.y and box.y + box.height <= panel.y + panel.height
 }
 
 fn check_story_in_view(tab: BrowserTab, town: Str) {

@@ -1,5 +1,6 @@
 import test_tabs { css, wait }
-import ./player { click_at, colour_at, hurry_to_bell, open_game }
+import ./helpers/canvas { colour_at }
+import ./helpers/player { click_at, hurry_to_bell, open_game }
 import ./rules/point { Point }
 import ./rules/rounds
 

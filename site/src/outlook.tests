@@ -1,22 +1,11 @@
-import test_tabs { BrowserTab, css, wait }
-import ./paint/roomiest { roomiest_points }
-import ./player { colour_at, forecast_shown, pin_out, planned_game, seen_at }
-import ./rules/forecast { foresee }
-import ./rules/helpers { pinned, six_pins, twelve_pins }
+import test_tabs { css, wait }
+import ./helpers/canvas { colour_at, forecast_hearts, has_two_ruby_digits, seen_at }
+import ./helpers/panel { forecast_shown, standings }
+import ./helpers/player { pin_out, planned_game }
+import ./rules/helpers { six_pins, twelve_pins }
 import ./rules/point { Point }
-import ./rules/rounds
-import ./stage { has_two_ruby_digits }
 
 with test_tabs
-
-fn standings(tab: BrowserTab) -> List<Text> { tab.texts(css(".checklist small")) }
-
-// Where the labels are, for these pins in the first round.
-pub fn hearts_for(points: [Point]) -> List<Point> {
-  pins = pinned(points).pins
-  model = foresee(rounds.all[0], pins).play
-  roomiest_points(model.glass.panes, model.crowd().map(chip => chip.at) + pins)
-}
 
 test "glow and counts follow the rehearsal, but the checklist and the forecast stay at the bell" {
   set_time_limit(120s)
@@ -27,7 +16,7 @@ test "glow and counts follow the rehearsal, but the checklist and the forecast s
     wait(600ms)
 
     // Ruby has 11 in pane A at the bell, and 8 at the start, when it leads in C.
-    expect has_two_ruby_digits(tab, hearts_for(six_pins)[0]) == (time == "100")
+    expect has_two_ruby_digits(tab, forecast_hearts(six_pins)[0]) == (time == "100")
     expect seen_at(tab, Point(-75, 35)) == (if time == "100" { :amber } else { :ruby })
     expect forecast_shown(tab) == ["Forecast: Amber steals it!"]
     expect tab.count(css(".checklist .met")) == 5
@@ -45,7 +34,7 @@ test "a forecast's warning is about the bell, at any time of day" {
   wait(200ms)
 
   // The left half has 19 people now, and the right has 8. At the bell they'll have 11 and 16.
-  expect hearts_for(halves).map(heart => colour_at(tab, heart + Point(0, 10.4)).b > 200)
+  expect forecast_hearts(halves).map(heart => colour_at(tab, heart + Point(0, 10.4)).b > 200)
     == [false, true]
 }
 

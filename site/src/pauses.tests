@@ -1,8 +1,8 @@
 // What a pause does to the steering.
 import test_tabs { BrowserTab, css, wait }
-import ./player {
-  click_at, colour_at, hurry_to_bell, open_game, pixel_of, point_to, seen_at, started_game,
-}
+import ./helpers/canvas { colour_at, pixel_of, seen_at }
+import ./helpers/panel { rows }
+import ./helpers/player { click_at, hurry_to_bell, open_game, point_to, started_game }
 import ./rules/bead { Bead, Steering }
 import ./rules/helpers { fountain_cut, six_pins }
 import ./rules/point { Point }
@@ -51,7 +51,7 @@ test "a click's aim stands through a pause, so the six clicks still win" {
   expect seen_at(tab, Point(9, -92)) == :grey
   hurry_to_bell(tab)
   expect tab.texts(css("h2")) == ["Amber steals it!"]
-  expect tab.texts(css(".returns tbody tr")) == ["A 11 0 Ruby", "B 2 6 Amber", "C 3 5 Amber"]
+  expect rows(tab) == ["A 11 0 Ruby", "B 2 6 Amber", "C 3 5 Amber"]
 }
 
 test "a drag goes on steering after a pause" {

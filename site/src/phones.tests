@@ -1,7 +1,7 @@
 // What a phone shows without being scrolled, from the pour to the result.
 import test_tabs { BrowserTab, becomes_true, css, open_blank_tab, wait }
-import ./help { is_in_view }
-import ./player { store_plan }
+import ./helpers/panel { is_in_view }
+import ./helpers/player { store_plan }
 import ./rules/helpers { bottom_cut, pinned, six_pins }
 import ./rules/rounds
 

@@ -1,7 +1,7 @@
 import test_tabs { BrowserTab, css, wait }
-import ./player {
-  click_at, colour_at, forecast_shown, open_game, pin_count, planned_game, shows_pin,
-}
+import ./helpers/canvas { colour_at, pin_count, shows_pin }
+import ./helpers/panel { forecast_shown }
+import ./helpers/player { click_at, open_game, planned_game }
 
 with test_tabs
 

@@ -1,8 +1,7 @@
 import test_tabs { BrowserTab, css, wait }
-import ./player {
-  click_at, forecast_shown, hurry_to_bell, invitation, is_green, open_game, pin_count, pin_out,
-  pixel_of, planned_game, point_to, seen_at, shows_pin,
-}
+import ./helpers/canvas { is_green, pin_count, pixel_of, seen_at, shows_pin }
+import ./helpers/panel { forecast_shown, invitation, rows, standings }
+import ./helpers/player { click_at, hurry_to_bell, open_game, pin_out, planned_game, point_to }
 import ./rules/helpers { six_pins, twelve_pins }
 import ./rules/rounds
 
@@ -145,11 +144,10 @@ test "once the lead is poured, the plan is a guide that cuts nothing and can't b
   tab.press("p")
   wait(200ms)
   expect is_green(tab, on_the_line) and shows_pin(tab, six_pins[4])
-  expect seen_at(tab, Point(30, -80)) == :ruby
-    and tab.texts(css(".checklist small"))[0] == "1 so far"
+  expect seen_at(tab, Point(30, -80)) == :ruby and standings(tab)[0] == "1 so far"
 
   hurry_to_bell(tab)
-  expect tab.texts(css(".returns tbody tr")) == ["A 16 11 Ruby, too many"]
+  expect rows(tab) == ["A 16 11 Ruby, too many"]
   expect not is_green(tab, on_the_line) and not shows_pin(tab, six_pins[4])
   click_at(tab, Point(0, 0))
   tab.click("Try again")

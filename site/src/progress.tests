@@ -1,5 +1,6 @@
 import test_tabs { css, role, wait }
-import ./player { hurry_to_bell, open_game, seconds_shown, started_game, win_first_round }
+import ./helpers/panel { seconds_shown }
+import ./helpers/player { hurry_to_bell, open_game, started_game, win_first_round }
 
 with test_tabs
 

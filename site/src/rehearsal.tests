@@ -1,5 +1,6 @@
 import test_tabs { wait }
-import ./player { colour_at, open_game }
+import ./helpers/canvas { colour_at }
+import ./helpers/player { open_game }
 import ./rules/point { Point }
 
 with test_tabs

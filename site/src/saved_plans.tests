@@ -1,7 +1,7 @@
 import test_tabs { BrowserTab, css }
-import ./player {
-  forecast_shown, hurry_to_bell, invitation, open_game, pin_count, pin_out, planned_game,
-}
+import ./helpers/canvas { pin_count }
+import ./helpers/panel { forecast_shown, invitation }
+import ./helpers/player { hurry_to_bell, open_game, pin_out, planned_game }
 import ./rules/helpers { six_pins }
 
 with test_tabs

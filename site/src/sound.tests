@@ -1,5 +1,5 @@
-import test_tabs { open_tab, wait }
-import ./player { hurry_to_bell, open_game, started_game, win_first_round }
+import test_tabs { wait }
+import ./helpers/player { open_game, started_game, win_first_round }
 
 test "muting outlasts a reload" with test_tabs {
   set_time_limit(120s)

@@ -1,9 +1,10 @@
 import test_tabs { BrowserTab, css, wait }
-import ./outlook { hearts_for }
-import ./paint/roomiest { roomiest_points }
-import ./player {
-  click_at, colour_at, cut, hurry_to_bell, open_game, pixel_of, planned_game, point_to,
-  seconds_shown, seen_at, started_game,
+import ./helpers/canvas {
+  colour_at, forecast_hearts, has_two_ruby_digits, hearts_of, pixel_of, seen_at,
+}
+import ./helpers/panel { rows, seconds_shown, standings }
+import ./helpers/player {
+  click_at, cut, hurry_to_bell, open_game, planned_game, point_to, started_game,
 }
 import ./rules/glazier { Glazier }
 import ./rules/helpers { band_loop, fountain_cut, halved }
@@ -123,7 +124,7 @@ test "only the pane that will be too full at the bell has a warning under its la
   wait(10s)
 
   // The left half has 19 people now, and the right has 8. At the bell they'll have 11 and 16.
-  expect hearts_for(pins)[..2].map(heart => colour_at(tab, heart + Point(0, 10.4)).b > 200)
+  expect forecast_hearts(pins)[..2].map(heart => colour_at(tab, heart + Point(0, 10.4)).b > 200)
     == [false, true]
 }
 
@@ -135,19 +136,13 @@ test "a pane where nobody leads is blue" {
   expect seen_at(tab, Point(82, 16)) == :blue
 }
 
-// Only a ruby count of two digits has ink this far to the right in its label.
-pub fn has_two_ruby_digits(tab: BrowserTab, heart: Point) -> Bool {
-  [-0.9, -0.3, 0.3, 0.6, 0.9].any(y => colour_at(tab, heart + Point(0.9, y)).b > 150)
-}
-
 test "the labels count who is there now, and only the cracked pane clouds over at the bell" {
   set_time_limit(120s)
   tab = started_game()
   tab.resize(1280, 800)
   tab.press("up")
   wait(7s)
-  model = halved()
-  hearts = roomiest_points(model.glass.panes, model.town.crowd_at(1.0).map(chip => chip.at))
+  hearts = hearts_of(halved(), [])
 
   // Ruby has 14 and 2 now, and 6 and 10 at the bell.
   expect hearts.map(heart => has_two_ruby_digits(tab, heart)) == [true, false]
@@ -203,7 +198,7 @@ test "on a phone, the warning of a pane by the rim doesn't run off the canvas" {
   (end, x) = each((Point(-92, 46), -89.0), (Point(-75, 70), -82.0))
   cut(tab, [Point(end.x, -end.y), Point(x, 0), end])
   wait(1s)
-  expect tab.texts(css(".checklist small"))[..2] == ["2 so far", "1 will crack, 1 to divide"]
+  expect standings(tab)[..2] == ["2 so far", "1 will crack, 1 to divide"]
   expect has_chalk_in_column(tab, -100.0) and not has_chalk_in_column(tab, -124.9)
 }
 
@@ -229,7 +224,7 @@ test "a tight loop round the band glows and wins, and its label hides none of th
 
   hurry_to_bell(tab)
   expect tab.texts(css("h2")) == ["Fair and square!"] and tab.count(css(".awards .met")) == 3
-  expect tab.texts(css(".returns tbody tr")) == ["A 6 5 Ruby", "B 2 6 Amber", "C 8 0 Ruby"]
+  expect rows(tab) == ["A 6 5 Ruby", "B 2 6 Amber", "C 8 0 Ruby"]
   for width in [1280, 390] {
     tab.resize(width, 800)
     wait(200ms)

@@ -1,10 +1,8 @@
 import test_tabs { BrowserTab, wait }
-import ../outlook { hearts_for }
-import ../player { colour_at, open_game, pin_out, planned_game, seen_at, shows_pin, store_plan }
-import ../rules/forecast { foresee }
+import ../helpers/canvas { colour_at, forecast_hearts, seen_at, shows_pin }
+import ../helpers/player { open_game, pin_out, planned_game, store_plan }
 import ../rules/helpers { pinned }
 import ../rules/rounds
-import ./roomiest { roomiest_points }
 
 test "a label fades while anyone is under either of its pills, and not otherwise" {
   pills = [
@@ -25,7 +23,7 @@ test "the band shows through a warning as it passes, in a forecast and in a try"
   // These cut off two empty corners, so that the rest is too full and isn't waiting to be divided.
   pins = [Point(10, -100), Point(35, -70), Point(64, -77), Point(70, -45), Point(98, -20)]
   tab = planned_game(pins)
-  heart = hearts_for(pins)[0]
+  heart = forecast_hearts(pins)[0]
 
   // This is on the warning's pill, below its words.
   margin = heart + Point(-22, 10.4)
@@ -61,8 +59,7 @@ test "on a phone, a label that has faded over amber has solid words, and people 
   store_plan(tab, "Great Tracery: fair", pins)
   tab.click("Towns")
   tab.click("Great Tracery: Make it fair, 0 stars")
-  model = foresee(round, pins).play
-  hearts = roomiest_points(model.glass.panes, model.crowd().map(chip => chip.at) + pins)
+  hearts = forecast_hearts(pins, round_number: 11)
   tab.type("Time of day", "100")
   wait(600ms)
 
@@ -97,7 +94,7 @@ test "no label hides a pin" with test_tabs {
   tab = open_game()
   tab.resize(390, 800)
   pin_out(tab, pins)
-  warning = Plate { centre: hearts_for(pins)[1] + Point(0, 10), width: 60.0, height: 10.0 }
+  warning = Plate { centre: forecast_hearts(pins)[1] + Point(0, 10), width: 60.0, height: 10.0 }
   expect on_the_rim.any(pin => warning.distance_to(pin - Point(0, 2.9)) == 0.0)
   expect on_the_rim.all(pin => shows_pin(tab, pin))
 }

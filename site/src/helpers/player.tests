@@ -1,6 +1,7 @@
-// What the page tests use to act as a player, and to look at the canvas.
-import test_tabs { BrowserTab, TestColor, becomes_true, css, open_tab, role, wait }
-import ./rules/point { Point }
+// What the page tests use to act as a player.
+import test_tabs { BrowserTab, becomes_true, css, open_tab, wait }
+import ../rules/point { Point }
+import ./canvas { pixel_of }
 
 pub fn open_game() -> BrowserTab {
   tab = open_tab("/")
@@ -17,13 +18,6 @@ pub fn started_game() -> BrowserTab {
   tab
 }
 
-// Where a point of the window is on the canvas. The window's radius of 100 takes up two fifths of
-// the shorter side.
-pub fn pixel_of(tab: BrowserTab, point: Point) -> Point {
-  box = tab.bounding_box(css("canvas"))
-  Point(box.width, box.height) / 2.0 + point * (min(box.width, box.height) * 0.004)
-}
-
 pub fn point_to(tab: BrowserTab, point: Point) {
   pixel = pixel_of(tab, point)
   tab.point_at(css("canvas"), pixel.x, pixel.y)
@@ -33,27 +27,6 @@ pub fn click_at(tab: BrowserTab, point: Point) {
   point_to(tab, point)
   tab.pointer_down()
   tab.pointer_up()
-}
-
-pub fn colour_at(tab: BrowserTab, point: Point) -> TestColor {
-  pixel = pixel_of(tab, point)
-  tab.color_at(css("canvas"), pixel.x, pixel.y)
-}
-
-pub type Seen = ruby | amber | blue | grey
-
-pub fn name_of(colour: TestColor) -> Seen {
-  if colour.r > colour.b + 30 {
-    return if colour.g > colour.b + 15 { :amber } else { :ruby }
-  }
-
-  if colour.b > colour.r + 35 { :blue } else { :grey }
-}
-
-pub fn seen_at(tab: BrowserTab, point: Point) -> Seen { name_of(colour_at(tab, point)) }
-
-pub fn seconds_shown(tab: BrowserTab) -> Int {
-  tab.texts(role(:timer))[0].to_int() else panic("the timer isn't a number")
 }
 
 pub fn hurry_to_bell(tab: BrowserTab) {
@@ -96,22 +69,4 @@ pub fn store_plan(tab: BrowserTab, round: Str, pins: [Point]) {
   saved = pins.map(pin => "[{pin.x},{pin.y}]").join(",")
   tab.store(:local, "plans", `{"plans":{"` + round + `":{"pins":[` + saved + "]}}}")
   wait(200ms)
-}
-
-pub fn forecast_shown(tab: BrowserTab) -> List<Text> { tab.texts(css(".forecast p")) }
-
-pub const invitation = "Click or tap the window to place a pin. Or press K."
-
-// Only the plan is this green.
-pub fn is_green(tab: BrowserTab, point: Point) -> Bool {
-  colour = colour_at(tab, point)
-  colour.g > colour.r + 50 and colour.g > colour.b + 20
-}
-
-// This looks just above the pin's number.
-pub fn shows_pin(tab: BrowserTab, point: Point) -> Bool { is_green(tab, point - Point(0, 2.9)) }
-
-pub fn pin_count(tab: BrowserTab) -> Int {
-  (_, some(pins)) = tab.name_of(css("canvas")).cut_text(", with ") else return 0
-  pins.cut(' ').0.to_int() else panic("the pins aren't counted")
 }
