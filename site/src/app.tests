@@ -1,6 +1,6 @@
 import test_tabs { BrowserTab, css, role, wait }
 import ./helpers/panel { rows, standings }
-import ./helpers/player { cut, hurry_to_bell, open_game, started_game, win_first_round }
+import ./helpers/player { cut, hurry_to_bell, open_game, pick_round, started_game, win_first_round }
 import ./rules/point { Point }
 import ./rules/rounds
 
@@ -102,8 +102,7 @@ test "the buttons pause, carry on and start again" {
 test "the last round can be won by clicking along its route, and leads to the list of stars" {
   set_time_limit(240s)
   tab = open_game()
-  tab.click("Towns")
-  tab.click("Great Tracery: Make it fair, 0 stars")
+  pick_round(tab, "Great Tracery", :fair)
   tab.click("Pour the lead")
   for corners in rounds.all[11].route { cut(tab, corners) }
   wait(1s)

@@ -2,7 +2,7 @@
 import test_tabs { BrowserTab, becomes_true, css, wait }
 import ./helpers/canvas { colour_at, has_two_ruby_digits, hearts_of, seen_at }
 import ./helpers/panel { forecast_shown, is_in_view, rows, seconds_shown, standings }
-import ./helpers/player { hurry_to_bell, open_game, store_plan }
+import ./helpers/player { hurry_to_bell, open_game, pick_round, store_plan }
 import ./rules/forecast { apprentice }
 import ./rules/glazier { Glazier }
 import ./rules/helpers { bottom_cut, edge_cut, fountain_cut, hairpin, pinned, six_pins, strip_pins }
@@ -74,12 +74,6 @@ fn has_tag(tab: BrowserTab, heart: Point) -> Bool {
     .all(it => { it.r > 90 and it.g > 80 and it.b > 80 })
 }
 
-fn with_plan(points: [Point]) -> BrowserTab {
-  tab = open_game()
-  store_plan(tab, "Little Pewter: upset", pinned(points).pins)
-  tab
-}
-
 test "uncut glass is only waiting to be divided, whether the game is running or paused" {
   set_time_limit(120s)
   tab = open_game()
@@ -100,7 +94,8 @@ test "uncut glass is only waiting to be divided, whether the game is running or 
 
 test "the apprentice's winning plan raises no alarm, and its line is ticked at the last cut" {
   set_time_limit(120s)
-  tab = with_plan(six_pins)
+  tab = open_game()
+  store_plan(tab, six_pins)
   tab.press("a")
   wait(8s)
   model = first_round(six_pins, 8)
@@ -114,7 +109,8 @@ test "the apprentice's winning plan raises no alarm, and its line is ticked at t
 
 test "a pane with too few people has its warning while another waits, and a phone shows both" {
   set_time_limit(120s)
-  tab = with_plan(bottom_cut)
+  tab = open_game()
+  store_plan(tab, bottom_cut)
   tab.press("a")
   wait(8s)
   model = first_round(bottom_cut, 8)
@@ -130,7 +126,8 @@ test "a pane with too few people has its warning while another waits, and a phon
 test "with every pane cut, or one too many, a pane that's too full has its warning" {
   set_time_limit(120s)
   pins = fountain_cut + edge_cut + bottom_cut
-  tab = with_plan(pins)
+  tab = open_game()
+  store_plan(tab, pins)
   tab.press("a")
   wait(13s)
   three = first_round(pins, 13)
@@ -146,8 +143,7 @@ test "with every pane cut, or one too many, a pane that's too full has its warni
 test "in round 11, the glazier has two panes to divide, then three, and then none" {
   set_time_limit(240s)
   tab = open_game()
-  tab.click("Towns")
-  tab.click("Great Tracery: Make the minority win, 0 stars")
+  pick_round(tab, "Great Tracery", :upset)
   tab.click("Watch the glazier")
   round = rounds.all[10]
   wait(8s)
@@ -166,7 +162,8 @@ test "in round 11, the glazier has two panes to divide, then three, and then non
 
 test "a forecast is about the bell, so its pane that's too full cracks, until the lead is poured" {
   set_time_limit(120s)
-  tab = with_plan(fountain_cut)
+  tab = open_game()
+  store_plan(tab, fountain_cut)
   model = first_round(fountain_cut, 35)
   expect forecast_shown(tab) == ["Forecast: Too few panes"] and standing(tab) == "1 will crack"
   expect model.will_hold == [19, 8] and looks(tab, model) == [:warned, :plain]
@@ -177,7 +174,8 @@ test "a forecast is about the bell, so its pane that's too full cracks, until th
 
 test "a strip that the lead hides isn't in the checklist, and doesn't lose the round" {
   set_time_limit(120s)
-  tab = with_plan(strip_pins)
+  tab = open_game()
+  store_plan(tab, strip_pins)
   expect forecast_shown(tab) == ["Forecast: Amber steals it!"]
   tab.press("a")
   wait(25s)
@@ -190,7 +188,8 @@ test "a strip that the lead hides isn't in the checklist, and doesn't lose the r
 
 test "nor does such a strip tick the number of panes" {
   set_time_limit(120s)
-  tab = with_plan(hairpin)
+  tab = open_game()
+  store_plan(tab, hairpin)
   expect standings(tab)[..2] == ["2 planned", "1 will crack"]
   expect tab.count(css(".checklist:not(.aims) .met")) == 0
   expect forecast_shown(tab) == ["Forecast: Too few panes"]
@@ -199,7 +198,8 @@ test "nor does such a strip tick the number of panes" {
 test "a pane that's still too full has its warning from when the countdown shows 10" {
   set_time_limit(240s)
   (pins, will_hold): (List<Point>, List<Int>) = each((fountain_cut, [19, 8]), ([], [27]))
-  tab = with_plan(pins)
+  tab = open_game()
+  store_plan(tab, pins)
   tab.click(if pins.is_empty() { "Pour the lead" } else { "Hand it to the apprentice" })
   model = first_round(pins, 25)
   wait(24400ms)
@@ -218,7 +218,8 @@ test "a hurry and a pause show that warning too, and dividing the pane in time s
   set_time_limit(240s)
   lap: List<Point> = [Point(100, 0), Point(0, 100), Point(-100, 0), Point(0, -100)]
   pins = fountain_cut + lap + lap + six_pins[3..]
-  tab = with_plan(pins)
+  tab = open_game()
+  store_plan(tab, pins)
   tab.press("a")
   tab.press("b")
   wait(3s)

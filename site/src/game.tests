@@ -2,10 +2,10 @@ import test_tabs { BrowserTab, css, wait }
 import ./helpers/canvas { pin_count, seen_at }
 import ./helpers/panel { forecast_shown, rows, standings }
 import ./helpers/player {
-  click_at, hurry_to_bell, open_game, planned_game, point_to, store_plan, win_first_round,
+  click_at, hurry_to_bell, open_game, pick_round, pin_out, point_to, store_plan, win_first_round,
 }
 import ./rules/forecast { foresee }
-import ./rules/helpers { bottom_cut, pinned, six_pins, twelve_pins }
+import ./rules/helpers { bottom_cut, six_pins, twelve_pins }
 import ./rules/point { polar }
 import ./wording { outcome, pane_name }
 
@@ -21,7 +21,8 @@ fn has_saved(tab: BrowserTab, count: Int) -> Bool {
 
 test "the apprentice wins one star through a pause and a hurry, and takes none away" {
   set_time_limit(240s)
-  tab = planned_game(six_pins)
+  tab = open_game()
+  pin_out(tab, six_pins)
   tab.click(hand_over)
   wait(3s)
   tab.click("Pause")
@@ -52,7 +53,8 @@ test "the apprentice wins one star through a pause and a hurry, and takes none a
 
 test "at any frame rate, the apprentice is cut short by the bell just where the forecast was" {
   set_time_limit(240s)
-  tab = planned_game(twelve_pins)
+  tab = open_game()
+  pin_out(tab, twelve_pins)
   tab.click(hand_over)
   tab.set_frame_rate(each(3, 13))
   wait(1s)
@@ -67,7 +69,8 @@ test "at any frame rate, the apprentice is cut short by the bell just where the 
 
 test "a press takes the bead for good, and a win after that still earns one star" {
   set_time_limit(240s)
-  tab = planned_game(six_pins)
+  tab = open_game()
+  pin_out(tab, six_pins)
   tab.click(hand_over)
   wait(600ms)
   click_at(tab, Point(100, 2))
@@ -89,7 +92,8 @@ test "a press takes the bead for good, and a win after that still earns one star
 
 test "a steering key takes the bead too" {
   set_time_limit(120s)
-  tab = planned_game(six_pins[..2])
+  tab = open_game()
+  pin_out(tab, six_pins[..2])
   for key in ["left", "right", "up"] {
     tab.press("a")
     expect tab.is_visible(has_the_bead)
@@ -101,7 +105,8 @@ test "a steering key takes the bead too" {
 
 test "the advice names a pane that the apprentice has doomed" {
   set_time_limit(120s)
-  tab = planned_game(bottom_cut)
+  tab = open_game()
+  pin_out(tab, bottom_cut)
   tab.press("a")
   tab.press("b")
   wait(2s)
@@ -123,7 +128,7 @@ test "the apprentice never gives up a plan that wins, and whoever takes over hea
   )
 
   tab = open_game()
-  store_plan(tab, "Little Pewter: upset", pinned(pins).pins)
+  store_plan(tab, pins)
   tab.press("a")
   always(
     () => tab.texts(css(".advice")).all(it => it == has_the_bead),
@@ -146,7 +151,7 @@ test "the apprentice never gives up a plan that wins, and whoever takes over hea
 test "a plan that's handed over with a pin lifted still counts as forecast to win" {
   set_time_limit(120s)
   tab = open_game()
-  store_plan(tab, "Little Pewter: upset", pinned(corner_detour).pins)
+  store_plan(tab, corner_detour)
   for key in ["k", "n", "down"] { tab.press(key) }
   expect forecast_shown(tab) == ["Put the pin down for a forecast."]
   tab.press("a")
@@ -164,11 +169,9 @@ test "with no pins, there's nothing to hand over" {
 test "the largest town takes forty pins, a drag, and an apprentice who makes every pane foreseen" {
   set_time_limit(240s)
   pins = List.filled_by(40, i => polar(2.2 * F64(i), 94.0))
-  saved = pins.map(pin => "[{pin.x},{pin.y}]").join(",")
   tab = open_game()
-  tab.store(:local, "plans", `{"plans":{"Great Tracery: upset":{"pins":[` + saved + "]}}}")
-  tab.click("Towns")
-  tab.click("Great Tracery: Make the minority win, 0 stars")
+  store_plan(tab, pins, round: "Great Tracery: upset")
+  pick_round(tab, "Great Tracery", :upset)
 
   // The bead never gets to the last pin, so moving it leaves the line as it was.
   point_to(tab, pins[39])

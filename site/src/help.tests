@@ -1,7 +1,7 @@
 import test_tabs { BrowserTab, css, role, wait }
 import ./helpers/panel { is_in_view, seconds_shown }
-import ./helpers/player { open_game, pin_out, started_game }
-import ./rules/helpers { six_pins, twelve_pins }
+import ./helpers/player { open_game, pick_round, pin_out, started_game }
+import ./rules/helpers { counts, six_pins, twelve_pins }
 import ./rules/rounds
 
 with test_tabs
@@ -22,8 +22,7 @@ test "the help says how many people make a small pane in this round" {
   set_time_limit(120s)
   (town, fewest) = each(("Little Pewter", 5), ("Great Tracery", 6))
   tab = open_game()
-  tab.click("Towns")
-  tab.click("{town}: Make it fair, 0 stars")
+  pick_round(tab, town, :fair)
   tab.click("How to play")
   expect tab.has_text(role(:dialog), "people ({fewest} this time) will stand on it at the bell.")
 }
@@ -87,8 +86,7 @@ test "on a screen of any shape, the canvas has half the shorter side, and the pa
 }
 
 fn check_story_in_view(tab: BrowserTab, town: Str) {
-  tab.click("Towns")
-  tab.click("{town}: Make the minority win, 0 stars")
+  pick_round(tab, town, :upset)
   expect is_in_view(tab, css(".story")) and is_in_view(tab, "Pour the lead")
   expect not tab.bounding_box("Pour the lead").overlaps(tab.bounding_box(css(".story")))
   expect tab.is_focused("Pour the lead")

@@ -1,6 +1,6 @@
 import test_tabs { css, wait }
 import ./helpers/canvas { colour_at }
-import ./helpers/player { click_at, hurry_to_bell, open_game }
+import ./helpers/player { click_at, hurry_to_bell, open_game, pick_round }
 import ./rules/point { Point }
 import ./rules/rounds
 
@@ -35,8 +35,7 @@ test "chalk stays for another try at the same round, and is wiped for a differen
   wait(400ms)
   expect colour_at(tab, first_number).r == 255
 
-  tab.click("Towns")
-  tab.click("Bunbury: Make it fair, 0 stars")
+  pick_round(tab, "Bunbury", :fair)
   expect tab.attribute("Chalk a route", "aria-pressed") == "false"
 }
 
@@ -45,8 +44,7 @@ test "outlines of the crowd at the bell are free in the first town, and come wit
   (number, is_free) = each((1, true), (3, false))
   town = rounds.all[number].town
   tab = open_game()
-  tab.click("Towns")
-  tab.click("{town.name}: Make it fair, 0 stars")
+  pick_round(tab, town.name, :fair)
   tab.type("Time of day", "0")
   wait(400ms)
 

@@ -1,7 +1,7 @@
 import test_tabs { css, wait }
 import ./helpers/canvas { colour_at, forecast_hearts, has_two_ruby_digits, seen_at }
 import ./helpers/panel { forecast_shown, standings }
-import ./helpers/player { pin_out, planned_game }
+import ./helpers/player { open_game, pin_out }
 import ./rules/helpers { six_pins, twelve_pins }
 import ./rules/point { Point }
 
@@ -9,7 +9,8 @@ with test_tabs
 
 test "glow and counts follow the rehearsal, but the checklist and the forecast stay at the bell" {
   set_time_limit(120s)
-  tab = planned_game(six_pins)
+  tab = open_game()
+  pin_out(tab, six_pins)
   tab.resize(1280, 800)
   for time in ["100", "0"] {
     tab.type("Time of day", time)
@@ -29,7 +30,8 @@ test "glow and counts follow the rehearsal, but the checklist and the forecast s
 test "a forecast's warning is about the bell, at any time of day" {
   set_time_limit(120s)
   halves = [Point(0, 0)]
-  tab = planned_game(halves)
+  tab = open_game()
+  pin_out(tab, halves)
   tab.type("Time of day", "0")
   wait(200ms)
 
@@ -40,7 +42,8 @@ test "a forecast's warning is about the bell, at any time of day" {
 
 test "each aim is judged by itself, and goes when the pins do" {
   set_time_limit(120s)
-  tab = planned_game(six_pins[..3])
+  tab = open_game()
+  pin_out(tab, six_pins[..3])
   expect standings(tab)
     == ["2 planned", "1 will crack", "ruby 1, amber 1", "not met", "17 used, met"]
   tab.click("Clear")

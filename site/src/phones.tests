@@ -1,8 +1,8 @@
 // What a phone shows without being scrolled, from the pour to the result.
-import test_tabs { BrowserTab, becomes_true, css, open_blank_tab, wait }
+import test_tabs { BrowserTab, css, wait }
 import ./helpers/panel { is_in_view }
-import ./helpers/player { store_plan }
-import ./rules/helpers { bottom_cut, pinned, six_pins }
+import ./helpers/player { hurry_to_bell, open_phone, pick_round, store_plan }
+import ./rules/helpers { bottom_cut, nobody, six_pins }
 import ./rules/rounds
 
 with test_tabs
@@ -19,20 +19,6 @@ const all_phones: List<Screen> = short_phones
     (320, 640), (360, 568), (390, 664), (390, 760), (360, 800), (390, 844), (412, 915), (430, 932),
     (640, 320), (640, 360), (740, 360), (844, 340), (844, 390), (932, 430),
   ].map(((width, height)) => Screen { width, height })
-
-// With a touch screen, the buttons and their words are larger.
-fn open_phone() -> BrowserTab {
-  tab = open_blank_tab()
-  tab.add_touch_screen()
-  tab.visit("/")
-  tab.set_frame_rate(4)
-  tab
-}
-
-fn hurry(tab: BrowserTab) {
-  tab.press("b")
-  expect becomes_true(12s, () => tab.count(css(".returns")) == 1)
-}
 
 // Each target is wholly in view, and clear of the others and of the window.
 fn check_in_view(tab: BrowserTab, screen: Screen, targets: [Text]) {
@@ -62,9 +48,9 @@ test "on a short phone, a win opens with its headline and reason in view" {
   screen = short_phones[each(0..short_phones.size)]
   tab = open_phone()
   tab.resize(screen.width, screen.height)
-  store_plan(tab, "Little Pewter: upset", pinned(six_pins).pins)
+  store_plan(tab, six_pins)
   tab.click("Hand it to the apprentice")
-  hurry(tab)
+  hurry_to_bell(tab, by_key: true)
   expect tab.texts(css("h2")) == ["Amber steals it!"]
   check_result(tab, screen, "Next round")
 }
@@ -74,7 +60,7 @@ test "on a short phone, a doomed try shows its checklist and advice, and then wh
   screen = short_phones[each(0..short_phones.size)]
   tab = open_phone()
   tab.resize(screen.width, screen.height)
-  store_plan(tab, "Little Pewter: upset", pinned(bottom_cut).pins)
+  store_plan(tab, bottom_cut)
   tab.click("Hand it to the apprentice")
   tab.press("b")
   wait(1250ms)
@@ -108,9 +94,8 @@ test "every phone has room for the longest checklists, advice and results, whoev
   // The last round has the largest figures and the longest name.
   tab = open_phone()
   tab.resize(430, 932)
-  store_plan(tab, "Great Tracery: fair", pinned(rounds.all[11].route.flat_map(cut => cut)).pins)
-  tab.click("Towns")
-  tab.click("Great Tracery: Make it fair, 0 stars")
+  store_plan(tab, rounds.all[11].route.flat_map(cut => cut), round: "Great Tracery: fair")
+  pick_round(tab, "Great Tracery", :fair)
   tab.click(match driver {
     :nobody => "Pour the lead"
     :apprentice => "Hand it to the apprentice"
@@ -125,6 +110,6 @@ test "every phone has room for the longest checklists, advice and results, whoev
   on_every_phone(tab, screen => check_driving(tab, screen, "Carry on"))
 
   tab.press("p")
-  hurry(tab)
+  hurry_to_bell(tab, by_key: true)
   on_every_phone(tab, screen => check_result(tab, screen, button))
 }

@@ -1,7 +1,7 @@
 import test_tabs { BrowserTab, css, wait }
 import ./helpers/canvas { colour_at, pin_count, shows_pin }
 import ./helpers/panel { forecast_shown }
-import ./helpers/player { click_at, open_game, planned_game }
+import ./helpers/player { click_at, open_game, pin_out }
 
 with test_tabs
 
@@ -30,7 +30,8 @@ test "keys alone pin out a plan that's forecast to win, and have the apprentice 
 test "keys lift any pin and carry it, as one move" {
   set_time_limit(120s)
   pins = [Point(0, 0), Point(30, 30), Point(-30, 40)]
-  tab = planned_game(pins)
+  tab = open_game()
+  pin_out(tab, pins)
   press_each(tab, [("k", 1), ("shift+n", 1), ("n", 2), ("right", 3), ("shift+down", 4)])
   expect forecast_shown(tab) == ["Put the pin down for a forecast."]
   expect tab.is_visible(css(".key-hint"))
@@ -45,7 +46,8 @@ test "keys lift any pin and carry it, as one move" {
 
 test "Escape, Tab or a click puts a lifted pin back" {
   set_time_limit(120s)
-  tab = planned_game([Point(0, 0)])
+  tab = open_game()
+  pin_out(tab, [Point(0, 0)])
   for way in ["escape", "tab", "click"] {
     press_each(tab, [("k", 1), ("n", 1), ("right", 3)])
     if way == "click" { click_at(tab, Point(0, 60)) } else { tab.press(way) }

@@ -1,7 +1,7 @@
 import test_tabs { BrowserTab, css, wait }
 import ./helpers/canvas { is_green, pin_count, pixel_of, seen_at, shows_pin }
 import ./helpers/panel { forecast_shown, invitation, rows, standings }
-import ./helpers/player { click_at, hurry_to_bell, open_game, pin_out, planned_game, point_to }
+import ./helpers/player { click_at, hurry_to_bell, open_game, pin_out, point_to }
 import ./rules/helpers { six_pins, twelve_pins }
 import ./rules/rounds
 
@@ -30,7 +30,8 @@ test "each click adds a pin, and the forecast follows, but earns nothing" {
 
 test "a pin stops the rehearsal at the bell, until it's run again or there's a new try" {
   set_time_limit(120s)
-  tab = planned_game(six_pins[..1])
+  tab = open_game()
+  pin_out(tab, six_pins[..1])
   wait(5s)
   expect tab.value("Time of day") == "100"
   if each(true, false) { tab.click("Run the rehearsal") } else { tab.press("r") }
@@ -40,7 +41,8 @@ test "a pin stops the rehearsal at the bell, until it's run again or there's a n
 
 test "the first pin that's missed is named, and a 41st is refused" {
   set_time_limit(300s)
-  tab = planned_game(twelve_pins)
+  tab = open_game()
+  pin_out(tab, twelve_pins)
   expect forecast_shown(tab) == ["Forecast: Too few panes", "The bell rings before pin 10."]
   pin_out(tab, List.filled(28, twelve_pins[11]))
   expect pin_count(tab) == 40 and forecast_shown(tab).size == 2
@@ -52,7 +54,8 @@ test "the first pin that's missed is named, and a 41st is refused" {
 
 test "Clear leaves uncut glass and no forecast, and Z takes it back, even after another try" {
   set_time_limit(120s)
-  tab = planned_game(six_pins)
+  tab = open_game()
+  pin_out(tab, six_pins)
   tab.click("Clear")
   wait(200ms)
   expect pin_count(tab) == 0 and forecast_shown(tab) == [invitation]
@@ -75,7 +78,8 @@ fn start_drag(tab: BrowserTab, from: Point, to: Point) {
 
 test "a dragged pin takes its line along, and Undo goes back through a Clear, a move and an add" {
   set_time_limit(120s)
-  tab = planned_game(six_pins)
+  tab = open_game()
+  pin_out(tab, six_pins)
   tab.type("Time of day", "0")
   start_drag(tab, six_pins[4], Point(-85, 0))
 
@@ -101,7 +105,8 @@ test "a dragged pin takes its line along, and Undo goes back through a Clear, a 
 
 test "a shaky tap on a pin adds another, and a second finger or an interrupted drag does nothing" {
   set_time_limit(120s)
-  tab = planned_game([Point(0, 0)])
+  tab = open_game()
+  pin_out(tab, [Point(0, 0)])
   (middle, aside) = (pixel_of(tab, Point(0, 0)), pixel_of(tab, Point(-40, 40)))
   tab.finger_down(css("canvas"), middle.x, middle.y)
   tab.finger_move(css("canvas"), middle.x + 5.0, middle.y)
@@ -121,7 +126,8 @@ test "a shaky tap on a pin adds another, and a second finger or an interrupted d
 
 test "a drag comes to nothing if its pin is undone, or the lead is poured" {
   set_time_limit(120s)
-  tab = planned_game([Point(0, 0), Point(40, 40)])
+  tab = open_game()
+  pin_out(tab, [Point(0, 0), Point(40, 40)])
   start_drag(tab, Point(40, 40), Point(-40, 40))
   is_undone = each(true, false)
   if is_undone { tab.press("z") } else { tab.press_in("Pour the lead", "enter") }
@@ -133,7 +139,8 @@ test "a drag comes to nothing if its pin is undone, or the lead is poured" {
 
 test "once the lead is poured, the plan is a guide that cuts nothing and can't be changed" {
   set_time_limit(120s)
-  tab = planned_game(six_pins)
+  tab = open_game()
+  pin_out(tab, six_pins)
   on_the_line = foresee(rounds.all[0], six_pins).play.lines[0][60]
   tab.click("Pour the lead")
   tab.press("z")
@@ -156,7 +163,8 @@ test "once the lead is poured, the plan is a guide that cuts nothing and can't b
 
 test "watching the glazier hides the plan, and leaves it as it was" {
   set_time_limit(120s)
-  tab = planned_game([Point(0, 50)])
+  tab = open_game()
+  pin_out(tab, [Point(0, 50)])
   tab.click("Watch the glazier")
   tab.press("z")
   wait(200ms)

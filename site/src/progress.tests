@@ -1,6 +1,6 @@
 import test_tabs { css, role, wait }
 import ./helpers/panel { seconds_shown }
-import ./helpers/player { hurry_to_bell, open_game, started_game, win_first_round }
+import ./helpers/player { hurry_to_bell, open_game, pick_round, started_game, win_first_round }
 
 with test_tabs
 
@@ -33,8 +33,7 @@ test "the list of towns pauses the round, and any other can be chosen from it" {
   tab.press("escape")
   expect tab.is_visible("Paused") and seconds_shown(tab) == 35
 
-  tab.click("Towns")
-  tab.click("Great Tracery: Make it fair, 0 stars")
+  pick_round(tab, "Great Tracery", :fair)
   expect not tab.is_visible(role(:dialog)) and tab.is_visible("Pour the lead")
   expect tab.texts(css(".checklist li"))
     == ["Cut the glass into 7 panes", "Put 6 to 18 people in each", "Give ruby 4 and amber 3"]

@@ -1,23 +1,16 @@
 import test_tabs { BrowserTab, css }
 import ./helpers/canvas { pin_count }
 import ./helpers/panel { forecast_shown, invitation }
-import ./helpers/player { hurry_to_bell, open_game, pin_out, planned_game }
+import ./helpers/player { hurry_to_bell, open_game, pick_round, pin_out }
 import ./rules/helpers { six_pins }
 
 with test_tabs
 
-fn go_to(tab: BrowserTab, goal: Str, stars: Str = "0 stars") {
-  tab.click("Towns")
-  tab.click("Little Pewter: {goal}, {stars}")
-}
-
-const upset = "Make the minority win"
-const fair = "Make it fair"
-
 test "each round keeps its own plan through a reload" {
   set_time_limit(120s)
-  tab = planned_game(six_pins)
-  go_to(tab, fair)
+  tab = open_game()
+  pin_out(tab, six_pins)
+  pick_round(tab, "Little Pewter", :fair)
   expect pin_count(tab) == 0 and tab.is_disabled("Undo")
   pin_out(tab, six_pins)
   expect forecast_shown(tab) == ["Forecast: That wasn't fair"]
@@ -27,7 +20,7 @@ test "each round keeps its own plan through a reload" {
   expect pin_count(tab) == 6 and forecast_shown(tab) == ["Forecast: Amber steals it!"]
   tab.click("Undo")
   expect pin_count(tab) == 5
-  go_to(tab, fair)
+  pick_round(tab, "Little Pewter", :fair)
   expect pin_count(tab) == 0 and forecast_shown(tab) == [invitation]
   tab.reload()
   expect pin_count(tab) == 5
@@ -41,8 +34,8 @@ test "a plan lasts through tries and rounds even with storage full, but leaving 
   tab.press_in("Clear", "enter")
   pin_out(tab, six_pins[..1])
   tab.press("r")
-  go_to(tab, fair)
-  go_to(tab, upset)
+  pick_round(tab, "Little Pewter", :fair)
+  pick_round(tab, "Little Pewter", :upset)
   expect pin_count(tab) == 1
   tab.press("z")
   expect pin_count(tab) == 0 and tab.is_disabled("Undo")
@@ -85,15 +78,17 @@ test "a plan that's unreadable or breaks the rules is dropped, and the others ar
         + "]}}}",
     )
     expect pin_count(tab) == kept
-    go_to(tab, fair, stars: "2 stars")
+    pick_round(tab, "Little Pewter", :fair, stars: "2 stars")
     expect pin_count(tab) == 1
   }
 }
 
 test "two tabs share a plan, but one can't change it under the other's apprentice" {
   set_time_limit(240s)
-  first = planned_game(six_pins[..5])
-  second = planned_game(six_pins[5..])
+  first = open_game()
+  pin_out(first, six_pins[..5])
+  second = open_game()
+  pin_out(second, six_pins[5..])
   expect pin_count(first) == 6 and pin_count(second) == 6
   first.click("Hand it to the apprentice")
   second.click("Clear")

@@ -4,7 +4,7 @@ import ./helpers/canvas {
 }
 import ./helpers/panel { rows, seconds_shown, standings }
 import ./helpers/player {
-  click_at, cut, hurry_to_bell, open_game, planned_game, point_to, started_game,
+  click_at, cut, hurry_to_bell, open_game, pick_round, pin_out, point_to, started_game,
 }
 import ./rules/glazier { Glazier }
 import ./rules/helpers { band_loop, fountain_cut, halved }
@@ -119,7 +119,8 @@ test "only the pane that will be too full at the bell has a warning under its la
 
   // These halve the window, and then cut off an empty corner so that no pane is left to cut.
   pins = [Point(0, 0), Point(0, 100), Point(-40, 92), Point(-50, 50), Point(-95, 31)]
-  tab = planned_game(pins)
+  tab = open_game()
+  pin_out(tab, pins)
   tab.press("a")
   wait(10s)
 
@@ -211,8 +212,7 @@ fn has_chalk_in_column(tab: BrowserTab, x: F64) -> Bool {
 test "a tight loop round the band glows and wins, and its label hides none of the eight" {
   set_time_limit(240s)
   tab = open_game()
-  tab.click("Towns")
-  tab.click("Little Pewter: Make it fair, 0 stars")
+  pick_round(tab, "Little Pewter", :fair)
   tab.click("Pour the lead")
 
   // The loop's corners are too close together for five frames a second.

@@ -1,5 +1,7 @@
 // What the page tests use to act as a player.
-import test_tabs { BrowserTab, becomes_true, css, open_tab, wait }
+import test_tabs { BrowserTab, becomes_true, css, open_blank_tab, open_tab, wait }
+import ../rules/commission { Goal }
+import ../rules/helpers { pinned }
 import ../rules/point { Point }
 import ./canvas { pixel_of }
 
@@ -12,10 +14,26 @@ pub fn open_game() -> BrowserTab {
   tab
 }
 
+// With a touch screen, the buttons and their words are larger.
+pub fn open_phone() -> BrowserTab {
+  tab = open_blank_tab()
+  tab.add_touch_screen()
+  tab.visit("/")
+  tab.set_frame_rate(4)
+  tab
+}
+
 pub fn started_game() -> BrowserTab {
   tab = open_game()
   tab.click("Pour the lead")
   tab
+}
+
+// Picks a round from "Towns", where it has to be showing this many stars.
+pub fn pick_round(tab: BrowserTab, town: Str, goal: Goal, stars: Str = "0 stars") {
+  title = if goal == :upset { "Make the minority win" } else { "Make it fair" }
+  tab.click("Towns")
+  tab.click("{town}: {title}, {stars}")
 }
 
 pub fn point_to(tab: BrowserTab, point: Point) {
@@ -29,8 +47,9 @@ pub fn click_at(tab: BrowserTab, point: Point) {
   tab.pointer_up()
 }
 
-pub fn hurry_to_bell(tab: BrowserTab) {
-  tab.click("Hurry")
+// A click may scroll the panel to its button, so a test of what's in view hurries by the key.
+pub fn hurry_to_bell(tab: BrowserTab, by_key: Bool = false) {
+  if by_key { tab.press("b") } else { tab.click("Hurry") }
   expect becomes_true(12s, () => tab.count(css(".returns")) == 1)
 }
 
@@ -53,20 +72,16 @@ pub fn win_first_round(tab: BrowserTab) {
   hurry_to_bell(tab)
 }
 
+// Makes a plan as a player would, so each pin can be undone, and the rehearsal stops at the bell.
+// A click is only good to a pixel, which is enough to move a label.
 pub fn pin_out(tab: BrowserTab, points: [Point]) {
   for point in points { click_at(tab, point) }
   wait(200ms)
 }
 
-pub fn planned_game(points: [Point]) -> BrowserTab {
-  tab = open_game()
-  pin_out(tab, points)
-  tab
-}
-
-// A click is only good to a pixel, which is enough to move a label, and these pins are exact.
-pub fn store_plan(tab: BrowserTab, round: Str, pins: [Point]) {
-  saved = pins.map(pin => "[{pin.x},{pin.y}]").join(",")
+// Makes a plan as if it had been saved, so its pins are exact, and there are no changes to undo.
+pub fn store_plan(tab: BrowserTab, points: [Point], round: Str = "Little Pewter: upset") {
+  saved = pinned(points).pins.map(pin => "[{pin.x},{pin.y}]").join(",")
   tab.store(:local, "plans", `{"plans":{"` + round + `":{"pins":[` + saved + "]}}}")
   wait(200ms)
 }

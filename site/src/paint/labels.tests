@@ -1,7 +1,6 @@
 import test_tabs { BrowserTab, wait }
 import ../helpers/canvas { colour_at, forecast_hearts, seen_at, shows_pin }
-import ../helpers/player { open_game, pin_out, planned_game, store_plan }
-import ../rules/helpers { pinned }
+import ../helpers/player { open_game, pick_round, pin_out, store_plan }
 import ../rules/rounds
 
 test "a label fades while anyone is under either of its pills, and not otherwise" {
@@ -22,7 +21,8 @@ test "the band shows through a warning as it passes, in a forecast and in a try"
 
   // These cut off two empty corners, so that the rest is too full and isn't waiting to be divided.
   pins = [Point(10, -100), Point(35, -70), Point(64, -77), Point(70, -45), Point(98, -20)]
-  tab = planned_game(pins)
+  tab = open_game()
+  pin_out(tab, pins)
   heart = forecast_hearts(pins)[0]
 
   // This is on the warning's pill, below its words.
@@ -53,12 +53,11 @@ test "on a phone, a label that has faded over amber has solid words, and people 
     with test_tabs {
   set_time_limit(120s)
   round = rounds.all[11]
-  pins = pinned(round.route.flat_map(cut => cut)).pins
+  pins = round.route.flat_map(cut => cut)
   tab = open_game()
   tab.resize(390, 800, pixel_ratio: 2.0)
-  store_plan(tab, "Great Tracery: fair", pins)
-  tab.click("Towns")
-  tab.click("Great Tracery: Make it fair, 0 stars")
+  store_plan(tab, pins, round: "Great Tracery: fair")
+  pick_round(tab, "Great Tracery", :fair)
   hearts = forecast_hearts(pins, round_number: 11)
   tab.type("Time of day", "100")
   wait(600ms)
