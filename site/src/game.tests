@@ -1,8 +1,9 @@
 import test_tabs { BrowserTab, css, wait }
 import ./helpers/canvas { pin_count, seen_at }
-import ./helpers/panel { forecast_shown, rows, standings }
+import ./helpers/panel { forecast_shown, has_the_bead, rows, standings }
 import ./helpers/player {
-  click_at, hurry_to_bell, open_game, pick_round, pin_out, point_to, store_plan, win_first_round,
+  click_at, hurry_to_bell, open_game, pick_round, pin_out, point_to, started_game, store_plan,
+  win_first_round,
 }
 import ./rules/forecast { foresee }
 import ./rules/helpers { bottom_cut, six_pins, twelve_pins }
@@ -12,7 +13,6 @@ import ./wording { outcome, pane_name }
 with test_tabs
 
 const hand_over = "Hand it to the apprentice"
-const has_the_bead = "The apprentice has the bead. Steer to take over."
 const drive_it = "Drive it yourself for the other stars."
 
 fn has_saved(tab: BrowserTab, count: Int) -> Bool {
@@ -191,4 +191,17 @@ test "the largest town takes forty pins, a drag, and an apprentice who makes eve
   for pane, votes in model.tallies() {
     expect shown[pane].starts_with("{pane_name(pane)} {votes.ruby} {votes.amber} ")
   }
+}
+
+test "starting again forgets the aim, so the bead stays on the frame" {
+  set_time_limit(120s)
+  tab = started_game()
+  click_at(tab, Point(0, 50))
+  wait(1s)
+  tab.press("r")
+  tab.click("Pour the lead")
+  wait(8s)
+  expect standings(tab)[0] == "1 so far"
+  hurry_to_bell(tab)
+  expect tab.texts(css("h2")) == ["Too few panes"] and rows(tab) == ["A 16 11 Ruby, too many"]
 }

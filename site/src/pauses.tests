@@ -87,6 +87,21 @@ test "a key that's let go in another window isn't held on coming back" {
   expect seen_at(tab, Point(0, 20)) == :grey
 }
 
+test "a key that goes down during a pause doesn't steer" {
+  set_time_limit(120s)
+  tab = started_game()
+  tab.press("up")
+  wait(1s)
+  tab.press("p")
+  tab.key_down("left")
+  tab.press("p")
+  wait(6s)
+  expect seen_at(tab, Point(0, 20)) == :grey
+  hurry_to_bell(tab)
+  expect tab.texts(css("h2")) == ["Too few panes"]
+  expect rows(tab) == ["A 6 5 Ruby", "B 10 6 Ruby, too many"]
+}
+
 type Grip = click | mouse | finger | key
 
 const first_aim = Point(-60, -20)

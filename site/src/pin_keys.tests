@@ -58,3 +58,21 @@ test "Escape, Tab or a click puts a lifted pin back" {
 
   expect pin_count(tab) == 2
 }
+
+test "the cursor stops at the frame, and a pin there covers the bead until the lead is poured" {
+  set_time_limit(120s)
+  top = Point(0, -100)
+  tab = open_game()
+  press_each(tab, [("k", 1), ("up", 25), ("enter", 1), ("down", 4), ("enter", 1)])
+  wait(200ms)
+  expect tab.stored(:local, "plans")
+    == `{"plans":{"Little Pewter: upset":{"pins":[[0,-100],[0,-80]]}}}`
+  expect shows_pin(tab, top) and shows_pin(tab, Point(0, -80)) and colour_at(tab, top).r < 200
+
+  // Only the bead is pure white.
+  tab.click("Pour the lead")
+  tab.press("p")
+  wait(200ms)
+  colour = colour_at(tab, top)
+  expect (colour.r, colour.g, colour.b) == (255, 255, 255) and not shows_pin(tab, top)
+}

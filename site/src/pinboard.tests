@@ -103,6 +103,19 @@ test "a dragged pin takes its line along, and Undo goes back through a Clear, a 
   }
 }
 
+test "a drag from bare glass adds a pin where it ends" {
+  set_time_limit(120s)
+  tab = open_game()
+  start_drag(tab, Point(-40, 40), Point(0, 0))
+  expect forecast_shown(tab) == ["Put the pin down for a forecast."]
+  tab.pointer_up()
+  wait(200ms)
+  expect pin_count(tab) == 1 and shows_pin(tab, Point(0, 0))
+  expect forecast_shown(tab) == ["Forecast: Too few panes"]
+  tab.press("z")
+  expect pin_count(tab) == 0
+}
+
 test "a shaky tap on a pin adds another, and a second finger or an interrupted drag does nothing" {
   set_time_limit(120s)
   tab = open_game()

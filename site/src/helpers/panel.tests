@@ -2,6 +2,7 @@
 import test_tabs { BrowserTab, css, role }
 
 pub const invitation = "Click or tap the window to place a pin. Or press K."
+pub const has_the_bead = "The apprentice has the bead. Steer to take over."
 
 pub fn forecast_shown(tab: BrowserTab) -> List<Text> { tab.texts(css(".forecast p")) }
 
