@@ -1,7 +1,6 @@
 // What the panel offers while the bead is running.
 import icons { Icon }
 import ./game
-import ./pinboard
 import ./wording
 
 pub view Driving() {
@@ -27,14 +26,6 @@ pub view Driving() {
       </button>
       <button on.click={game.restart()}><Icon name={icons.rotate_ccw}/>"Start again"</button>
     </div>
-    <p class="advice" role="status">
-      if game.is_watching {
-        "The master glazier has the bead. Hurry skips ahead to the result."
-      } else if game.is_apprentice_driving {
-        {wording.advice_with_apprentice(game.current, pinboard.foreseen_verdict)}
-      } else {
-        {wording.advice(game.current)}
-      }
-    </p>
+    <p class="advice" role="status">{wording.advice(game.current, game.driver)}</p>
   </div>
 }

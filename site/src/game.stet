@@ -3,7 +3,8 @@ import ./camera
 import ./pinboard
 import ./progress
 import ./rehearsal
-import ./rules/bead { Steering, ticks_per_second }
+import ./rules/advice { Driver }
+import ./rules/bead { ticks_per_second }
 import ./rules/cues { cues_since }
 import ./rules/forecast { apprentice }
 import ./rules/glazier { Glazier }
@@ -50,10 +51,16 @@ pub live deserved = stars.award(@current, @round.route)
 pub live earned = if @pourer == :apprentice { @deserved.for_apprentice() } else { @deserved }
 pub live has_next_round = @round_number + 1 < rounds.all.size
 pub live is_watching = @pourer == :glazier
-pub live is_apprentice_driving = @pourer == :apprentice and @demonstrator is not none
 live can_steer = @phase == :driving and not @is_watching
 pub live aim = @controls.aim
 pub live seconds_left = @current.seconds_left()
+
+// Who has the bead now.
+pub live driver: Driver = match @pourer {
+  :glazier => :glazier
+  :apprentice if @demonstrator is not none => :apprentice(pinboard.foreseen_verdict)
+  else => :player
+}
 
 pub fn open_round(number: Int) {
   is_new = number != @round_number
@@ -151,8 +158,8 @@ fn run_ticks(seconds: F64) {
   @spare_ticks += seconds * F64(ticks_per_second)
   ticks = @spare_ticks.floor().to_int_clamped()
   @spare_ticks -= F64(ticks)
-  if edit @demonstrator is some(driver) {
-    driver.drive(edit @current, ticks)
+  if edit @demonstrator is some(demonstrator) {
+    demonstrator.drive(edit @current, ticks)
   } else {
     for _ in 0..ticks { @current.advance(@controls.steer(@current.bead)) }
   }

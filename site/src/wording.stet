@@ -1,5 +1,6 @@
 // The game's sentences.
-import ./rules/commission { Commission, Flaw, Goal, Verdict }
+import ./rules/advice { Advice, Driver, advise }
+import ./rules/commission { Commission, Flaw, Goal }
 import ./rules/play { Play }
 import ./rules/tally { Tally, count_seats }
 
@@ -35,76 +36,57 @@ pub fn wanted_result(order: Commission) -> Text {
   }
 }
 
-const advice_to_wait =
-  "That's every pane. Leave the bead on the frame, and wait or hurry to the bell."
-
-const advice_to_watch = "The apprentice has the bead. Steer to take over."
-
-fn advice_of_crack(pane: Int) -> Text {
-  "As things stand, pane {pane_name(pane)} will crack. Start again?"
+table words_for(said: Advice) -> Text {
+  :leave_the_frame      => "Press on the frame to call the bead round. Press on the glass to lead it across."
+  :close_a_pane         => "Lead the bead on to the frame to close a pane."
+  :close_no_more        => "That's every pane, so don't close another."
+  :wait_for_the_bell    => "That's every pane. Leave the bead on the frame, and wait or hurry to the bell."
+  :too_many_panes       => "As things stand, that's too many panes. Start again?"
+  :will_crack(pane)     => "As things stand, pane {pane_name(pane)} will crack. Start again?"
+  :watch_the_apprentice => "The apprentice has the bead. Steer to take over."
+  :watch_the_glazier    => "The master glazier has the bead. Hurry skips ahead to the result."
 }
 
 // What to do next, while the bead is running.
-pub fn advice(current: Play) -> Text {
+pub fn advice(current: Play, driver: Driver) -> Text {
   claim never panics
 
-  // Nobody is told to wait while the bead is laying lead, the number of panes is wrong, or a pane
-  // would crack.
+  // Only the player is told to wait, and not while the bead is laying lead, the number of panes is
+  // wrong, or a pane would crack.
   spec flaws = current.flaws()
   spec to_cut = current.commission.panes - current.glass.panes.count
-  claim (result == advice_to_wait)
-    == (current.bead.is_on_frame() and to_cut == 0 and flaws.all(it => it is none))
+  claim (result == "That's every pane. Leave the bead on the frame, and wait or hurry to the bell.")
+    == (driver is :player
+      and current.bead.is_on_frame()
+      and to_cut == 0
+      and flaws.all(it => it is none))
 
-  // The first pane that dividing can't mend is named, wherever the bead is, and no other.
+  // Neither the glazier's route nor a plan that's forecast to win is ever given up.
+  spec may_lose = driver is not :glazier | :apprentice(some(:won))
+  claim if driver is :glazier { result.starts_with("The master glazier has the bead.") }
+  claim if driver is :apprentice(some(:won)) {
+    result == "The apprentice has the bead. Steer to take over."
+  }
+
+  claim result.ends_with("Start again?")
+    == (may_lose and (to_cut < 0 or (any it in flaws { is_past_dividing(it, to_cut) })))
+
+  // In any other try, the first pane that dividing can't mend is named, wherever the bead is, and
+  // no other.
   claim result.starts_with("As things stand, pane")
-    == (any it in flaws { is_past_dividing(it, to_cut) })
+    == (may_lose and (any it in flaws { is_past_dividing(it, to_cut) }))
   claim every pane, it in flaws {
-    if is_past_dividing(it, to_cut)
+    if may_lose
+        and is_past_dividing(it, to_cut)
         and (every earlier in 0..pane { not is_past_dividing(flaws[earlier], to_cut) }) {
-      result == advice_of_crack(pane)
+      result == "As things stand, pane {pane_name(pane)} will crack. Start again?"
     }
   }
 
   // More lead can turn a pane to solder, so nobody is told that a try is lost for certain.
   claim if result.ends_with("Start again?") { result.starts_with("As things stand, ") }
 
-  (made, wanted) = (current.glass.panes.count, current.commission.panes)
-  if made > wanted {
-    return "As things stand, that's too many panes. Start again?"
-  }
-
-  // A pane with too many people can still be divided, as long as there are panes to cut.
-  failing = current.warnings().find_where(flaw => {
-    if made == wanted { flaw is not none } else { flaw is some(:too_few) }
-  })
-
-  if failing is some(pane) { return advice_of_crack(pane) }
-  if made == wanted and current.bead.is_on_frame() { return advice_to_wait }
-  if made == wanted { return "That's every pane, so don't close another." }
-
-  if current.bead.is_on_frame() {
-    "Press on the frame to call the bead round. Press on the glass to lead it across."
-  } else {
-    "Lead the bead on to the frame to close a pane."
-  }
-}
-
-// While the apprentice drives, the only advice worth giving is that the plan is going wrong.
-// `foreseen` is the plan's forecast.
-pub fn advice_with_apprentice(current: Play, foreseen: Verdict?) -> Text {
-  // The apprentice never suggests giving up a plan that's forecast to win.
-  claim if foreseen is some(:won) { result == advice_to_watch }
-
-  // On any other plan, a pane that will crack is still named.
-  claim if foreseen is not some(:won)
-      and advice(current) returns plain
-      and plain.starts_with("As things stand, pane") {
-    result == plain
-  }
-
-  if foreseen is some(:won) { return advice_to_watch }
-  usual = advice(current)
-  if usual.ends_with("Start again?") { usual } else { advice_to_watch }
+  words_for(advise(current, driver))
 }
 
 // With too many panes, the advice is about those, whatever cracks.

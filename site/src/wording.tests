@@ -26,8 +26,8 @@ test "a cross makes a pane too many, and an empty corner cracks" {
   down: List<Point> = [Point(0, -100), Point(0, 0), Point(0, 100)]
   crossed = driven(all[0], [down, [Point(-100, 0), Point(0, 0), Point(100, 0)]])
   expect outcome(crossed) == ("Too many panes", "The town asked for 3 panes, and got 4.")
-  expect advice(crossed) == "As things stand, that's too many panes. Start again?"
-  expect advice_with_apprentice(crossed, crossed.verdict()) == advice(crossed)
+  expect advice(crossed, :player) == "As things stand, that's too many panes. Start again?"
+  expect advice(crossed, :apprentice(crossed.verdict())) == advice(crossed, :player)
 
   cornered = driven(all[0], [down, [Point(-95, -31), Point(-55, -55), Point(-31, -95)]])
   expect outcome(cornered)
@@ -45,34 +45,37 @@ fn crossed_from(side: Point) -> Play {
 }
 
 test "a bead that has closed the last pane in mid-glass isn't said to be on the frame" {
-  expect advice(crossed_from(Point(100, 0))) == "That's every pane, so don't close another."
+  expect advice(crossed_from(Point(100, 0)), :player)
+    == "That's every pane, so don't close another."
 }
 
 test "a crack is named while the bead is still on the glass" {
-  expect advice(crossed_from(Point(-100, 0))) == "As things stand, pane A will crack. Start again?"
+  expect advice(crossed_from(Point(-100, 0)), :player)
+    == "As things stand, pane A will crack. Start again?"
 }
 
 test "with every pane cut, the advice names the first that will crack" {
   current = driven(all[0], [bottom_cut, fountain_cut])
   expect counts(current) == ["11/5", "2/6", "3/0"]
-  expect advice(current) == "As things stand, pane A will crack. Start again?"
+  expect advice(current, :player) == "As things stand, pane A will crack. Start again?"
 }
 
 test "with panes still to cut, the advice names the first that has too few people" {
   current = driven(all[0], [bottom_cut])
   expect counts(current) == ["13/11", "3/0"]
-  expect advice(current) == "As things stand, pane B will crack. Start again?"
+  expect advice(current, :player) == "As things stand, pane B will crack. Start again?"
 }
 
 test "a pane with too many people isn't given up while it can still be divided" {
   current = driven(all[0], [fountain_cut])
   expect counts(current) == ["14/5", "2/6"] and current.warnings() is [some(:too_many), none]
-  expect advice(current).starts_with("Press on the frame")
+  expect advice(current, :player).starts_with("Press on the frame")
 }
 
 test "nobody is told to wait while the apprentice has the bead" {
   finished = driven(all[0], all[0].route)
-  expect advice(finished) == advice_to_wait
-  expect advice_with_apprentice(finished, finished.verdict())
+  expect advice(finished, :player)
+    == "That's every pane. Leave the bead on the frame, and wait or hurry to the bell."
+  expect advice(finished, :apprentice(finished.verdict()))
     == "The apprentice has the bead. Steer to take over."
 }
