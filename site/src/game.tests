@@ -186,7 +186,7 @@ test "the largest town takes forty pins, a drag, and an apprentice who makes eve
   tab.press("a")
   tab.press("b")
   wait(10s)
-  expect tab.texts(css("h2")) == ["Too many panes"] and tab.is_visible(outcome(model).1)
+  expect tab.texts(css("h2")) == ["Too many panes"] and tab.is_visible(outcome(model).reason)
   shown = rows(tab)
   for pane, votes in model.tallies() {
     expect shown[pane].starts_with("{pane_name(pane)} {votes.ruby} {votes.amber} ")

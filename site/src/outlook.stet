@@ -11,7 +11,7 @@ pub view Outlook() {
     <div class="forecast" role="status">
       if pinboard.outlook is some(forecast) {
         <p class="headline" class.won={forecast.play.verdict() is some(:won)}>
-          "Forecast: {wording.outcome(forecast.play).0}"
+          "Forecast: {wording.outcome(forecast.play).headline}"
         </p>
         if forecast.missed is some(pin) { <p>"The bell rings before pin {pin + 1}."</p> }
       } else if pinboard.is_carrying {

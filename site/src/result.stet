@@ -16,9 +16,9 @@ pub view Result() {
   <div class="brief">
     <hgroup>
       <RoundName/>
-      <h2>{@outcome.0}</h2>
+      <h2>{@outcome.headline}</h2>
     </hgroup>
-    <p id="reason">{@outcome.1}</p>
+    <p id="reason">{@outcome.reason}</p>
     if game.earned.is_won and not game.is_watching { <Awards/> }
   </div>
   <NextSteps/>

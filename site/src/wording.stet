@@ -98,25 +98,31 @@ spec fn is_past_dividing(flaw: Flaw?, to_cut: Int) -> Bool {
   }
 }
 
-// A headline for the result at the bell, and the reason for it.
-pub fn outcome(current: Play) -> (Text, Text) {
+pub data Outcome { headline: Text, reason: Text }
+
+// The result at the bell.
+pub fn outcome(current: Play) -> Outcome {
   claim never panics
 
   spec verdict = current.commission.judge(current.tallies())
-  claim (result.0 == "Too few panes") == (current.glass.panes.count < current.commission.panes)
-  claim (result.0 == "Too many panes") == (current.glass.panes.count > current.commission.panes)
-  claim (result.0 == "The glass cracked") == (verdict == :cracked)
-  claim (result.0 is "No upset this year" | "That wasn't fair") == (verdict == :wrong_result)
-  claim (result.0 is "Amber steals it!" | "Fair and square!") == (verdict == :won)
-  claim if result.0 is "Amber steals it!" | "No upset this year" {
+  claim (result.headline == "Too few panes")
+    == (current.glass.panes.count < current.commission.panes)
+  claim (result.headline == "Too many panes")
+    == (current.glass.panes.count > current.commission.panes)
+  claim (result.headline == "The glass cracked") == (verdict == :cracked)
+  claim (result.headline is "No upset this year" | "That wasn't fair") == (verdict == :wrong_result)
+  claim (result.headline is "Amber steals it!" | "Fair and square!") == (verdict == :won)
+  claim if result.headline is "Amber steals it!" | "No upset this year" {
     current.commission.goal == :upset
   }
 
-  claim if result.0 is "Fair and square!" | "That wasn't fair" { current.commission.goal == :fair }
+  claim if result.headline is "Fair and square!" | "That wasn't fair" {
+    current.commission.goal == :fair
+  }
 
   (order, tallies) = (current.commission, current.tallies())
   panes_went = "The panes went {score(count_seats(tallies))}."
-  match (order.judge(tallies), order.goal) {
+  (headline, reason): (Text, Text) = match (order.judge(tallies), order.goal) {
     (:won, :upset) => (
       "Amber steals it!",
       "{panes_went} Only {order.voters.amber} of {order.voters.total()} voted amber.",
@@ -134,4 +140,6 @@ pub fn outcome(current: Play) -> (Text, Text) {
       "Each pane had to hold {order.fewest()} to {order.most()} people, and {current.crack_count()} didn't.",
     )
   }
+
+  Outcome { headline, reason }
 }

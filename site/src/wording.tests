@@ -12,26 +12,37 @@ expect crack_standing(1, 2) == "1 will crack, 2 to divide"
 
 test "each result is explained with its own figures" {
   (upset, fair) = (all[0], all[1])
-  expect outcome(driven(upset, upset.route))
-    == ("Amber steals it!", "The panes went ruby 1, amber 2. Only 11 of 27 voted amber.")
-  expect outcome(driven(upset, fair.route))
-    == ("No upset this year", "The panes went ruby 2, amber 1. Amber needed more than ruby.")
-  expect outcome(driven(fair, fair.route)).0 == "Fair and square!"
-  expect outcome(driven(fair, [band_loop, fountain_cut])).0 == "Fair and square!"
-  expect outcome(driven(fair, upset.route))
-    == ("That wasn't fair", "The panes went ruby 1, amber 2. Fair would be ruby 2, amber 1.")
+  expect outcome(driven(upset, upset.route)) == Outcome {
+    headline: "Amber steals it!",
+    reason: "The panes went ruby 1, amber 2. Only 11 of 27 voted amber.",
+  }
+
+  expect outcome(driven(upset, fair.route)) == Outcome {
+    headline: "No upset this year",
+    reason: "The panes went ruby 2, amber 1. Amber needed more than ruby.",
+  }
+
+  expect outcome(driven(fair, fair.route)).headline == "Fair and square!"
+  expect outcome(driven(fair, [band_loop, fountain_cut])).headline == "Fair and square!"
+  expect outcome(driven(fair, upset.route)) == Outcome {
+    headline: "That wasn't fair",
+    reason: "The panes went ruby 1, amber 2. Fair would be ruby 2, amber 1.",
+  }
 }
 
 test "a cross makes a pane too many, and an empty corner cracks" {
   down: List<Point> = [Point(0, -100), Point(0, 0), Point(0, 100)]
   crossed = driven(all[0], [down, [Point(-100, 0), Point(0, 0), Point(100, 0)]])
-  expect outcome(crossed) == ("Too many panes", "The town asked for 3 panes, and got 4.")
+  expect outcome(crossed)
+    == Outcome { headline: "Too many panes", reason: "The town asked for 3 panes, and got 4." }
   expect advice(crossed, :player) == "As things stand, that's too many panes. Start again?"
   expect advice(crossed, :apprentice(crossed.verdict())) == advice(crossed, :player)
 
   cornered = driven(all[0], [down, [Point(-95, -31), Point(-55, -55), Point(-31, -95)]])
-  expect outcome(cornered)
-    == ("The glass cracked", "Each pane had to hold 5 to 13 people, and 2 didn't.")
+  expect outcome(cornered) == Outcome {
+    headline: "The glass cracked",
+    reason: "Each pane had to hold 5 to 13 people, and 2 didn't.",
+  }
 }
 
 // Halves the window, and then crosses that line from the left or the right, without landing.

@@ -8,45 +8,46 @@ fn first_round(points: [Point]) -> Forecast { foresee(all[0], pinned(points).pin
 
 test "three pins make too few panes, five run on to the frame, and six win" {
   three = first_round(six_pins[..3]).play
-  expect counts(three) == ["14/5", "2/6"] and outcome(three).0 == "Too few panes"
+  expect counts(three) == ["14/5", "2/6"] and outcome(three).headline == "Too few panes"
   expect three.warnings() is [some(:too_many), none]
 
   five = first_round(six_pins[..5]).play
-  expect counts(five) == ["8/0", "2/6", "6/5"] and outcome(five).0 == "No upset this year"
+  expect counts(five) == ["8/0", "2/6", "6/5"] and outcome(five).headline == "No upset this year"
 
   six = first_round(six_pins)
-  expect counts(six.play) == ["11/0", "2/6", "3/5"] and outcome(six.play).0 == "Amber steals it!"
+  expect counts(six.play) == ["11/0", "2/6", "3/5"]
+    and outcome(six.play).headline == "Amber steals it!"
   expect feet_used(six.play) == 35 and six.missed is none
   expect count_votes(six.play.glass.panes, all[0].town.crowd_at(0.0)).map(it => (it.ruby, it.amber))
     == [(8, 0), (2, 6), (6, 5)]
-  expect outcome(foresee(all[1], pinned(six_pins).pins).play).0 == "That wasn't fair"
+  expect outcome(foresee(all[1], pinned(six_pins).pins).play).headline == "That wasn't fair"
 }
 
 test "moving the fifth pin out to the left cracks the glass" {
   var plan = pinned(six_pins)
   plan.move(4, Point(-85, 0))
   play = foresee(all[0], plan.pins).play
-  expect counts(play) == ["14/5", "2/6", "0/0"] and outcome(play).0 == "The glass cracked"
+  expect counts(play) == ["14/5", "2/6", "0/0"] and outcome(play).headline == "The glass cracked"
 }
 
 test "a strip that's hidden between two lines is solder, and one that can be seen is a pane" {
   hidden = first_round(strip_pins).play
-  expect counts(hidden) == ["11/0", "2/6", "3/5"] and outcome(hidden).0 == "Amber steals it!"
+  expect counts(hidden) == ["11/0", "2/6", "3/5"] and outcome(hidden).headline == "Amber steals it!"
 
   seen = first_round(strip_pins[..6] + [Point(-30, 96), Point(-30, 0), Point(-30, -96)]).play
-  expect outcome(seen).0 == "Too many panes" and counts(seen)[2] == "0/0"
+  expect outcome(seen).headline == "Too many panes" and counts(seen)[2] == "0/0"
   expect seen.warnings() is [none, none, some(:too_few), none]
 }
 
 test "a hidden strip doesn't make up the number of panes" {
   play = first_round(hairpin).play
   expect counts(play) == ["6/5", "10/6"] and play.crack_count() == 1
-  expect outcome(play).0 == "Too few panes"
+  expect outcome(play).headline == "Too few panes"
 }
 
 test "the bell cuts a long plan short" {
   long = first_round(twelve_pins)
-  expect long.missed == some(9) and outcome(long.play).0 == "Too few panes"
+  expect long.missed == some(9) and outcome(long.play).headline == "Too few panes"
   expect counts(long.play) == ["16/11"] and feet_used(long.play) == 126
 }
 
