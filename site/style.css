@@ -93,9 +93,9 @@ h2, h3 { font-family: var(--font-heading); letter-spacing: 0; }
 .planning .brief { margin-bottom: 0.4rem; }
 .planning .actions { display: contents; }
 
-.outlook { display: flex; flex-wrap: wrap; align-items: center; gap: 0 0.5rem; }
-.outlook .buttons { gap: 0.3rem; }
-.outlook .buttons button { min-height: 2rem; padding-inline: 0.6rem; }
+.plan-summary { display: flex; flex-wrap: wrap; align-items: center; gap: 0 0.5rem; }
+.plan-summary .buttons { gap: 0.3rem; }
+.plan-summary .buttons button { min-height: 2rem; padding-inline: 0.6rem; }
 .aims { flex-basis: 100%; }
 .forecast { flex: 1 1 8rem; color: var(--dusk); line-height: 1.2; }
 .forecast p { margin: 0; }
@@ -107,7 +107,7 @@ h2, h3 { font-family: var(--font-heading); letter-spacing: 0; }
 .rehearsal p { grid-column: 1 / -1; color: var(--dusk); }
 .rehearsal strong { color: var(--chalk); }
 .rehearsal input { width: 100%; }
-:is(.rehearsal, .outlook) :is(button, input) { scroll-margin-bottom: 4rem; }
+:is(.rehearsal, .plan-summary) :is(button, input) { scroll-margin-bottom: 4rem; }
 
 .countdown { color: var(--dusk); }
 .countdown strong { font: 700 3.2rem/1 var(--font-heading); font-variant-numeric: lining-nums tabular-nums; color: var(--chalk); }

@@ -26,7 +26,7 @@ pub view Brief() {
       <span class="ruby" style.flex-grow={@voters.ruby}>"◆ {@voters.ruby} vote ruby"</span>
       <span class="amber" style.flex-grow={@voters.amber}>"● {@voters.amber} vote amber"</span>
     </p>
-    match pinboard.outlook {
+    match pinboard.shown_forecast {
       some(forecast) => <Checklist shown={forecast.play}/>
       none => <Checklist shown={game.current}/>
     }
@@ -67,6 +67,6 @@ view Condition(is_met: Bool, standing: Str, children: view()) {
   <li class.met={is_met}>
     <Icon name={if is_met { icons.circle_check } else { icons.circle_dashed }}/>
     <span>children()</span>
-    if game.phase != :planning or pinboard.outlook is not none { <small>{standing}</small> }
+    if game.phase != :planning or pinboard.shown_forecast is not none { <small>{standing}</small> }
   </li>
 }

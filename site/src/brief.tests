@@ -28,7 +28,7 @@ fn model_of(round: Round, driver: Glazier, pins: [Point], seconds: Int) -> Model
   }
 
   Model {
-    will_hold: play.forecast().map(tally => tally.total()),
+    will_hold: play.tallies_at_bell().map(tally => tally.total()),
     hearts: hearts_of(at_last_cut, pins),
     crowd: play.crowd(),
   }

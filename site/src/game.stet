@@ -58,7 +58,7 @@ pub live seconds_left = @current.seconds_left()
 // Who has the bead now.
 pub live driver: Driver = match @pourer {
   :glazier => :glazier
-  :apprentice if @demonstrator is not none => :apprentice(pinboard.foreseen_verdict)
+  :apprentice if @demonstrator is not none => :apprentice(pinboard.forecast_verdict)
   else => :player
 }
 
@@ -74,14 +74,14 @@ pub fn open_round(number: Int) {
   if is_new { pinboard.load() }
   rehearsal.rewind()
   camera.cut_to_window()
-  let_go()
+  reset_controls()
 }
 
 pub fn restart() { open_round(@round_number) }
 
 pub fn drive() {
   sound.warm_up()
-  pinboard.let_go()
+  pinboard.put_back()
   pinboard.hide_cursor()
   if @phase is :planning | :paused { @phase = :driving }
 }
@@ -105,7 +105,7 @@ pub fn toggle_chalk() { @shows_chalk = not @shows_chalk }
 // This leaves the controls as they are, and they go on hearing what's moved or let go.
 pub fn pause() {
   if @phase == :driving { @phase = :paused }
-  pinboard.let_go()
+  pinboard.put_back()
   @is_hurrying = false
 }
 
@@ -117,8 +117,9 @@ pub fn toggle_hurry() {
   if @phase == :driving { @is_hurrying = not @is_hurrying }
 }
 
-fn let_go() {
-  pinboard.let_go()
+// Nothing that was held or aimed at carries over, as it would through a pause.
+fn reset_controls() {
+  pinboard.put_back()
   @controls = Helm()
   @is_hurrying = false
 }
@@ -172,7 +173,7 @@ fn ring() {
   @phase = :rung
   if not @is_watching { progress.record(@round, @earned.count()) }
   camera.begin_finale()
-  let_go()
+  reset_controls()
 }
 
 // Nobody should lose a round while they're looking at another window. What they let go there is
@@ -181,6 +182,6 @@ task pause_when_away {
   loop {
     await Window.wait_for(["blur", "visibilitychange"])
     pause()
-    @controls.let_go()
+    @controls.release_all()
   }
 }

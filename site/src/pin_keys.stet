@@ -32,7 +32,7 @@ fn key_down(event: KeyEvent) {
     "ArrowDown" => pinboard.move_cursor(Point(0, step))
     "Enter" | " " => if not event.repeat { pinboard.pin_at_cursor() }
     "n" | "N" => pinboard.lift_next(is_backward: event.shift)
-    "Escape" => pinboard.let_go()
+    "Escape" => pinboard.put_back()
     else => return
   }
 

@@ -32,11 +32,13 @@ live stored = saved_plans.load(game.round)
 live can_edit = game.phase == :planning
 
 // This is slow, so it follows nothing but the round and its pins.
-live foreseen: Forecast? = if @has_pins { foresee(game.round, @pins) } else { none }
-pub live foreseen_verdict: Verdict? = @foreseen?.play.verdict()
+live forecast: Forecast? = if @has_pins { foresee(game.round, @pins) } else { none }
+pub live forecast_verdict: Verdict? = @forecast?.play.verdict()
 
 pub live is_carrying = @carried is not none
-pub live outlook: Forecast? = if @can_edit and not @is_carrying { @foreseen } else { none }
+
+// The window and the panel show the forecast only while planning, with every pin down.
+pub live shown_forecast: Forecast? = if @can_edit and not @is_carrying { @forecast } else { none }
 
 // The pins as they'd be if the one that's carried were put down.
 pub live shown_pins = if @carried is some(held) { with_pin_down(@pins, held) } else { @pins }
@@ -57,7 +59,7 @@ fn Carried.put_in(self, edit target: Plan) -> Bool {
 
 // Takes up the round's saved plan, with no changes to undo.
 pub fn load() {
-  let_go()
+  put_back()
   @draft = @stored
 }
 
@@ -69,8 +71,8 @@ task follow_storage {
   if @stored.pins != @pins { load() }
 }
 
-// A pin that's being carried goes back where it was.
-pub fn let_go() {
+// A pin that's being carried goes back where it was, and any press or refusal is forgotten.
+pub fn put_back() {
   @pressed = none
   @carried = none
   @has_refused = false
@@ -82,7 +84,7 @@ pub fn clear() { change(it => it.clear()) }
 // Every change that the player makes to the plan comes through here.
 fn change(make_change: fn(edit Plan)) {
   if not @can_edit { return }
-  let_go()
+  put_back()
   make_change(edit @draft)
   saved_plans.save(game.round, @pins)
 }
@@ -122,7 +124,7 @@ pub fn release(pointer: Int) {
 }
 
 pub fn cancel(pointer: Int) {
-  if press_by(pointer) is not none { let_go() }
+  if press_by(pointer) is not none { put_back() }
 }
 
 pub fn show_cursor() { @shows_cursor = true }

@@ -2,13 +2,13 @@
 import icons { Icon }
 import ./game
 import ./hints { Hints }
-import ./outlook { Outlook }
+import ./plan_summary { PlanSummary }
 import ./pinboard
 import ./rehearsal
 
 pub view Planning() {
   <div class="actions">
-    <Outlook/>
+    <PlanSummary/>
     <Rehearsal/>
     <div class="buttons pouring">
       <button class="primary" autofocus on.click={game.drive()}>

@@ -65,7 +65,7 @@ fn animate(canvas: HTMLCanvasElement) {
   var last_frame: F64? = none, seconds = 0.0
   loop {
     fit_to_screen(canvas)
-    match pinboard.outlook {
+    match pinboard.shown_forecast {
       some(forecast) => paint(edit painting, pen, forecast.play, seconds)
       none => paint(edit painting, pen, game.current, seconds)
     }

@@ -154,13 +154,13 @@ fn label_size(pen: Pen) -> F64 {
 }
 
 fn Picture.draw_labels(edit self, pen: Pen, play: Play, time: F64) {
-  (warnings, forecast) = (play.warnings(), play.forecast())
+  (warnings, at_bell) = (play.warnings(), play.tallies_at_bell())
   pane_labels = List.filled_by(@shapes.size, pane => Label {
     heart: @shapes[pane].heart,
     keep_clear: if play.glass.panes.area(pane) < roomy_area { @shapes[pane].strips } else { [] },
     letter: wording.pane_name(pane),
     votes: @tallies[pane],
-    warning: warnings[pane].map(flaw => wording.warning(flaw, forecast[pane])),
+    warning: warnings[pane].map(flaw => wording.warning(flaw, at_bell[pane])),
   })
 
   people = @crowd.map(chip => chip.at) + play.town.parties.filter_map(party => band_at(party, time))

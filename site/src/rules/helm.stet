@@ -34,8 +34,8 @@ pub fn Helm.key_up(edit self, key: Key) {
   if key != :inward { @keys.retain(held => held != key) }
 }
 
-// Lets go of the pointer and every key at once.
-pub fn Helm.let_go(edit self) {
+// Releases the pointer and every key at once. As with `release`, the aim stays.
+pub fn Helm.release_all(edit self) {
   claim identical(@aim, old @aim) and @pointer is none
   claim not @keys.has(:left) and not @keys.has(:right)
 

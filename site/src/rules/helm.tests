@@ -44,12 +44,12 @@ test "a quick tap inward acts once" {
 test "letting go of everything keeps the aim until it's reached, and a tap that's yet to act" {
   var helm = Helm()
   helm.press(1, middle)
-  helm.let_go()
+  helm.release_all()
   helm.drag(1, top)
   expect helm.steer(Bead()) == :toward(middle)
   helm.key_down(:left)
   helm.key_down(:inward)
-  helm.let_go()
+  helm.release_all()
   expect helm.steer(Bead()) == :inward
   expect helm.steer(Bead()) == :ahead
 }

@@ -79,7 +79,7 @@ pub fn pinned(points: [Point]) -> Plan {
 
 // Each pane's ruby and amber votes at the bell, as in "13/11".
 pub fn counts(play: Play) -> List<Text> {
-  play.forecast().map(tally => "{tally.ruby}/{tally.amber}")
+  play.tallies_at_bell().map(tally => "{tally.ruby}/{tally.amber}")
 }
 
 // These win the first round.

@@ -76,7 +76,7 @@ pub fn Play.tallies(self) -> List<Tally> {
 }
 
 // The tallies that the bell would find, if no more lead were laid.
-pub fn Play.forecast(self) -> List<Tally> { count_votes(@glass.panes, @town.crowd_at(1.0)) }
+pub fn Play.tallies_at_bell(self) -> List<Tally> { count_votes(@glass.panes, @town.crowd_at(1.0)) }
 
 // For each pane, why it would crack if no more lead were laid. This looks ahead to the bell, so a
 // crowd that's only passing through doesn't make a flaw, and a crowd that has yet to arrive does.
@@ -89,7 +89,7 @@ pub fn Play.flaws(self) -> List<Flaw?> {
     }
   }
 
-  @forecast().map(tally => @commission.flaw(tally))
+  @tallies_at_bell().map(tally => @commission.flaw(tally))
 }
 
 // While there are panes still to cut, one with too many people is only waiting to be divided. The
@@ -246,13 +246,13 @@ pub proof fn warnings_come_true(play: Play) {
 // No crack comes as a surprise. The checklist counts each pane that would crack just once, and a
 // window with a waiting pane would lose anyway, for having too few panes.
 pub proof fn waiting_hides_no_crack(play: Play) {
-  claim if play.forecast() returns at_bell
+  claim if play.tallies_at_bell() returns at_bell
       and play.crack_count() returns cracks
       and play.waiting_count() returns waiting {
     cracks + waiting == at_bell.count(tally => play.commission.flaw(tally) is not none)
   }
 
-  claim if play.forecast() returns at_bell
+  claim if play.tallies_at_bell() returns at_bell
       and play.waiting_count() returns waiting
       and waiting > 0 {
     play.commission.judge(at_bell) == :wrong_pane_count
@@ -260,7 +260,7 @@ pub proof fn waiting_hides_no_crack(play: Play) {
 }
 
 // Neither a loop nor a sliver can make a pane that's bound to crack for want of people.
-pub proof fn no_small_pane_has_too_few(play: Play, pane: Int) {
+pub proof fn no_small_or_thin_pane_has_too_few(play: Play, pane: Int) {
   require 0 <= pane < play.glass.panes.count
   claim if play.warnings() returns warnings and 0 < play.glass.panes.area(pane) < 350 {
     warnings[pane] != some(Flaw.too_few)

@@ -6,10 +6,10 @@ import ./rules/plan { most_pins }
 import ./rules/stars
 import ./wording
 
-pub view Outlook() {
-  <div class="outlook">
+pub view PlanSummary() {
+  <div class="plan-summary">
     <div class="forecast" role="status">
-      if pinboard.outlook is some(forecast) {
+      if pinboard.shown_forecast is some(forecast) {
         <p class="headline" class.won={forecast.play.verdict() is some(:won)}>
           "Forecast: {wording.outcome(forecast.play).headline}"
         </p>
@@ -36,9 +36,9 @@ pub view Outlook() {
 // What the other two stars ask for.
 view Aims() {
   live even = stars.even_range(game.current.commission)
-  live is_even = pinboard.outlook.map(it => stars.has_even_panes(it.play))
-  live is_thrifty = pinboard.outlook.map(it => stars.spares_lead(it.play, game.round.route))
-  live used = pinboard.outlook.map(it => "{stars.feet_used(it.play)} used, ") else ""
+  live is_even = pinboard.shown_forecast.map(it => stars.has_even_panes(it.play))
+  live is_thrifty = pinboard.shown_forecast.map(it => stars.spares_lead(it.play, game.round.route))
+  live used = pinboard.shown_forecast.map(it => "{stars.feet_used(it.play)} used, ") else ""
 
   <ul class="checklist aims">
     <Aim is_met={@is_even}>"{@even.0} to {@even.1} people in each pane"</Aim>
