@@ -5,7 +5,7 @@ import ./wording
 
 pub view Driving() {
   <div class="actions">
-    <p class="countdown" class.urgent={game.seconds_left <= 5}>
+    <p class="countdown" class.urgent={game.is_in_final_seconds}>
       <strong role="timer">{game.seconds_left}</strong>
       if game.seconds_left == 1 { " second to the bell" } else { " seconds to the bell" }
     </p>

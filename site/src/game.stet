@@ -54,6 +54,7 @@ pub live is_watching = @pourer == :glazier
 live can_steer = @phase == :driving and not @is_watching
 pub live aim = @controls.aim
 pub live seconds_left = @current.seconds_left()
+pub live is_in_final_seconds = @current.is_in_final_seconds()
 
 // Who has the bead now.
 pub live driver: Driver = match @pourer {

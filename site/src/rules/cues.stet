@@ -1,9 +1,7 @@
 // What there is to hear as a round goes on.
-import ./bead { ticks_per_second }
 import ./play { Play }
 
 const ticks_per_beat = 15
-const warning_seconds = 5
 
 pub type Cue = beat(Int) | tock | pane_closed(count: Int) | bell | crack | fanfare
 
@@ -21,8 +19,11 @@ pub fn cues_since(current: Play, last_tick: Int, last_panes: Int) -> List<Cue> {
     if current.verdict() is some(:won) { cues.push(:fanfare) }
   } else if beat > last_tick / ticks_per_beat {
     // The band falls silent for the last few seconds, and the clock takes over.
-    is_late = current.town.bell_tick() - current.tick <= warning_seconds * ticks_per_second
-    if not is_late { cues.push(:beat(beat - 1)) } else if beat % 2 == 0 { cues.push(:tock) }
+    if not current.is_in_final_seconds() {
+      cues.push(:beat(beat - 1))
+    } else if beat % 2 == 0 {
+      cues.push(:tock)
+    }
   }
 
   cues

@@ -15,6 +15,9 @@ import ./town { Town }
 // From when the countdown shows this, every pane that would crack has its warning.
 pub const notice_seconds = 10
 
+// From when it shows this, it's gold, and the clock takes over from the band.
+const final_seconds = 5
+
 pub type Play {
   pub readonly town: Town,
   pub readonly commission: Commission,
@@ -61,6 +64,8 @@ pub fn Play.seconds_left(self) -> Int {
 
   (@town.bell_tick() - @tick).ceil_div(ticks_per_second)
 }
+
+pub fn Play.is_in_final_seconds(self) -> Bool { @seconds_left() <= final_seconds }
 
 // How much of the day has gone, from 0 to 1.
 pub fn Play.time(self) -> F64 {
