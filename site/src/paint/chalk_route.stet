@@ -1,9 +1,8 @@
 // The glazier's route, chalked on the glass for the player to trace.
 import browser
-import ../rules/routes { Route }
-import ./drawing { Pen, chalk, disc, ink, placed, stroke, stroke_dashed, trace_line }
-import ./labels { write }
 import ../rules/point { Point }
+import ../rules/routes { Route }
+import ./drawing { Pen, chalk, disc, ink, placed, stroke, stroke_dashed, trace_line, write }
 
 // Each cut has its number on the frame, where it begins.
 pub fn draw_chalk_route(pen: Pen, route: Route) {

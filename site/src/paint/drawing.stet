@@ -1,4 +1,4 @@
-// Short ways to draw the shapes that the whole picture is made of.
+// Short ways to draw the shapes and words that the whole picture is made of.
 import browser
 import math { tau }
 import ../rules/point { Point }
@@ -62,4 +62,18 @@ pub fn placed(pen: Pen, at: Point, scale: F64, draw: fn()) {
   pen.scale(scale, scale)
   draw()
   pen.restore()
+}
+
+pub fn font_of(height: Int) -> Text { "600 {height}px system-ui, sans-serif" }
+
+pub fn set_type(pen: Pen, height: Int) {
+  pen.font = font_of(height)
+  pen.text_align = :center
+  pen.text_baseline = :middle
+}
+
+pub fn write(pen: Pen, text: Str, at: Point, height: Int, colour: Str) {
+  set_type(pen, height)
+  pen.fill_style = colour
+  pen.fill_text(text, at.x, at.y + 1.0)
 }

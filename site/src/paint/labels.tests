@@ -7,6 +7,7 @@ import ../helpers/player {
   cut, hurry_to_bell, open_game, pick_round, pin_out, started_game, store_plan,
 }
 import ../rules/helpers { band_loop, fountain_cut, halved }
+import ../rules/point { polar }
 import ../rules/rounds
 
 with test_tabs

@@ -13,9 +13,10 @@ import ./carnival { band_at, draw_festivity }
 import ./chalk_route { draw_chalk_route }
 import ./chips { draw_chip, draw_ghost }
 import ./drawing { Pen }
+import ./fractures { draw_fractures }
 import ./frame { draw_frame, draw_rim }
 import ./glazing { PaneShape, cut_shapes, draw_panes }
-import ./labels { Label, Layout, draw_fractures, draw_labels, roomy_area }
+import ./labels { Label, Layout, draw_labels, roomy_area }
 import ./lead { draw_aim, draw_bead, draw_heat, draw_lead, draw_lead_shadow }
 import ./pins { draw_cursor, draw_pins, draw_thread }
 import ./roomiest { roomiest_points }

@@ -1,8 +1,7 @@
 // The player's plan. It's green and unbroken, so that it's taken for neither lead nor chalk.
 import browser
 import ../rules/point { Point }
-import ./drawing { Pen, chalk, disc, ink, placed, stroke, trace_circle, trace_line }
-import ./labels { write }
+import ./drawing { Pen, chalk, disc, ink, placed, stroke, trace_circle, trace_line, write }
 
 const green = "#5fe3b0"
 
