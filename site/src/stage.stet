@@ -2,7 +2,7 @@
 import browser
 import ./camera
 import ./game
-import ./paint/picture { Picture, Scene, close_span }
+import ./paint/picture { Picture, Scene, Subject, close_span }
 import ./pinboard
 import ./rules/plan { seat_for }
 import ./rules/play { Play }
@@ -85,14 +85,23 @@ fn paint(edit painting: Picture, pen: CanvasRenderingContext2D, shown: Play, sec
 
 fn current_scene() -> Scene {
   Scene {
+    subject: current_subject(),
     time: game.time,
     pull_back: camera.pull_back,
-    aim: if pinboard.shows_cursor { seat_for(pinboard.cursor) } else { game.aim },
     shows_ghosts: game.shows_ghosts,
     chalked: if game.shows_chalk and game.phase != :rung { game.round.route } else { [] },
-    is_planning: game.phase == :planning,
     pins: if game.is_watching { [] } else { pinboard.shown_pins },
     thread: if game.is_watching { [] } else { pinboard.thread },
+  }
+}
+
+fn current_subject() -> Subject {
+  cursor: Point? = if pinboard.shows_cursor { seat_for(pinboard.cursor) } else { none }
+  match game.phase {
+    :planning if pinboard.shown_forecast is none => :uncut(cursor)
+    :planning => :forecast(cursor)
+    :driving | :paused => :running(game.aim)
+    :rung => :rung
   }
 }
 

@@ -30,19 +30,20 @@ pub const close_span = 250.0
 const wide_span = 700.0
 const wide_centre_y = 128.0
 
+// What the play on show is. Until the lead is poured, it's uncut glass or a plan's forecast, and
+// `cursor` is where the keys would put a pin. `aim` is where the bead has been sent.
+pub type Subject = uncut(cursor: Point?) | forecast(cursor: Point?) | running(aim: Point?) | rung
+
 // What to show besides the play itself.
 pub data Scene {
+  subject: Subject,
   // The time of day, from 0 to 1.
   time: F64,
   // How far the view has pulled back to the square, from 0 to 1.
   pull_back: F64,
-  // Where the bead has been sent, or where the keys would put a pin.
-  aim: Point?,
   shows_ghosts: Bool,
   // This is empty unless the player has asked for it.
   chalked: Route,
-  // Until the lead is poured, the play is either uncut or a forecast.
-  is_planning: Bool,
   // The player's plan, and the lines that it would make.
   pins: List<Point>,
   thread: List<List<Point>>,
@@ -69,8 +70,7 @@ pub fn Picture.new() -> Picture {
 pub fn Picture.update(edit self, play: Play, try_number: Int, scene: Scene, seconds: F64) {
   @crowd = play.town.crowd_at(scene.time)
   @tallies = count_votes(play.glass.panes, @crowd)
-  is_forecast = scene.is_planning and play.has_rung()
-  wanted = (try_number, play.recuts, if is_forecast { scene.pins } else { [] })
+  wanted = (try_number, play.recuts, if scene.subject is :forecast(_) { scene.pins } else { [] })
   if @shapes_key != wanted {
     @shapes_key = wanted
     obstacles = play.town.crowd_at(1.0).map(chip => chip.at) + scene.pins
@@ -111,26 +111,42 @@ fn Picture.draw_window(edit self, pen: Pen, play: Play, scene: Scene) {
   for party in play.town.parties { draw_festivity(pen, party, scene.time, @seconds) }
   if scene.shows_ghosts { @draw_ghosts(pen, play) }
   draw_chalk_route(pen, scene.chalked)
+  match scene.subject {
+    :uncut(cursor) | :forecast(cursor) => @draw_planning(pen, play, scene, cursor)
+    :running(aim) => @draw_running(pen, play, scene, aim)
+    :rung => {
+      draw_lead(pen, play.lines)
+      @draw_above_lead(pen, play, scene)
+    }
+  }
+}
 
-  // The thread runs along a forecast's lead, and real lead covers it.
-  if not scene.is_planning and not play.has_rung() { draw_thread(pen, scene.thread) }
+// The player is working on the plan, so it's on top. A forecast's lead would hide the thread, and
+// the waiting bead would hide a pin.
+fn Picture.draw_planning(edit self, pen: Pen, play: Play, scene: Scene, cursor: Point?) {
   draw_lead(pen, play.lines)
-  if scene.is_planning { draw_thread(pen, scene.thread) }
+  draw_thread(pen, scene.thread)
+  @draw_above_lead(pen, play, scene)
+  draw_bead(pen, Bead().at, @seconds)
+  draw_pins(pen, scene.pins, label_size(pen))
+  if cursor is some(at) { draw_cursor(pen, at, label_size(pen)) }
+}
+
+// Now the plan is only a guide. Real lead covers the thread, and no pin hides the bead or its aim.
+fn Picture.draw_running(edit self, pen: Pen, play: Play, scene: Scene, aim: Point?) {
+  draw_thread(pen, scene.thread)
+  draw_lead(pen, play.lines)
+  @draw_above_lead(pen, play, scene)
+  if play.lines.last() is some(line) { draw_heat(pen, line, max(play.tick - @last_pour_tick, 0)) }
+  draw_pins(pen, scene.pins, label_size(pen))
+  if aim is some(at) { draw_aim(pen, at) }
+  draw_bead(pen, play.bead.at, @seconds)
+}
+
+fn Picture.draw_above_lead(edit self, pen: Pen, play: Play, scene: Scene) {
   draw_rim(pen)
   for chip in @crowd { draw_chip(pen, chip) }
   if play.tick > 0 and scene.pull_back < 0.2 { @draw_labels(pen, play, scene.time) }
-  if scene.is_planning {
-    draw_bead(pen, Bead().at, @seconds)
-    draw_pins(pen, scene.pins, label_size(pen))
-    if scene.aim is some(aim) { draw_cursor(pen, aim, label_size(pen)) }
-    return
-  }
-
-  if play.has_rung() { return }
-  if play.lines.last() is some(line) { draw_heat(pen, line, max(play.tick - @last_pour_tick, 0)) }
-  draw_pins(pen, scene.pins, label_size(pen))
-  if scene.aim is some(aim) { draw_aim(pen, aim) }
-  draw_bead(pen, play.bead.at, @seconds)
 }
 
 fn Picture.draw_glass(self, pen: Pen, play: Play, time: F64, brightness: F64) {
