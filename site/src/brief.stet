@@ -1,5 +1,6 @@
 // What the round asks for, and how the window measures up so far.
-import icons { Icon }
+import icons
+import ./checklist { ChecklistRow }
 import ./game
 import ./pinboard
 import ./rules/play { Play }
@@ -63,10 +64,15 @@ view Checklist(shown: Play) {
   </ul>
 }
 
-view Condition(is_met: Bool, standing: Str, children: view()) {
-  <li class.met={is_met}>
-    <Icon name={if is_met { icons.circle_check } else { icons.circle_dashed }}/>
-    <span>children()</span>
-    if game.phase != :planning or pinboard.shown_forecast is not none { <small>{standing}</small> }
-  </li>
+// While planning, only a forecast has anything to measure.
+view Condition(is_met: Bool, standing: Text, children: view()) {
+  live is_measured = game.phase != :planning or pinboard.shown_forecast is not none
+
+  <ChecklistRow
+    icon={if is_met { icons.circle_check } else { icons.circle_dashed }}
+    is_met={is_met}
+    standing={if @is_measured { standing } else { none }}
+  >
+    children()
+  </ChecklistRow>
 }

@@ -1,5 +1,6 @@
 // What the panel says about the plan.
-import icons { Icon }
+import icons
+import ./checklist { ChecklistRow }
 import ./game
 import ./pinboard
 import ./rules/plan { most_pins }
@@ -41,20 +42,23 @@ view Aims() {
   live used = pinboard.shown_forecast.map(it => "{stars.feet_used(it.play)} used, ") else ""
 
   <ul class="checklist aims">
-    <Aim is_met={@is_even}>"{@even.0} to {@even.1} people in each pane"</Aim>
-    <Aim is_met={@is_thrifty} figure={@used}>
+    <ChecklistRow
+      icon={icons.star}
+      is_met={@is_even is some(true)}
+      standing={@is_even.map(met_or_not)}
+    >
+      "{@even.0} to {@even.1} people in each pane"
+    </ChecklistRow>
+    <ChecklistRow
+      icon={icons.star}
+      is_met={@is_thrifty is some(true)}
+      standing={@is_thrifty.map(it => @used + met_or_not(it))}
+    >
       "At most {stars.feet_allowed(game.round.route)} feet of lead"
-    </Aim>
+    </ChecklistRow>
   </ul>
 }
 
-view Aim(is_met: Bool?, figure: Str = "", children: view()) {
-  <li class.met={is_met is some(true)}>
-    <Icon name={icons.star}/><span>children()</span>" "
-    if is_met is some(meets) {
-      <small>
-        {figure} if meets { "met" } else { "not met" }
-      </small>
-    }
-  </li>
+fn met_or_not(is_met: Bool) -> Text {
+  if is_met { "met" } else { "not met" }
 }

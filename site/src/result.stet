@@ -4,6 +4,7 @@ import icons { Icon }
 import extra/data_table
 import ./brief { RoundName }
 import ./camera { Shot }
+import ./checklist { ChecklistRow }
 import ./game
 import ./rules/play { Play }
 import ./rules/stars
@@ -45,21 +46,21 @@ view Awards() {
   }
 
   <ul class="checklist awards">
-    <Award is_earned={game.earned.is_won} standing="earned">"Win the round"</Award>
-    <Award is_earned={game.earned.is_even} standing={@evenness}>
+    <ChecklistRow icon={icons.star} is_met={game.earned.is_won} standing="earned">
+      "Win the round"
+    </ChecklistRow>
+    <ChecklistRow icon={icons.star} is_met={game.earned.is_even} standing={@evenness}>
       "With {@even.0} to {@even.1} people in each pane"
-    </Award>
-    <Award is_earned={game.earned.is_thrifty} standing="{stars.feet_used(game.current)} used">
+    </ChecklistRow>
+    <ChecklistRow
+      icon={icons.star}
+      is_met={game.earned.is_thrifty}
+      standing="{stars.feet_used(game.current)} used"
+    >
       "With at most {stars.feet_allowed(game.round.route)} feet of lead"
-    </Award>
+    </ChecklistRow>
   </ul>
   if game.pourer == :apprentice { <p>"Drive it yourself for the other stars."</p> }
-}
-
-view Award(is_earned: Bool, standing: Str, children: view()) {
-  <li class.met={is_earned}>
-    <Icon name={icons.star}/><span>children()</span>" "<small>{standing}</small>
-  </li>
 }
 
 fn go_on() {
