@@ -136,6 +136,13 @@ dialog h2 { font-size: 1.6rem; }
 
 :is(.buttons, .tour, footer) button:not(.primary, :hover, [aria-pressed=true]), .segmented { background: var(--stone); }
 
+@media (max-width: 32rem) {
+  .tour button { flex-direction: column; gap: 0; padding-inline: 0; font-size: 0.85rem; }
+}
+
+/* Small screens, which are those that are upright or short. The panel is always just one of
+   .planning, .running and .rung, and each has its own part below. */
+
 /* An upright screen has the window above the panel, which scrolls by itself. */
 @media (max-aspect-ratio: 1/1) {
   main { grid-template: "header" auto "stage" min(100vw, 58dvh) "panel" minmax(0, 1fr) / minmax(0, 1fr); }
@@ -145,57 +152,66 @@ dialog h2 { font-size: 1.6rem; }
   main > header { padding: 0.3rem 0.5rem 0.3rem 1rem; }
   h1 { font-size: 1.25rem; }
   h1 small { display: inline; font-size: 0.95rem; }
-  .panel, .brief, .actions { gap: 0.5rem; }
-  .panel { padding: 0.6rem 1rem; font-size: 0.88rem; }
+  .panel { font-size: 0.88rem; }
   .panel h2 { font-size: 1.4rem; }
-  .story { display: none; }
-  .checklist li { padding: 0.2rem 0; }
-  .countdown strong { font-size: 1.6rem; }
   .pouring, .next-steps { bottom: -0.3rem; box-shadow: 0 0 0 0.3rem var(--night); }
 
-  /* These make room for the story, until the lead is poured. */
-  .planning, .planning .brief { gap: 0.3rem; margin: 0; }
-  .planning button.primary { min-height: 2.5rem; }
+  /* While planning, everything is squeezed to make room for the story. */
+  .planning { gap: 0.3rem; padding: 0.6rem 1rem; }
+  .planning .brief { gap: 0.3rem; margin: 0; }
+  .planning .story { font-size: 0.95rem; line-height: 1.25; }
   .planning .checklist li, .planning .voters span { padding: 0.1rem 0; }
   .planning .voters, .rehearsal > * { margin-block: 0; }
+  .planning button.primary { min-height: 2.5rem; }
   .rehearsal { row-gap: 0; }
   .rehearsal p { grid-column: 2 / -1; }
   .rehearsal button { grid-area: 1 / 1 / 3; }
-  .planning .story { display: block; font-size: 0.95rem; line-height: 1.25; }
 
-  /* Once there's a pin, the forecast has the story's place. */
+  /* Once there's a pin, the forecast needs that room, so the story and the voters go last. */
   .pinned .brief { display: contents; }
   .pinned :is(.story, .voters) { order: 1; }
 
+  /* While driving, nobody can scroll. So there's no story, and the two steps below keep the
+     checklist, the countdown and the advice in view. They go by the panel's own height. */
   .running { container-type: size; gap: 0.3rem; padding: 0.4rem 0.75rem; }
+  .running .story { display: none; }
+  .countdown strong { font-size: 1.6rem; }
+
+  /* With a row each for the countdown and its buttons, a panel that's 320 pixels wide needs just
+     over 26rem for the longest checklist and advice. */
+  @container not (max-height: 27rem) {
+    .running :is(.brief, .actions) { gap: 0.5rem; }
+    .running .checklist li { padding: 0.2rem 0; }
+  }
+
+  /* So in a shorter panel they share a row, without icons, and the words are smaller. */
+  @container (max-height: 27rem) {
+    .running .brief { display: contents; }
+    .running :is(.voters, .checklist) { margin: 0; }
+    .running :is(.checklist, .actions) { font-size: clamp(0.78rem, 3.9cqw, 0.88rem); line-height: 1.25; }
+    .running .checklist li { column-gap: 0.35rem; padding: 0.15rem 0; }
+    .running :is(.checklist small, button) { font-size: inherit; }
+    .running .actions { flex-flow: row wrap; align-items: center; gap: 0.4rem 0.3rem; }
+    .running .buttons { flex: 3 1 9.5rem; flex-wrap: nowrap; gap: 0.3rem; }
+    .running button { flex: 1; padding: 0 0.2rem; line-height: 1.1; }
+    .running button svg { display: none; }
+    .running .advice { flex-basis: 100%; }
+    .countdown { flex: 1 1 5rem; display: flex; align-items: center; gap: 0.25rem; line-height: 1.1; }
+  }
+
+  /* Even that needs 17.4rem in the narrowest panel, at 568 by 320. With less, the round's name and
+     the voters go last, where they may be out of view. */
+  @container (max-height: 17.5rem) {
+    .running :is(hgroup, .voters) { order: 1; }
+  }
+
+  /* The result keeps its order, and scrolls. */
+  .rung { gap: 0.5rem; padding: 0.6rem 1rem; }
+  .rung :is(.brief, .actions) { gap: 0.5rem; }
+  .rung .checklist li { padding: 0.2rem 0; }
 }
 
-/* Nobody can scroll while steering. So in a short panel, the countdown and its buttons share a row. */
-@container (max-height: 27rem) {
-  .running .brief { display: contents; }
-  .running .voters { margin: 0; }
-  .running :is(.checklist, .actions) { font-size: clamp(0.78rem, 3.9cqw, 0.88rem); line-height: 1.25; }
-  .running .checklist { margin: 0; }
-  .running .checklist li { column-gap: 0.35rem; padding: 0.15rem 0; }
-  .running :is(.checklist small, button) { font-size: inherit; }
-  .running .actions { flex-flow: row wrap; align-items: center; gap: 0.4rem 0.3rem; }
-  .running .buttons { flex: 3 1 9.5rem; flex-wrap: nowrap; gap: 0.3rem; }
-  .running button { flex: 1; padding: 0 0.2rem; line-height: 1.1; }
-  .running button svg { display: none; }
-  .running .advice { flex-basis: 100%; }
-  .countdown { flex: 1 1 5rem; display: flex; align-items: center; gap: 0.25rem; line-height: 1.1; }
-}
-
-/* In a shorter one, the round's name and voters go last. */
-@container (max-height: 17.5rem) {
-  .running :is(hgroup, .voters) { order: 1; }
-}
-
-/* In a very narrow panel, as at 400% zoom, two buttons would cover too much. */
+/* In a very narrow panel, as at 400% zoom, two buttons that stayed in view would cover too much. */
 @media (min-aspect-ratio: 1/1) and (max-width: 32rem) {
   .pinned .pouring, .next-steps { flex-wrap: wrap; position: static; }
-}
-
-@media (max-width: 32rem) {
-  .tour button { flex-direction: column; gap: 0; padding-inline: 0; font-size: 0.85rem; }
 }

@@ -34,7 +34,7 @@ view Page() {
         <Brief/><Planning/>
       </div>
       :driving | :paused => <div class="panel running"><Brief/><Driving/></div>
-      :rung => <div class="panel"><Result/></div>
+      :rung => <div class="panel rung"><Result/></div>
     }
   </main>
 }
