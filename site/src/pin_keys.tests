@@ -1,7 +1,7 @@
 import test_tabs { BrowserTab, css, wait }
 import ./helpers/canvas { colour_at, pin_count, shows_pin }
-import ./helpers/panel { forecast_shown }
-import ./helpers/player { click_at, open_game, pin_out }
+import ./helpers/panel { forecast_shown, rows }
+import ./helpers/player { click_at, open_game, pick_round, pin_out }
 
 with test_tabs
 
@@ -25,6 +25,26 @@ test "keys alone pin out a plan that's forecast to win, and have the apprentice 
   expect tab.texts(css("h2")) == ["Amber steals it!"]
   tab.press("r")
   expect tab.is_focused("Pour the lead") and not tab.is_visible(css(".key-hint"))
+}
+
+test "the example in README.md wins the first round" {
+  set_time_limit(120s)
+  tab = open_game()
+  if each(false, true) {
+    pick_round(tab, "Little Pewter", :upset)
+    pin_out(tab, [Point(-40, 40)])
+    tab.click("Clear")
+  }
+
+  tab.press("k")
+  press_each(tab, [("right", 5), ("enter", 1)])
+  press_each(tab, [("right", 15), ("enter", 1)])
+  press_each(tab, [("left", 6), ("down", 2), ("enter", 1)])
+  expect forecast_shown(tab) == ["Forecast: Amber steals it!"]
+  tab.press("a")
+  wait(35400ms)
+  expect tab.texts(css("h2")) == ["Amber steals it!"] and tab.count(css(".awards .met")) == 1
+  expect rows(tab) == ["A 3 5 Amber", "B 2 6 Amber", "C 11 0 Ruby"]
 }
 
 test "keys lift any pin and carry it, as one move" {
